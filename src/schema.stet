@@ -1,0 +1,153 @@
+// What a table declares: its inputs with their ranges, its actions and its fallback.
+//
+// The values of an input are numbered from 0, in order. Such a number is called a level.
+
+must not panic
+
+import ./decimal { Number, Places, Units }
+
+pub type Level = Int where 0 <= it < 1 << 61
+
+// An action's position in the schema's list.
+pub type Action = Size
+
+pub data Range { low: Units, high: Units, step: Units, places: Places }
+  where is_range(low, high, step)
+
+pub type Scale = numbers(Range) | labels(List<Text>)
+pub data Input { name: Text, scale: Scale }
+
+pub type Schema {
+  pub readonly inputs: List<Input>,
+  pub readonly actions: List<Text>,
+  pub readonly fallback: Action,
+} where fallback < actions.size
+
+pub type InvalidSchema =
+  | bad_name(Text)
+  | repeated_name(Text)
+  | no_inputs
+  | no_values(Text)
+  | unknown_fallback
+
+pub InvalidSchema is Shown {
+  fn text(self) -> Text {
+    match self {
+      :bad_name(name) => "'{name}' can't be a name"
+      :repeated_name(name) => "'{name}' is declared twice"
+      :no_inputs => "no input is declared"
+      :no_values(name) => "the input '{name}' has no values"
+      :unknown_fallback => "the fallback isn't one of the actions"
+    }
+  }
+}
+
+pub data NotANumber { input: Text, reading: Text }
+
+pub NotANumber is Shown {
+  fn text(self) -> Text { "{@input} has to be a number, but is '{@reading}'" }
+}
+
+pub fn is_range(low: Units, high: Units, step: Units) -> Bool {
+  low <= high and step > 0 and (high - low) % step == 0
+}
+
+// Returns the level of the last step that isn't above the number, or none if it's out of range.
+pub fn Range.level(self, number: Number) -> Level? {
+  claim (result is not none) == @covers(number)
+  claim if result is some(level) and (number is :exactly(units) | :just_above(units)) {
+    @low + level * @step <= units < @low + (level + 1) * @step
+  }
+
+  match number {
+    :exactly(units) if @low <= units <= @high => (units - @low) / @step
+    :just_above(units) if @low <= units < @high => (units - @low) / @step
+    else => none
+  }
+}
+
+// Doubling everything lets an odd number stand for one that's between two units.
+spec fn Range.covers(self, number: Number) -> Bool {
+  match number {
+    :exactly(units) => 2 * @low <= 2 * units <= 2 * @high
+    :just_above(units) => 2 * @low <= 2 * units + 1 <= 2 * @high
+    :huge => false
+  }
+}
+
+// Whether the reading is a number within the input's range, or one of its labels.
+pub spec fn Input.covers(self, reading: Str) -> Bool {
+  match @scale {
+    :numbers(range) => decimal.read(reading, range.places) is some(number) and range.covers(number)
+    :labels(labels) => any label in labels { label == reading }
+  }
+}
+
+// Returns none if the reading is outside the input's range.
+pub fn Input.level(self, reading: Str) -> Level? fails NotANumber {
+  claim if succeeds { (result is not none) == @covers(reading) }
+  claim fails == (@scale is :numbers(range) and decimal.read(reading, range.places) is none)
+
+  match @scale {
+    :numbers(range) => {
+      number = decimal.read(reading, range.places) else fail NotANumber { input: @name, reading }
+      range.level(number)
+    }
+    :labels(labels) => labels.find_where(label => label == reading)
+  }
+}
+
+pub fn Input.level_count(self) -> Level {
+  match @scale {
+    :numbers(range) => (range.high - range.low) / range.step + 1
+    :labels(labels) => labels.size
+  }
+}
+
+// Returns how many bits can hold each of the input's levels.
+pub fn Input.level_bits(self) -> Int {
+  claim 0 <= result <= 61
+
+  u64(max(@level_count() - 1, 0)).bit_width()
+}
+
+// Writes a level's value as a table would.
+pub fn Input.value_text(self, level: Level) -> Text {
+  require level < @level_count()
+
+  match @scale {
+    :numbers(range) => decimal.text(range.low + level * range.step, range.places)
+    :labels(labels) => labels[level]
+  }
+}
+
+pub fn Schema.new(take inputs: List<Input>, take actions: List<Text>, fallback: Size) -> Schema {
+  if inputs.is_empty() { fail InvalidSchema.no_inputs }
+  check_names(inputs.map(input => input.name))
+  for input in inputs {
+    if input.level_count() == 0 { fail InvalidSchema.no_values(input.name) }
+    if input.scale is :labels(labels) { check_names(labels) }
+  }
+
+  check_names(actions)
+  if fallback >= actions.size { fail InvalidSchema.unknown_fallback }
+  Schema { inputs, actions, fallback }
+}
+
+fn check_names(names: [Text]) {
+  var seen = Set<Text>()
+  for name in names {
+    if not is_name(name) { fail InvalidSchema.bad_name(name) }
+    if seen.has(name) { fail InvalidSchema.repeated_name(name) }
+    seen.add(name)
+  }
+}
+
+// A name can't have anything that separates the parts of a table or of a command line.
+fn is_name(text: Str) -> Bool {
+  for char in text.chars {
+    if char.is_unsafe_to_print() or char is ' ' | ',' | '=' | '#' | '"' { return false }
+  }
+
+  not text.is_empty() and not text.contains("..")
+}
