@@ -134,6 +134,18 @@ pub fn Schema.new(take inputs: List<Input>, take actions: List<Text>, fallback: 
   Schema { inputs, actions, fallback }
 }
 
+// Writes a state as the command line takes it, as in `temperature=18.5 equipment=idle`.
+pub fn Schema.state_text(self, levels: [Level]) -> Text {
+  require @is_state(levels)
+
+  List.filled_by(levels.size, i => "{@inputs[i].name}={@inputs[i].value_text(levels[i])}").join(" ")
+}
+
+// Whether there's one level for each input, within its range.
+pub fn Schema.is_state(self, levels: [Level]) -> Bool {
+  levels.size == @inputs.size and every i, level in levels { level < @inputs[i].level_count() }
+}
+
 fn check_names(names: [Text]) {
   var seen = Set<Text>()
   for name in names {

@@ -1,0 +1,207 @@
+// Reads a table of acceptable actions. After its declarations come the column names, and then a row
+// for each state that can occur:
+//
+//   temperature,equipment,actions
+//   18.5,idle,low high
+//
+// A # starts a comment, and blank lines are ignored.
+
+import ./decimal
+import ./declarations { Declarations, InvalidDeclaration }
+import ./layout { Layout, State }
+import ./schema { Action, Input, InvalidSchema, Level, Schema }
+
+// The actions are sorted, and none is repeated.
+pub type ActionSet = List<Action> where it.size > 0
+
+// A position in a table's `sets`. A table has many rows, but few different sets.
+pub type SetId = u32
+
+pub data Row { state: State, acceptable: SetId }
+
+// The rows are sorted by state, and each state has only one.
+pub type ActionTable {
+  pub readonly schema: Schema,
+  pub readonly layout: Layout,
+  pub readonly sets: List<ActionSet>,
+  pub readonly rows: List<Row>,
+} where rows.size > 0
+
+pub data InvalidTable { line_number: Int?, problem: Problem }
+
+pub type Problem =
+  | not_utf8
+  | declaration(InvalidDeclaration)
+  | schema(InvalidSchema)
+  | too_many_states
+  | wrong_columns(expected: Text)
+  | wrong_cell_count(expected: Int)
+  | unknown_value(input: Text, value: Text)
+  | unknown_action(Text)
+  | no_action(state: Text)
+  | no_shared_action(state: Text)
+  | no_rows
+
+pub Problem is Shown {
+  fn text(self) -> Text {
+    match self {
+      :not_utf8 => "the line isn't UTF-8"
+      :declaration(invalid) => invalid.message
+      :schema(invalid) => "{invalid}"
+      :too_many_states => "the inputs' values need more than {layout.max_state_bits} bits in all"
+      :wrong_columns(expected) => "expected the column names {expected}"
+      :wrong_cell_count(expected) => "expected {expected} cells"
+      :unknown_value(input, value) => "'{value}' isn't one of the declared values of {input}"
+      :unknown_action(name) => "'{name}' isn't a declared action"
+      :no_action(state) => "no action is acceptable for {state}"
+      :no_shared_action(state) => "the rows for {state} have no acceptable action in common"
+      :no_rows => "the table lists no states"
+    }
+  }
+}
+
+pub InvalidTable is Shown {
+  fn text(self) -> Text {
+    if @line_number is some(number) { "line {number}: {@problem}" } else { "{@problem}" }
+  }
+}
+
+// Takes a table a line at a time, so that its text is never all in memory.
+pub type Reader { line_number: Int = 0, stage: Stage = :head(Declarations()) }
+
+type Stage = head(Declarations) | body(Body)
+
+type Body {
+  schema: Schema,
+  layout: Layout,
+  rows: List<Row> = [],
+  sets: List<ActionSet> = [],
+  set_ids: Map<List<Action>, SetId> = Map(),
+  cell_ids: Map<List<u8>, SetId> = Map(),  // Each spelling of a set is only parsed once.
+}
+
+pub fn Reader.new() -> Reader { Reader {} }
+
+pub fn Reader.add_line(edit self, line: [u8]) {
+  @line_number += 1
+  content = line.cut('#').0.trim()
+  if content.is_empty() { return }
+
+  @add_content(content) catch e {
+    problem: Problem = match e {
+      Problem(problem) => problem
+      InvalidDeclaration(invalid) => :declaration(invalid)
+      InvalidSchema(invalid) => :schema(invalid)
+    }
+
+    fail InvalidTable { line_number: @line_number, problem }
+  }
+}
+
+pub fn Reader.finish(take self) -> ActionTable {
+  take_table(take @stage) catch problem { fail InvalidTable { line_number: none, problem } }
+}
+
+fn Reader.add_content(edit self, content: [u8]) {
+  match edit @stage {
+    :body(body) => body.add_row(content)
+    :head(head) => {
+      text = content.utf8() else fail Problem.not_utf8
+      if text.has(',') { @stage = :body(start_body(head.schema(), text)) } else { head.add(text) }
+    }
+  }
+}
+
+// The column names guard against an export whose columns are in another order.
+fn start_body(take schema: Schema, column_names: Str) -> Body {
+  expected = schema.inputs.map(input => input.name).join(",") + ",actions"
+  if column_names.split(',').map(name => name.trim()).join(",") != expected {
+    fail Problem.wrong_columns(expected)
+  }
+
+  layout = Layout.of(schema.inputs) else fail Problem.too_many_states
+  Body { schema, layout }
+}
+
+fn Body.add_row(edit self, line: [u8]) {
+  var rest = line, state: State = 0
+  for i, input in @schema.inputs {
+    (cell, some(after)) = rest.cut(',') else fail Problem.wrong_cell_count(@schema.inputs.size + 1)
+    level = listed_level(input, cell.trim())
+      else fail Problem.unknown_value(input.name, cell.trim().utf8_lossy())
+    state |= @layout.fields[i].place(level)
+    rest = after
+  }
+
+  acceptable = @cell_ids.get(rest) else @add_actions_cell(rest, state)
+  @rows.push(Row { state, acceptable })
+}
+
+// Unlike a reading, a row's number has to be exactly on a step.
+fn listed_level(input: Input, cell: [u8]) -> Level? {
+  match input.scale {
+    :labels(labels) => labels.find_where(label => label.bytes == cell)
+    :numbers(range) => {
+      :exactly(units) = (try decimal.read(cell, range.places)) else return none
+      level = try range.level(:exactly(units))
+      if range.low + level * range.step == units { level } else { none }
+    }
+  }
+}
+
+fn Body.add_actions_cell(edit self, cell: [u8], state: State) -> SetId {
+  if cell.has(',') { fail Problem.wrong_cell_count(@schema.inputs.size + 1) }
+
+  var actions = List<Action>()
+  for word in cell.words() {
+    action = @schema.actions.find_where(name => name.bytes == word)
+      else fail Problem.unknown_action(word.utf8_lossy())
+    actions.push_unique(action)
+  }
+
+  id = @intern(actions.sorted()) else fail Problem.no_action(@state_text(state))
+  @cell_ids[cell] = id
+  id
+}
+
+// Returns none if there are no actions.
+fn Body.intern(edit self, take actions: List<Action>) -> SetId? {
+  if actions.is_empty() { return none }
+  if @set_ids.get(actions) is some(id) { return id }
+
+  id = SetId(@sets.size)
+  @set_ids[actions] = id
+  @sets.push(actions)
+  id
+}
+
+fn Body.state_text(self, state: State) -> Text { @schema.state_text(@layout.levels(state)) }
+
+fn take_table(take stage: Stage) -> ActionTable {
+  :body(read) = take stage else fail Problem.no_rows
+  var body = take read
+  if body.rows.is_empty() { fail Problem.no_rows }
+
+  body.merge_repeated_states()
+  Body { schema, layout, sets, rows, .. } = take body
+  ActionTable { schema, layout, sets, rows }
+}
+
+// Sorts the rows, and leaves a state that's listed twice with the actions that both rows accept.
+fn Body.merge_repeated_states(edit self) {
+  @rows.sort_by_int(row => Int(row.state))
+  var last = 0
+  for i in 1..@rows.size {
+    row = @rows[i]
+    if row.state != @rows[last].state {
+      last += 1
+      @rows[last] = row
+    } else if row.acceptable != @rows[last].acceptable {
+      shared = @sets[@rows[last].acceptable].filter(action => @sets[row.acceptable].has(action))
+      @rows[last].acceptable =
+        @intern(shared) else fail Problem.no_shared_action(@state_text(row.state))
+    }
+  }
+
+  @rows.truncate(last + 1)
+}

@@ -1,0 +1,57 @@
+import ./samples { read_table, small_head }
+
+// Returns each row as text, such as "temperature=17.0 equipment=idle: low high".
+fn rows_of(text: Str) -> List<Text> {
+  read = read_table(text)
+  read.rows.map(row => {
+    actions = read.sets[row.acceptable].map(action => read.schema.actions[action])
+    "{read.schema.state_text(read.layout.levels(row.state))}: {actions.join(" ")}"
+  })
+}
+
+fn problem_with(text: Str) -> Text {
+  _ = read_table(text) catch e { return "{e}" }
+  "none"
+}
+
+test "rows may come in any order, with spaces and comments" {
+  expect rows_of(small_head + "20,heating,off\n\n# cold\n 17.50 , idle , high low high # why\n")
+    == ["temperature=17.5 equipment=idle: low high", "temperature=20.0 equipment=heating: off"]
+}
+
+test "a state that's listed twice keeps the actions that all of its rows accept" {
+  expect rows_of(small_head + "18,idle,off low\n19,idle,off\n18,idle,low high\n18,idle,low")
+    == ["temperature=18.0 equipment=idle: low", "temperature=19.0 equipment=idle: off"]
+  expect problem_with(small_head + "18,idle,off low\n18,idle,low high\n18,idle,off high")
+    == "the rows for temperature=18.0 equipment=idle have no acceptable action in common"
+}
+
+test "a listed state with no acceptable action is refused, even if another row has one" {
+  expect problem_with(small_head + "18,idle,off\n18,idle,{each("", " ", " # none")}")
+    == "line 7: no action is acceptable for temperature=18.0 equipment=idle"
+}
+
+test "a row's values have to be declared ones" {
+  value = each("16.5", "20.5", "17.2", "17.51", "warm", "", "100000000000000000000")
+  expect problem_with(small_head + "{value},idle,off")
+    == "line 6: '{value}' isn't one of the declared values of temperature"
+}
+
+test "each other mistake has a message" {
+  expect problem_with(small_head + "18,busy,off")
+    == "line 6: 'busy' isn't one of the declared values of equipment"
+  expect problem_with(small_head + "18,idle,off max") == "line 6: 'max' isn't a declared action"
+  expect problem_with(small_head + each("18,idle", "18,idle,off,low")) == "line 6: expected 3 cells"
+  expect problem_with(each("", "actions off", small_head)) == "the table lists no states"
+  expect problem_with(small_head.replace("temperature,equipment", "equipment,temperature"))
+    == "line 5: expected the column names temperature,equipment,actions"
+  expect problem_with("input equipment on\n" + small_head)
+    == "line 6: 'equipment' is declared twice"
+  expect problem_with("actions a\nactions b") == "line 2: this is declared twice"
+  expect problem_with(
+    "input a 1..9999999999\ninput b 1..9999999999\nactions x\nfallback x\na,b,actions"
+  ) == "line 5: the inputs' values need more than 62 bits in all"
+
+  var reader = Reader()
+  expect reader.add_line([0xff]) fails InvalidTable { line_number: 1, problem: :not_utf8 }
+}
