@@ -23,6 +23,9 @@ pub type Schema {
   pub readonly fallback: Action,
 } where fallback < actions.size
 
+// Either the level of each reading, or the first input whose reading is out of range.
+pub type Placement = inside(List<Level>) | outside(input: Size)
+
 pub type InvalidSchema =
   | bad_name(Text)
   | repeated_name(Text)
@@ -55,15 +58,18 @@ pub fn is_range(low: Units, high: Units, step: Units) -> Bool {
 // Returns the level of the last step that isn't above the number, or none if it's out of range.
 pub fn Range.level(self, number: Number) -> Level? {
   claim (result is not none) == @covers(number)
-  claim if result is some(level) and (number is :exactly(units) | :just_above(units)) {
-    @low + level * @step <= units < @low + (level + 1) * @step
-  }
+  claim if result is some(level) { @is_level_of(level, number) }
 
   match number {
     :exactly(units) if @low <= units <= @high => (units - @low) / @step
     :just_above(units) if @low <= units < @high => (units - @low) / @step
     else => none
   }
+}
+
+spec fn Range.is_level_of(self, level: Int, number: Number) -> Bool {
+  (number is :exactly(units) | :just_above(units))
+    and @low + level * @step <= units < @low + (level + 1) * @step
 }
 
 // Doubling everything lets an odd number stand for one that's between two units.
@@ -83,10 +89,24 @@ pub spec fn Input.covers(self, reading: Str) -> Bool {
   }
 }
 
+spec fn Input.is_level_of(self, level: Int, reading: Str) -> Bool {
+  match @scale {
+    :numbers(range) => {
+      decimal.read(reading, range.places) is some(number) and range.is_level_of(level, number)
+    }
+    :labels(labels) => 0 <= level < labels.size and labels[level] == reading
+  }
+}
+
+spec fn Input.is_garbled(self, reading: Str) -> Bool {
+  @scale is :numbers(range) and decimal.read(reading, range.places) is none
+}
+
 // Returns none if the reading is outside the input's range.
 pub fn Input.level(self, reading: Str) -> Level? fails NotANumber {
   claim if succeeds { (result is not none) == @covers(reading) }
-  claim fails == (@scale is :numbers(range) and decimal.read(reading, range.places) is none)
+  claim if succeeds and result is some(level) { @is_level_of(level, reading) }
+  claim fails == @is_garbled(reading)
 
   match @scale {
     :numbers(range) => {
@@ -132,6 +152,41 @@ pub fn Schema.new(take inputs: List<Input>, take actions: List<Text>, fallback: 
   check_names(actions)
   if fallback >= actions.size { fail InvalidSchema.unknown_fallback }
   Schema { inputs, actions, fallback }
+}
+
+// Takes a reading for each input. They all have to be well formed, even if one is out of range.
+pub fn Schema.levels(self, readings: [Str]) -> Placement fails NotANumber {
+  require readings.size == @inputs.size
+  claim fails == (any i, input in @inputs { input.is_garbled(readings[i]) })
+  claim if succeeds and result is :outside(i) {
+    i < readings.size and not @inputs[i].covers(readings[i])
+  }
+
+  claim if succeeds and result is :inside(levels) {
+    levels.size == @inputs.size and every i, input in @inputs {
+      input.covers(readings[i]) and input.is_level_of(levels[i], readings[i])
+    }
+  }
+
+  var levels = List<Level>(), outside: Size? = none
+  for i, input in @inputs {
+    invariant every j in 0..i { not @inputs[j].is_garbled(readings[j]) }
+    invariant if outside is some(j) {
+      j < i and not @inputs[j].covers(readings[j])
+    } else {
+      levels.size == i and every j in 0..i {
+        @inputs[j].covers(readings[j]) and @inputs[j].is_level_of(levels[j], readings[j])
+      }
+    }
+
+    if input.level(readings[i]) is some(level) {
+      levels.push(level)
+    } else {
+      outside = outside else i
+    }
+  }
+
+  if outside is some(input) { :outside(input) } else { :inside(levels) }
 }
 
 // Writes a state as the command line takes it, as in `temperature=18.5 equipment=idle`.

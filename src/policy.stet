@@ -1,0 +1,163 @@
+// A decision graph, with the schema that gives its numbers their meaning. An image holds one.
+
+must not panic
+
+import ./schema { Action, Level, NotANumber, Schema }
+
+pub type Target = action(Action) | node(Size)
+
+// Goes to `below` if the input's level is under the threshold, and otherwise to `at_least`.
+pub data Node { input: Size, threshold: Level, below: Target, at_least: Target }
+
+pub type Policy {
+  pub readonly schema: Schema,
+  pub readonly nodes: List<Node>,
+  pub readonly root: Target,
+}
+  // A node only leads to earlier nodes, so no lookup can go round in a circle.
+  claim every i, node in @nodes { is_valid_node(@schema, node, i) }
+  claim is_valid_target(@schema, @root, @nodes.size)
+
+// A test that a lookup made, and how it came out.
+pub data Step { node: Size, is_below: Bool }
+
+pub data Decision { action: Action, reason: Reason }
+
+pub type Reason =
+  | out_of_range(input: Size)  // This is the first input whose reading is out of range.
+  | tests(List<Step>)
+
+fn is_valid_target(schema: Schema, target: Target, node_count: Size) -> Bool {
+  match target {
+    :action(action) => action < schema.actions.size
+    :node(index) => index < node_count
+  }
+}
+
+fn is_valid_node(schema: Schema, node: Node, index: Size) -> Bool {
+  node.input < schema.inputs.size
+    and 0 < node.threshold < schema.inputs[node.input].level_count()
+    and is_valid_target(schema, node.below, index)
+    and is_valid_target(schema, node.at_least, index)
+}
+
+// Returns none unless the nodes and the root meet Policy's claims.
+pub fn Policy.of(take schema: Schema, take nodes: List<Node>, root: Target) -> Policy? {
+  for i, node in nodes {
+    if not is_valid_node(schema, node, i) { return none }
+  }
+
+  if not is_valid_target(schema, root, nodes.size) { return none }
+  Policy { schema, nodes, root }
+}
+
+// Says what a graph means. The 0 is for graphs that no Policy can hold.
+pub spec fn answer(nodes: [Node], from: Target, levels: [Level]) -> Int {
+  decreases rank(from)
+
+  match from {
+    :action(action) => action
+    :node(index) => {
+      if index >= nodes.size or nodes[index].input >= levels.size { return 0 }
+      node = nodes[index]
+      next = if levels[node.input] < node.threshold { node.below } else { node.at_least }
+      if rank(next) < rank(from) { answer(nodes, next, levels) } else { 0 }
+    }
+  }
+}
+
+// It falls at each step of a lookup.
+spec fn rank(target: Target) -> Int {
+  if target is :node(index) { index + 1 } else { 0 }
+}
+
+pub fn Policy.action(self, levels: [Level]) -> Action {
+  require levels.size == @schema.inputs.size
+  claim terminates
+  claim result == answer(@nodes, @root, levels) and result < @schema.actions.size
+
+  var at = @root
+  loop {
+    invariant is_valid_target(@schema, at, @nodes.size)
+    invariant answer(@nodes, at, levels) == answer(@nodes, @root, levels)
+    decreases rank(at)
+
+    match at {
+      :action(action) => return action
+      :node(index) => {
+        node = @nodes[index]
+        at = if levels[node.input] < node.threshold { node.below } else { node.at_least }
+      }
+    }
+  }
+}
+
+// Returns the tests that a lookup makes, in order.
+fn Policy.steps(self, levels: [Level]) -> List<Step> {
+  require levels.size == @schema.inputs.size
+  claim terminates
+  claim @is_path(result, levels) and @after(result) == :action(@action(levels))
+
+  var steps = List<Step>(), at = @root
+  while at is :node(index) {
+    invariant is_valid_target(@schema, at, @nodes.size)
+    invariant answer(@nodes, at, levels) == answer(@nodes, @root, levels)
+    invariant @is_path(steps, levels) and @after(steps) == at
+    decreases rank(at)
+
+    node = @nodes[index]
+    is_below = levels[node.input] < node.threshold
+    steps.push(Step { node: index, is_below })
+    at = if is_below { node.below } else { node.at_least }
+  }
+
+  steps
+}
+
+// Whether each step is the test that the one before it leads to, with its true outcome.
+spec fn Policy.is_path(self, steps: [Step], levels: [Level]) -> Bool {
+  every i, step in steps {
+    step.node < @nodes.size
+      and (if i == 0 { @root } else { @leads_to(steps[i - 1]) }) == :node(step.node)
+      and @nodes[step.node].input < levels.size
+      and step.is_below == (levels[@nodes[step.node].input] < @nodes[step.node].threshold)
+  }
+}
+
+spec fn Policy.after(self, steps: [Step]) -> Target {
+  if steps.last() is some(last) { @leads_to(last) } else { @root }
+}
+
+spec fn Policy.leads_to(self, step: Step) -> Target {
+  node = @nodes.get(step.node) else return @root
+  if step.is_below { node.below } else { node.at_least }
+}
+
+// Takes a reading for each input, in the schema's order.
+pub fn Policy.decide(self, readings: [Str]) -> Decision fails NotANumber {
+  require readings.size == @schema.inputs.size
+  claim terminates
+  claim if succeeds { result.action < @schema.actions.size }
+
+  // A reading that's out of range gets the fallback, whatever the graph and the other readings are.
+  claim if succeeds and (any i, input in @schema.inputs { not input.covers(readings[i]) }) {
+    result.action == @schema.fallback and result.reason is :out_of_range(_)
+  }
+
+  claim if succeeds and result.reason is :out_of_range(i) {
+    i < readings.size and not @schema.inputs[i].covers(readings[i])
+  }
+
+  // Otherwise the graph decides, and the steps are the path that it takes.
+  claim if succeeds and result.reason is :tests(steps) {
+    @schema.levels(readings) is :inside(levels)
+      and result.action == answer(@nodes, @root, levels)
+      and @is_path(steps, levels)
+      and @after(steps) == :action(result.action)
+  }
+
+  match @schema.levels(readings) {
+    :outside(input) => Decision { action: @schema.fallback, reason: :out_of_range(input) }
+    :inside(levels) => Decision { action: @action(levels), reason: :tests(@steps(levels)) }
+  }
+}
