@@ -28,3 +28,53 @@ pub fn small_policy() -> Policy {
 
   Policy.of(read_table(small_head + "18,idle,low").schema, nodes, :node(2)) else panic("it's valid")
 }
+
+// A small table of any shape, for generated tests. Its states are taken in order, and each run gives
+// the acceptable actions of the next few, one bit for each action. A state with no bits is left out.
+pub data Sketch { sizes: [SketchSize; 3], runs: List<Run> }
+pub data Run { length: Int where 1 <= it <= 9, actions: Int where 0 <= it <= 15 }
+pub type SketchSize = Int where 1 <= it <= 6
+
+pub data SketchState { levels: List<Int>, actions: Int }
+
+pub const sketch_actions: List<Text> = ["off", "low", "high", "boost"]
+
+// Returns every state, listed or not. The first is always listed, since a table can't be empty.
+pub fn Sketch.states(self) -> List<SketchState> {
+  pattern = [1] + @runs.flat_map(run => List.filled(run.length, run.actions))
+  var states = List<SketchState>()
+  for a in 0..@sizes[0] {
+    for b in 0..@sizes[1] {
+      for c in 0..@sizes[2] {
+        states.push(SketchState { levels: [a, b, c], actions: pattern[states.size % pattern.size] })
+      }
+    }
+  }
+
+  states
+}
+
+// No input's values are its levels, so that mixing the two up is noticed.
+pub fn SketchState.readings(self) -> List<Text> {
+  ["{F64(@levels[0]) / 2.0 - 1.0}", "{@levels[1] + 7}", "mode{@levels[2]}"]
+}
+
+pub fn SketchState.accepts(self, action: Int) -> Bool { ((@actions >> action) & 1) == 1 }
+
+pub fn Sketch.table_text(self) -> Text {
+  var text = """
+    input trend -1..{F64(@sizes[0] - 1) / 2.0 - 1.0} step 0.5
+    input hour 7..{@sizes[1] + 6}
+    input mode {List.filled_by(@sizes[2], i => "mode{i}").join(" ")}
+    actions {sketch_actions.join(" ")}
+    fallback low
+    trend,hour,mode,actions
+
+    """
+  for state in @states() {
+    names = [0, 1, 2, 3].filter(i => state.accepts(i)).map(i => sketch_actions[i])
+    if state.actions != 0 { text.add("{state.readings().join(",")},{names.join(" ")}\n") }
+  }
+
+  text
+}

@@ -1,0 +1,81 @@
+// The search works on blocks of states and not on rows. Neighboring states mostly have the same
+// acceptable actions, so a table of millions of rows comes to some thousands of blocks.
+
+import ./action_table { ActionTable, SetId }
+import ./layout { Field, State }
+
+// Every state whose levels are all between `low`'s and `high`'s, inclusive. The table lists each of
+// them, with the same acceptable actions.
+pub data Block { low: State, high: State, acceptable: SetId }
+
+// A threshold test on a packed state. `bound` is the threshold, in its field's place.
+pub data Cut { mask: u64, bound: u64 }
+
+pub inline fn Cut.is_below(self, state: State) -> Bool { (state & @mask) < @bound }
+
+// These two return the part of a block that's on one side of a cut, if it has any states there.
+pub inline fn Cut.part_below(self, block: Block) -> Block? {
+  if not @is_below(block.low) { return none }
+  if @is_below(block.high) { return block }
+  Block { ..block, high: (block.high & ~@mask) | (@bound - lowest_bit(@mask)) }
+}
+
+pub inline fn Cut.part_at_least(self, block: Block) -> Block? {
+  if @is_below(block.high) { return none }
+  if not @is_below(block.low) { return block }
+  Block { ..block, low: (block.low & ~@mask) | @bound }
+}
+
+// Returns the parts that are below the cut, and the others.
+pub fn Cut.split(self, blocks: [Block]) -> (List<Block>, List<Block>) {
+  var below = List<Block>(), at_least = List<Block>()
+  for block in blocks {
+    if @part_below(block) is some(part) { below.push(part) }
+    if @part_at_least(block) is some(part) { at_least.push(part) }
+  }
+
+  (below, at_least)
+}
+
+inline fn lowest_bit(mask: u64) -> u64 { mask & (u64(0) -% mask) }
+
+// Returns blocks that hold each listed state once, and no other state.
+pub fn of_table(source: ActionTable) -> List<Block> {
+  fields = source.layout.fields.filter(field => field.mask != 0).sorted_by(field => field.shift)
+
+  // The rows are already in order along the lowest field.
+  lowest = fields.first() else source.layout.fields[0]
+  var blocks = List<Block>()
+  for row in source.rows {
+    add_along(
+      edit blocks,
+      Block { low: row.state, high: row.state, acceptable: row.acceptable },
+      lowest,
+    )
+  }
+
+  for i in 1..fields.size { blocks = join_along(blocks, fields[i]) }
+  blocks
+}
+
+fn join_along(take blocks: List<Block>, field: Field) -> List<Block> {
+  // The rotation makes this field the last thing that the sort looks at.
+  var sorted = blocks, joined = List<Block>()
+  sorted.sort_by_int(block => Int.wrap(block.low.rotate_right(field.shift)))
+  for block in sorted { add_along(edit joined, block, field) }
+  joined
+}
+
+// Extends the last block if the new one continues it along the field, and otherwise adds the new
+// one.
+inline fn add_along(edit blocks: List<Block>, block: Block, field: Field) {
+  if edit blocks.last() is some(last)
+      and last.acceptable == block.acceptable
+      and (((last.low ^ block.low) | (last.high ^ block.high)) & ~field.mask) == 0
+      and field.level(last.high) + 1 == field.level(block.low) {
+    last.high = block.high
+    return
+  }
+
+  blocks.push(block)
+}
