@@ -29,8 +29,9 @@ pub fn small_policy() -> Policy {
   Policy.of(read_table(small_head + "18,idle,low").schema, nodes, :node(2)) else panic("it's valid")
 }
 
-// A small table of any shape, for generated tests. Its states are taken in order, and each run gives
-// the acceptable actions of the next few, one bit for each action. A state with no bits is left out.
+// A small table of any shape, for generated tests. Its states are taken in order, and each run
+// gives the acceptable actions of the next few, one bit for each action. A state with no bits is
+// left out.
 pub data Sketch { sizes: [SketchSize; 3], runs: List<Run> }
 pub data Run { length: Int where 1 <= it <= 9, actions: Int where 0 <= it <= 15 }
 pub type SketchSize = Int where 1 <= it <= 6

@@ -1,0 +1,29 @@
+fn cut_at(bound: u64) -> Cut { Cut { mask: 0xf, bound } }
+
+fn span(low: u64, high: u64) -> Block { Block { low, high, acceptable: 0 } }
+
+test "a vertex serves a block only if every part of the block gets an acceptable action" {
+  // It gives action 0 below 3, action 1 at 3 and action 2 above.
+  var graph = Graph(3)
+  lower = graph.add_branch(cut_at(3), 0, 1)
+  root = graph.add_branch(cut_at(4), lower, 2)
+  expect graph.serves(root, span(0, 2), [0]) and graph.serves(root, span(3, 9), [1, 2])
+  expect graph.serves(root, span(0, 9), [0, 1, 2])
+  expect not graph.serves(root, span(0, 9), each([0, 1], [0, 2], [1, 2]))
+}
+
+test "merging joins identical branches, and drops useless and unreached ones" {
+  var graph = Graph(2)
+  first = graph.add_branch(cut_at(3), 0, 1)
+  _ = graph.add_branch(cut_at(4), 1, 0)
+  twin = graph.add_branch(cut_at(3), 0, 1)
+  useless = graph.add_branch(cut_at(5), first, twin)
+  root = graph.add_branch(cut_at(6), useless, 0)
+
+  (merged, new_root) = graph.merged(root)
+  expect new_root == 3
+  expect merged.vertices[2..] == [
+    Vertex { cut: cut_at(3), below: 0, at_least: 1, height: 1 },
+    Vertex { cut: cut_at(6), below: 2, at_least: 0, height: 2 },
+  ]
+}
