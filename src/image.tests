@@ -1,4 +1,4 @@
-import ./samples { read_table, small_policy }
+import ./samples { Sketch, read_table, small_policy }
 
 fn with_checksum(contents: [u8]) -> List<u8> {
   concat([contents, crc.crc32(0, contents).le_bytes()])
@@ -21,6 +21,10 @@ test "the format, worked by hand" {
   expect encode(small_policy())
     == with_checksum(concat(["SAFE", [1, 2], temperature, equipment, actions, [0, 3, 5], nodes]))
   expect_round_trip(small_policy())
+}
+
+test "any policy survives a round trip" (sketch: Sketch, picks: List<[u8; 4]>) {
+  expect_round_trip(sketch.random_policy(picks))
 }
 
 test "the narrowest and the widest tests survive a round trip" {

@@ -1,7 +1,7 @@
 // Tables and policies for the tests of other modules.
 
 import ./action_table { ActionTable, Reader }
-import ./policy { Node, Policy }
+import ./policy { Node, Policy, Target }
 
 pub const small_head = """
   input temperature 17..20 step 0.5
@@ -78,4 +78,26 @@ pub fn Sketch.table_text(self) -> Text {
   }
 
   text
+}
+
+// Any graph at all for a sketch's schema, including ones that no search would make.
+pub fn Sketch.random_policy(self, picks: [[u8; 4]]) -> Policy {
+  schema = read_table(@table_text()).schema
+  var nodes = List<Node>(), targets: List<Target> = [:action(0), :action(1), :action(2), :action(3)]
+  for [input_pick, threshold_pick, below_pick, at_least_pick] in picks {
+    input = Int(input_pick) % 3
+    if @sizes[input] == 1 { continue }
+
+    // Small picks choose recent nodes, which makes long paths.
+    nodes.push(Node {
+      input,
+      threshold: Int(threshold_pick) % (@sizes[input] - 1) + 1,
+      below: targets[targets.size - 1 - Int(below_pick) % targets.size],
+      at_least: targets[targets.size - 1 - Int(at_least_pick) % targets.size],
+    })
+
+    targets.push(:node(nodes.size - 1))
+  }
+
+  Policy.of(schema, nodes, targets[targets.size - 1]) else panic("it's valid")
 }
