@@ -25,7 +25,10 @@ pub type ActionTable {
   pub readonly layout: Layout,
   pub readonly sets: List<ActionSet>,
   pub readonly rows: List<Row>,
-} where rows.size > 0
+}
+  where rows.size > 0
+    and layout.fields.size == schema.inputs.size
+    and every row in rows { row.acceptable < sets.size }
 
 pub data InvalidTable { line_number: Int?, problem: Problem }
 

@@ -45,7 +45,7 @@ pub fn Declarations.schema(self) -> Schema {
   actions = @actions else fail InvalidDeclaration.missing_actions
   name = @fallback else fail InvalidDeclaration.missing_fallback
   fallback = actions.find(name) else fail schema.InvalidSchema.unknown_fallback
-  Schema(@inputs, actions, fallback)
+  Schema(copy @inputs, copy actions, fallback)
 }
 
 fn read_scale(words: [Text]) -> Scale {

@@ -8,7 +8,10 @@ pub const max_state_bits = 62
 pub type State = u64
 
 // Where an input's level is kept in a state. The mask is 0 if the input has only one value.
-pub data Field { mask: u64, shift: Int where 0 <= it <= max_state_bits }
+pub data Field {
+  mask: u64 where it < 1 << max_state_bits,
+  shift: Int where 0 <= it <= max_state_bits,
+}
 
 // It has a field for each input, in the schema's order.
 pub type Layout { pub readonly fields: List<Field> }

@@ -6,7 +6,7 @@ must not panic
 
 import ./decimal { Number, Places, Units }
 
-pub type Level = Int where 0 <= it < 1 << 61
+pub type Level = Int where 0 <= it < 1 << 62
 
 // An action's position in the schema's list.
 pub type Action = Size
@@ -126,7 +126,7 @@ pub fn Input.level_count(self) -> Level {
 
 // Returns how many bits can hold each of the input's levels.
 pub fn Input.level_bits(self) -> Int {
-  claim 0 <= result <= 61
+  claim 0 <= result <= 62
 
   u64(max(@level_count() - 1, 0)).bit_width()
 }

@@ -1,0 +1,41 @@
+// Turns a table into an image. The search and the packer only propose one. It's then read back from
+// its bytes and tried on every row, so no mistake of theirs can give an unsafe image.
+
+import parallel
+import ./action_table { ActionTable, Row }
+import ./image
+import ./policy { Policy, answer }
+import ./search
+
+pub fn compile(source: ActionTable) -> List<u8> {
+  claim if succeeds { is_safe(image.decode(result), source) }
+
+  packed = image.encode(search.find_policy(source))
+  read_back = image.decode(packed) catch _ { panic("a new image can be read") }
+  if not passes_check(read_back, source) { panic("a new image agrees with its table") }
+  packed
+}
+
+// Whether the policy has the table's ranges and fallback, and gives each row an acceptable action.
+spec fn is_safe(policy: Policy, source: ActionTable) -> Bool {
+  policy.schema == source.schema and every row in source.rows {
+    any action in source.sets[row.acceptable] {
+      action == answer(policy.nodes, policy.root, source.layout.levels(row.state))
+    }
+  }
+}
+
+fn passes_check(policy: Policy, source: ActionTable) -> Bool {
+  claim result == is_safe(policy, source)
+
+  policy.schema == source.schema
+    and parallel.find_where(source.rows, row => not accepts(source, row, policy)) is none
+}
+
+fn accepts(source: ActionTable, row: Row, policy: Policy) -> Bool {
+  require row.acceptable < source.sets.size, policy.schema.inputs.size == source.layout.fields.size
+  claim never panics
+  claim terminates
+
+  source.sets[row.acceptable].has(policy.action(source.layout.levels(row.state)))
+}
