@@ -6,6 +6,8 @@ import system
 import ./action_table { ActionTable, InvalidTable }
 import ./compile
 import ./image { InvalidImage }
+import ./readings { InvalidReadings }
+import ./schema { NotANumber }
 import ./wording
 
 // The only thing that's ever saved is an image that has passed its check.
@@ -17,8 +19,8 @@ claim never uses files except [files.read, io.save]
 
 // Shrinks a thermostat's table of acceptable actions into a tiny decision graph.
 type Command =
-  // write the image for a table, or for - (standard input)
-  | build(table_file: cli.FileOrDash, Build)
+  | build(table_file: cli.FileOrDash, Build)        // write a table's image, and report on it
+  | explain(image: cli.File, readings: List<Text>)  // show the tests for readings such as hour=7
 
 data Build {
   out: cli.File,  // where to write the image
@@ -45,9 +47,16 @@ fn build(table_path: Path?, out: Path) {
   Console.print(report)
 }
 
+fn explain(image_path: Path, arguments: [Text]) {
+  policy = image.decode(io.read(image_path))
+  values = readings.from_arguments(policy.schema, arguments)
+  io.write_stdout(wording.explanation(policy, values, policy.decide(values)))
+}
+
 fn run(command: Command) {
   match command {
     :build(source, options) => build(source.path(), options.out.path())
+    :explain(file, arguments) => explain(file.path(), arguments)
   }
 }
 
@@ -61,6 +70,8 @@ fn main() -> u8 {
     return match failure {
       InvalidTable(e) => report_error(1, "{e}")
       InvalidImage(e) => report_error(1, "can't use the image: {e.message}")
+      InvalidReadings(e) => report_error(1, "{e}")
+      NotANumber(e) => report_error(1, "{e}")
       OutputIsInput(_) => report_error(2, "the image would overwrite the table")
       io.Error(e) => report_error(2, "{e}")
     }

@@ -68,3 +68,50 @@ test "two builds of one image act as if one ran after the other" with scenarios 
     check_concurrent("build table -o image", "build other -o image")
   })
 }
+
+test "explain shows each test, and how it came out" with scenarios {
+  explanation = """
+    high, after 3 tests
+      temperature < 19.0?  yes, it's 17.75
+      equipment is idle?   no, it's heating
+      temperature < 18.0?  yes, it's 17.75
+
+    """
+  with_tool(() => {
+    expect run_command("explain image equipment=heating temperature=17.75")
+      == CommandResult { stdout: explanation }
+    expect run_command("explain image temperature=19 equipment=idle").stdout
+      == "off, after 1 test\n  temperature < 19.0?  no, it's 19\n"
+  })
+}
+
+test "explain says which reading called for the fallback" with scenarios {
+  with_tool(() => {
+    expect run_command("explain image equipment=idle temperature={each("16.99", "20.01", "-40")}")
+      == CommandResult { stdout: "off, the fallback, since temperature isn't from 17.0 to 20.0\n" }
+    expect run_command("explain image equipment=broken temperature=17")
+      == CommandResult { stdout: "off, the fallback, since equipment isn't idle or heating\n" }
+  })
+}
+
+test "explain works on an image that needs no tests" with scenarios {
+  with_tool(() => {
+    expect run_command("build - -o image", input: small_head + "17,idle,low").exit_code == 0
+    expect run_command("explain image temperature=20 equipment=heating")
+      == CommandResult { stdout: "low, after 0 tests\n" }
+  })
+}
+
+test "explain needs an image, and one well-formed reading for each input" with scenarios {
+  with_tool(() => {
+    expect run_command("explain table") == refusal(1, "can't use the image: it isn't an image")
+    expect run_command("explain image temperature=17")
+      == refusal(1, "there's no reading for equipment")
+    expect run_command("explain image 17") == refusal(1, "expected NAME=VALUE, but got '17'")
+    expect run_command("explain image hour=7") == refusal(1, "the image has no input named 'hour'")
+    expect run_command("explain image equipment=idle equipment=idle")
+      == refusal(1, "there are two readings for equipment")
+    expect run_command("explain image temperature=warm equipment=idle")
+      == refusal(1, "temperature has to be a number, but is 'warm'")
+  })
+}

@@ -1,8 +1,10 @@
 // Puts what the commands find into words.
 
+import unicode
 import ./action_table { ActionTable }
-import ./policy { Policy }
+import ./policy { Decision, Policy, Step }
 import ./routes
+import ./schema { Input }
 
 pub fn build_report(source: ActionTable, policy: Policy, image_size: Size) -> Text {
   var state_count = 1
@@ -17,6 +19,47 @@ pub fn build_report(source: ActionTable, policy: Policy, image_size: Size) -> Te
     Image:           {counted(image_size, "byte")}
     Longest lookup:  {counted(longest.test_count, "test")}, as for {example}
     """
+}
+
+// Gives the action, and then a line for each test that led to it. `readings` are those it's for.
+pub fn explanation(policy: Policy, readings: [Str], decision: Decision) -> Text {
+  action = policy.schema.actions[decision.action]
+  match decision.reason {
+    :out_of_range(index) => {
+      input = policy.schema.inputs[index]
+      "{action}, the fallback, since {input.name} isn't {allowed_values(input)}\n"
+    }
+    :tests(steps) => {
+      lines = steps.map(step => step_cells(policy, readings, step))
+      "{action}, after {counted(steps.size, "test")}\n{unicode.format_table(lines, [])}"
+    }
+  }
+}
+
+fn step_cells(policy: Policy, readings: [Str], step: Step) -> List<Text> {
+  node = policy.nodes[step.node]
+  input = policy.schema.inputs[node.input]
+  question = match input.scale {
+    :numbers(_) => "{input.name} < {input.value_text(node.threshold)}?"
+    :labels(labels) => "{input.name} is {alternatives(labels[..node.threshold])}?"
+  }
+
+  ["", question, "{if step.is_below { "yes" } else { "no" }}, it's {readings[node.input]}"]
+}
+
+fn allowed_values(input: Input) -> Text {
+  match input.scale {
+    :numbers(_) => "from {input.value_text(0)} to {input.value_text(input.level_count() - 1)}"
+    :labels(labels) => alternatives(labels)
+  }
+}
+
+// Writes "a", "a or b" or "a, b or c".
+fn alternatives(names: [Text]) -> Text {
+  require names.size > 0
+
+  last = names.size - 1
+  if last == 0 { names[0] } else { "{names[..last].join(", ")} or {names[last]}" }
 }
 
 fn counted(count: Int, noun: Str) -> Text {
