@@ -6,7 +6,7 @@ import system
 import ./action_table { ActionTable, InvalidTable }
 import ./compile
 import ./image { InvalidImage }
-import ./readings { InvalidReadings }
+import ./readings { Columns, InvalidReadings }
 import ./schema { NotANumber }
 import ./wording
 
@@ -19,8 +19,9 @@ claim never uses files except [files.read, io.save]
 
 // Shrinks a thermostat's table of acceptable actions into a tiny decision graph.
 type Command =
-  | build(table_file: cli.FileOrDash, Build)        // write a table's image, and report on it
+  | build(table_file: cli.FileOrDash, Build)  // write a table's image, and report on it
   | explain(image: cli.File, readings: List<Text>)  // show the tests for readings such as hour=7
+  | lookup(image: cli.File)  // print the action for each line of CSV on standard input
 
 data Build {
   out: cli.File,  // where to write the image
@@ -30,6 +31,7 @@ Command is cli.Cli
 Build is cli.Cli { out as "-o --out IMAGE" }
 
 type OutputIsInput {}
+type InvalidLine { line_number: Int, problem: Text }
 
 fn read_table(path: Path?) -> ActionTable {
   var reader = action_table.Reader()
@@ -53,10 +55,28 @@ fn explain(image_path: Path, arguments: [Text]) {
   io.write_stdout(wording.explanation(policy, values, policy.decide(values)))
 }
 
+fn look_up_lines(image_path: Path) {
+  policy = image.decode(io.read(image_path))
+  var header: Columns? = none, line_number = 0
+  io.each_stdin_line(line => {
+    line_number += 1
+    {
+      if header is some(columns) {
+        Console.print(policy.schema.actions[policy.decide(columns.readings(line)).action])
+      } else {
+        header = Columns(policy.schema, line)
+      }
+    } catch e {
+      fail InvalidLine { line_number, problem: "{e}" }
+    }
+  })
+}
+
 fn run(command: Command) {
   match command {
     :build(source, options) => build(source.path(), options.out.path())
     :explain(file, arguments) => explain(file.path(), arguments)
+    :lookup(file) => look_up_lines(file.path())
   }
 }
 
@@ -72,6 +92,7 @@ fn main() -> u8 {
       InvalidImage(e) => report_error(1, "can't use the image: {e.message}")
       InvalidReadings(e) => report_error(1, "{e}")
       NotANumber(e) => report_error(1, "{e}")
+      InvalidLine(e) => report_error(1, "line {e.line_number}: {e.problem}")
       OutputIsInput(_) => report_error(2, "the image would overwrite the table")
       io.Error(e) => report_error(2, "{e}")
     }

@@ -3,7 +3,7 @@ import server/scenarios {
   CommandResult, check_all_or_nothing, check_concurrent, read_file, read_file_bytes, run_command,
   write_file,
 }
-import ./samples { small_head, small_policy }
+import ./samples { Sketch, sketch_actions, small_head, small_policy }
 
 const rows = "17,idle,high\n17.5,idle,low high\n18,idle,off low\n18.5,idle,off\n"
 
@@ -113,5 +113,43 @@ test "explain needs an image, and one well-formed reading for each input" with s
       == refusal(1, "there are two readings for equipment")
     expect run_command("explain image temperature=warm equipment=idle")
       == refusal(1, "temperature has to be a number, but is 'warm'")
+  })
+}
+
+test "lookup prints an action for each line of readings" with scenarios {
+  log = "equipment, temperature\r\nheating,17.2\nidle, 17.2\nheating,16\nidle,19"
+  with_tool(() => {
+    expect run_command("lookup image", input: log)
+      == CommandResult { stdout: "high\nlow\noff\noff\n" }
+  })
+}
+
+test "lookup stops at a line that it can't read" with scenarios {
+  start = "temperature,equipment\n17,idle\n"
+  with_tool(() => {
+    expect run_command("lookup image", input: "temperature\n17")
+      == refusal(1, "line 1: there's no reading for equipment")
+    expect run_command("lookup image", input: start + each("17", "\n", "17,idle,low"))
+      == CommandResult { ..refusal(1, "line 3: expected 2 cells"), stdout: "low\n" }
+    expect run_command("lookup image", input: start + ",idle").stderr
+      == "safetable: line 3: temperature has to be a number, but is ''\n"
+    expect run_command("lookup image", input: [0xff]) == refusal(1, "line 1: the line isn't UTF-8")
+  })
+}
+
+test "any table builds, with its actions inside its ranges and its fallback outside" (
+  sketch: Sketch,
+) with scenarios {
+  listed = sketch.states().filter(state => state.actions != 0)
+  outside = ["-1.01,7,mode0", "-1,{sketch.sizes[1] + 6}.01,mode0", "-1,7,mode{sketch.sizes[2]}"]
+  lines = ["trend,hour,mode"] + listed.map(state => state.readings().join(",")) + outside
+  with_tool(() => {
+    expect run_command("build - -o image", input: sketch.table_text()).exit_code == 0
+    result = run_command("lookup image", input: lines.join("\n"))
+    answers = result.stdout.lines()
+    expect answers[listed.size..] == ["low", "low", "low"]
+    for i, state in listed {
+      expect sketch_actions.find(answers[i]) is some(action) and state.accepts(action)
+    }
   })
 }
