@@ -7,6 +7,7 @@ import ./action_table { ActionTable, InvalidTable }
 import ./compile
 import ./image { InvalidImage }
 import ./readings { Columns, InvalidReadings }
+import ./routes
 import ./schema { NotANumber }
 import ./wording
 
@@ -21,6 +22,7 @@ claim never uses files except [files.read, io.save]
 type Command =
   | build(table_file: cli.FileOrDash, Build)  // write a table's image, and report on it
   | explain(image: cli.File, readings: List<Text>)  // show the tests for readings such as hour=7
+  | rules(image: cli.File, action: Text)  // list the conditions that lead to an action
   | lookup(image: cli.File)  // print the action for each line of CSV on standard input
 
 data Build {
@@ -31,6 +33,7 @@ Command is cli.Cli
 Build is cli.Cli { out as "-o --out IMAGE" }
 
 type OutputIsInput {}
+type UnknownAction { name: Text }
 type InvalidLine { line_number: Int, problem: Text }
 
 fn read_table(path: Path?) -> ActionTable {
@@ -55,6 +58,13 @@ fn explain(image_path: Path, arguments: [Text]) {
   io.write_stdout(wording.explanation(policy, values, policy.decide(values)))
 }
 
+fn list_rules(image_path: Path, name: Str) {
+  policy = image.decode(io.read(image_path))
+  action = policy.schema.actions.find(name) else fail UnknownAction { name }
+  routes.each_route_to(policy, action, spans => Console.print(wording.rule(policy.schema, spans)))
+  if action == policy.schema.fallback { Console.print("any reading outside its range") }
+}
+
 fn look_up_lines(image_path: Path) {
   policy = image.decode(io.read(image_path))
   var header: Columns? = none, line_number = 0
@@ -76,6 +86,7 @@ fn run(command: Command) {
   match command {
     :build(source, options) => build(source.path(), options.out.path())
     :explain(file, arguments) => explain(file.path(), arguments)
+    :rules(file, action) => list_rules(file.path(), action)
     :lookup(file) => look_up_lines(file.path())
   }
 }
@@ -93,6 +104,7 @@ fn main() -> u8 {
       InvalidReadings(e) => report_error(1, "{e}")
       NotANumber(e) => report_error(1, "{e}")
       InvalidLine(e) => report_error(1, "line {e.line_number}: {e.problem}")
+      UnknownAction(e) => report_error(1, "the image has no action named '{e.name}'")
       OutputIsInput(_) => report_error(2, "the image would overwrite the table")
       io.Error(e) => report_error(2, "{e}")
     }

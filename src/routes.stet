@@ -2,7 +2,7 @@
 // have paths that no lookup takes, such as one that needs both `hour < 6` and `hour >= 9`.
 
 import ./policy { Policy, Target }
-import ./schema { Level }
+import ./schema { Action, Level }
 
 // The levels from `first` up to, but not including, `end`.
 pub data Span { first: Level, end: Level } where first < end
@@ -36,6 +36,18 @@ pub fn longest_lookup(policy: Policy) -> Longest {
   }
 
   longest
+}
+
+// Calls `visit` for each route that ends in the action, with the levels of each input that take it.
+// Every state that gets the action is in exactly one of them.
+pub fn each_route_to<E>(policy: Policy, action: Action, visit: fn([Span]) fails E) {
+  var pending: List<Route> = [start(policy)]
+  while pending.pop() is some(route) {
+    match route.at {
+      :node(index) => pending.append(branches(policy, route, index))
+      :action(found) => if found == action { visit(route.spans) }
+    }
+  }
 }
 
 fn height(heights: [Int], target: Target) -> Int {

@@ -27,3 +27,19 @@ test "a path that no lookup can take doesn't count" {
   policy = Policy.of(small_policy().schema, nodes, :node(2)) else panic("it's valid")
   expect longest_lookup(policy) == Longest { test_count: 2, example: [0, 0] }
 }
+
+test "a state is in one route to its action, and none to another" (
+  sketch: Sketch,
+  picks: List<[u8; 4]>,
+) {
+  policy = sketch.random_policy(picks)
+  for action in 0..4 {
+    var found = List<List<Span>>()
+    each_route_to(policy, action, spans => found.push(copy spans))
+    for state in sketch.states() {
+      holding =
+        found.count(spans => every i, span in spans { span.first <= state.levels[i] < span.end })
+      expect holding == Int(policy.action(state.levels.map(level => Level(level))) == action)
+    }
+  }
+}

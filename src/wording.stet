@@ -3,8 +3,8 @@
 import unicode
 import ./action_table { ActionTable }
 import ./policy { Decision, Policy, Step }
-import ./routes
-import ./schema { Input }
+import ./routes { Span }
+import ./schema { Input, Schema }
 
 pub fn build_report(source: ActionTable, policy: Policy, image_size: Size) -> Text {
   var state_count = 1
@@ -52,6 +52,31 @@ fn allowed_values(input: Input) -> Text {
     :numbers(_) => "from {input.value_text(0)} to {input.value_text(input.level_count() - 1)}"
     :labels(labels) => alternatives(labels)
   }
+}
+
+// Writes the conditions that a route's tests come to, as in
+// `18.0 <= temperature < 19.0 and fan is on`.
+pub fn rule(schema: Schema, spans: [Span]) -> Text {
+  var conditions = List<Text>()
+  for i, input in schema.inputs {
+    if condition(input, spans[i]) is some(text) { conditions.push(text) }
+  }
+
+  if conditions.is_empty() { "any readings within the ranges" } else { conditions.join(" and ") }
+}
+
+// Returns none if the span is the input's whole range.
+fn condition(input: Input, span: Span) -> Text? {
+  has_start = span.first > 0
+  has_end = span.end < input.level_count()
+  if not has_start and not has_end { return none }
+  if input.scale is :labels(labels) {
+    return "{input.name} is {alternatives(labels[span.first..span.end])}"
+  }
+
+  if not has_end { return "{input.name} >= {input.value_text(span.first)}" }
+  upper = "{input.name} < {input.value_text(span.end)}"
+  if has_start { "{input.value_text(span.first)} <= {upper}" } else { upper }
 }
 
 // Writes "a", "a or b" or "a, b or c".
