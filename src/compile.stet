@@ -5,12 +5,12 @@ import parallel
 import ./action_table { ActionTable, Row }
 import ./image
 import ./policy { Policy, answer }
-import ./search
+import ./search { Effort }
 
-pub fn compile(source: ActionTable) -> List<u8> {
+pub fn compile(source: ActionTable, effort: Effort) -> List<u8> {
   claim if succeeds { is_safe(image.decode(result), source) }
 
-  packed = image.encode(search.find_policy(source))
+  packed = image.encode(search.find_policy(source, effort))
   read_back = image.decode(packed) catch _ { panic("a new image can be read") }
   if not passes_check(read_back, source) { panic("a new image agrees with its table") }
   packed

@@ -14,7 +14,7 @@ test "the check fails a policy with another fallback or range" {
 }
 
 test "an image gives acceptable actions for a table's own readings" (sketch: Sketch) {
-  policy = image.decode(compile(read_table(sketch.table_text())))
+  policy = image.decode(compile(read_table(sketch.table_text()), 1))
   for state in sketch.states().filter(state => state.actions != 0) {
     readings = state.readings()
     expect state.accepts(policy.decide(readings.map(reading => reading[..])).action)

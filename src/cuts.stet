@@ -4,7 +4,8 @@ import ./action_table { ActionSet, ActionTable, SetId }
 import ./blocks { Block, Cut }
 import ./layout { Field }
 
-pub data Choice { cut: Cut, cost: F64 }
+// `gain` is how much of the blocks' disorder the cut removes.
+pub data Choice { input: Int, cut: Cut, gain: F64 }
 
 // Where a block starts or ends along a field. `change` is the number of states that it adds to each
 // level from here on, which is negative at its end.
@@ -46,9 +47,35 @@ pub fn best_for_each_input(source: ActionTable, blocks: [Block]) -> List<Choice>
   var whole = Tally(source.schema.actions.size)
   for i, block in blocks { whole.add(source.sets[block.acceptable], sizes[i]) }
 
-  source.layout.fields.filter_map(field => {
-    best_along(source, field, edges_along(field, blocks, sizes), whole)
-  })
+  var choices = List<Choice>()
+  for input, field in source.layout.fields {
+    (cut, cost) = best_along(source, field, edges_along(field, blocks, sizes), whole) else continue
+    choices.push(Choice { input, cut, gain: whole.disorder() - cost })
+  }
+
+  choices
+}
+
+// Returns a cut through the middle of the input on which the blocks' starts are most spread out.
+// Whatever their actions, a run of such cuts soon gets down to single blocks.
+pub fn halving(fields: [Field], blocks: [Block]) -> Cut {
+  require blocks.size > 1
+
+  var widest = 0, cut: Cut? = none
+  for field in fields {
+    var first = field.level(blocks[0].low), last = first
+    for block in blocks {
+      first = min(first, field.level(block.low))
+      last = max(last, field.level(block.low))
+    }
+
+    if last - first > widest {
+      widest = last - first
+      cut = Cut { mask: field.mask, bound: field.place(last - widest / 2) }
+    }
+  }
+
+  cut else panic("no two blocks start at the same state")
 }
 
 fn state_count(fields: [Field], block: Block) -> Int {
@@ -74,12 +101,13 @@ fn edges_along(field: Field, blocks: [Block], sizes: [Int]) -> List<Edge> {
   edges
 }
 
-// Sweeps along the field, and tries a cut wherever a block starts or ends.
-fn best_along(source: ActionTable, field: Field, edges: [Edge], whole: Tally) -> Choice? {
+// Sweeps along the field, and tries a cut wherever a block starts or ends. Returns the best,
+// and the disorder that it leaves.
+fn best_along(source: ActionTable, field: Field, edges: [Edge], whole: Tally) -> (Cut, F64)? {
   var below = Tally(whole.accepting.size)
   var above = copy whole
   var per_level = Tally(whole.accepting.size)
-  var best: Choice? = none, level = edges[0].level
+  var best: (Cut, F64)? = none, level = edges[0].level
   for edge in edges {
     if edge.level > level {
       below.add_times(per_level, edge.level - level)
@@ -88,8 +116,8 @@ fn best_along(source: ActionTable, field: Field, edges: [Edge], whole: Tally) ->
       if above.states == 0 { break }
 
       cost = below.disorder() + above.disorder()
-      if cost < (best?.cost else F64.infinity()) {
-        best = Choice { cut: Cut { mask: field.mask, bound: field.place(level) }, cost }
+      if cost < (best?.1 else F64.infinity()) {
+        best = (Cut { mask: field.mask, bound: field.place(level) }, cost)
       }
     }
 

@@ -20,10 +20,33 @@ test "merging joins identical branches, and drops useless and unreached ones" {
   useless = graph.add_branch(cut_at(5), first, twin)
   root = graph.add_branch(cut_at(6), useless, 0)
 
-  (merged, new_root) = graph.merged(root)
-  expect new_root == 3
-  expect merged.vertices[2..] == [
+  merged = graph.merged(root)
+  expect merged.root == 3 and merged.cost() == (2, 2)
+  expect merged.graph.vertices[2..] == [
     Vertex { cut: cut_at(3), below: 0, at_least: 1, height: 1 },
     Vertex { cut: cut_at(6), below: 2, at_least: 0, height: 2 },
   ]
+}
+
+test "merging swaps in the replacements" {
+  var graph = Graph(2)
+  first = graph.add_branch(cut_at(3), 0, 1)
+  second = graph.add_branch(cut_at(4), 0, 1)
+  root = graph.add_branch(cut_at(6), first, second)
+  merged = graph.merged(root, Map.of_pairs([(second, first)]))
+  expect merged.graph.vertices[2..] == [graph.vertices[first]]
+}
+
+test "a shared branch counts once, and stays live until its last user is released" {
+  var graph = Graph(2)
+  common = graph.add_branch(cut_at(3), 0, 1)
+  left = graph.add_branch(cut_at(4), common, 0)
+  right = graph.add_branch(cut_at(5), common, 0)
+  graph.hold(left)
+  graph.hold(right)
+  expect graph.live_count == 3
+  graph.release(left)
+  expect graph.live_count == 2 and graph.is_live(common) and not graph.is_live(left)
+  graph.release(right)
+  expect graph.live_count == 0
 }

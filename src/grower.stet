@@ -2,54 +2,132 @@
 // already there and suits the blocks. That's how a choice of actions turns into sharing.
 
 import ./action_table { ActionTable }
-import ./blocks { Block }
+import ./blocks { Block, Cut }
 import ./cuts
-import ./graph { Graph, Id }
+import ./graph { Draft, Graph, Id }
 
 // Trying every branch for every new one would be quadratic, so a table with little structure only
 // tries the latest ones. This is about how many tries a whole tree may take.
 const reuse_tries = 1 << 27
 
-pub type Grower { source: read ActionTable, pub readonly graph: Graph, window: Int }
+// The best cut may take just a few states off one end, time after time. Below this depth the blocks
+// are halved instead, which keeps both the build and the lookups short.
+const max_greedy_depth = 24
+
+// Rounding can make a useless cut's gain a little negative, and its logarithm is needed.
+const least_gain = 1e-9
+
+// `work` counts steps of about ten nanoseconds. A search is limited by it and not by the clock, so
+// that the same table always gives the same image.
+pub type Grower { source: read ActionTable, window: Int, pub readonly work: Int = 0 }
+
+// An input's bias is added to the logarithm of its cuts' gains, so a high one gets it tested early.
+pub type Biases = List<F64>
+
+// It may reuse vertices before `old_end`, and its own, which start at `first_new`. It gives up once
+// the graph is sure to have more than `max_live` live branches.
+data Attempt { biases: [F64], old_end: Id, first_new: Id, max_live: Int }
 
 pub fn Grower.new(source: ActionTable, block_count: Size) -> Grower {
-  Grower { source, graph: Graph(source.schema.actions.size), window: reuse_tries / block_count }
+  Grower { source, window: reuse_tries / block_count }
 }
 
-// Returns a vertex that gives each state in the blocks an acceptable action.
-pub fn Grower.grow(edit self, blocks: [Block]) -> Id {
-  if @find_reusable(blocks) is some(id) { return id }
+// Grows a graph from nothing. Returns none if it gave up because of `max_live`.
+pub fn Grower.draft(edit self, blocks: [Block], biases: Biases, max_live: Int) -> Draft? {
+  var graph = Graph(@source.schema.actions.size)
+  attempt = Attempt { biases, old_end: graph.size(), first_new: graph.size(), max_live }
+  root = try @grow(edit graph, blocks, attempt)
+  graph.merged(root)
+}
+
+// Tries to find another way to serve the blocks that reach a live branch. If that leaves the graph
+// no larger, it's returned, and is held in place of the branch. Only earlier vertices are reused,
+// so the caller can swap it in without making a circle.
+pub fn Grower.regrow(edit self, edit graph: Graph, id: Id, blocks: [Block], biases: Biases) -> Id? {
+  attempt = Attempt { biases, old_end: id, first_new: graph.size(), max_live: graph.live_count }
+  while graph.is_live(id) { graph.release(id) }
+
+  if @grow(edit graph, blocks, attempt) is some(found) {
+    // A tie is accepted too, since the new shape may let a later attempt share more.
+    new_cost = (graph.live_count, graph.vertices[found].height)
+    if new_cost <= (attempt.max_live, graph.vertices[id].height) { return found }
+    graph.release(found)
+  }
+
+  graph.truncate(attempt.first_new)
+  graph.hold(id)
+  none
+}
+
+// Returns a vertex that gives each state in the blocks an acceptable action, and holds it.
+fn Grower.grow(
+  edit self,
+  edit graph: Graph,
+  blocks: [Block],
+  attempt: Attempt,
+  depth: Int = 0,
+) -> Id? {
+  if @find_reusable(graph, blocks, attempt) is some(id) {
+    graph.hold(id)
+    return id
+  }
+
+  // This call will add a branch, and so will each of its callers.
+  if graph.live_count + depth + 1 > attempt.max_live { return none }
+
+  cut = @choose_cut(blocks, attempt.biases, depth)
+  (below, at_least) = cut.split(blocks)
+  below_id = try @grow(edit graph, below, attempt, depth + 1)
+  at_least_id = @grow(edit graph, at_least, attempt, depth + 1) else {
+    graph.release(below_id)
+    return none
+  }
+
+  id = graph.add_branch(cut, below_id, at_least_id)
+  graph.hold(id)
+  graph.release(below_id)
+  graph.release(at_least_id)
+  id
+}
+
+fn Grower.choose_cut(edit self, blocks: [Block], biases: [F64], depth: Int) -> Cut {
+  @work += (3 * blocks.size + 2 * @source.schema.actions.size) * biases.size
+  if depth >= max_greedy_depth { return cuts.halving(@source.layout.fields, blocks) }
 
   choices = cuts.best_for_each_input(@source, blocks)
-  cut = choices.min_by(choice => choice.cost)?.cut else panic("two states can be cut apart")
-  (below, at_least) = cut.split(blocks)
-  below_id = @grow(below)
-  at_least_id = @grow(at_least)
-  @graph.add_branch(cut, below_id, at_least_id)
+  best = choices.max_by(choice => max(choice.gain, least_gain).ln() + biases[choice.input])
+  best?.cut else panic("two states can be cut apart")
 }
 
-fn Grower.find_reusable(self, blocks: [Block]) -> Id? {
+// A leaf or a live branch is free. One that isn't live is a last resort, as it has to be paid for.
+fn Grower.find_reusable(edit self, graph: Graph, blocks: [Block], attempt: Attempt) -> Id? {
   var hardest = 0
   for action in @source.sets[blocks[0].acceptable] {
-    if @serves_all(Id(action), blocks, edit hardest) { return Id(action) }
+    if @serves_all(graph, Id(action), blocks, edit hardest) { return Id(action) }
   }
 
-  first = max(Int(@graph.action_count), @graph.vertices.size - @window - blocks.size)
-  for id in Id(first)..@graph.size() {
-    if @serves_all(id, blocks, edit hardest) { return id }
+  var last_resort: Id? = none
+  for (start, end) in [(graph.action_count, attempt.old_end), (attempt.first_new, graph.size())] {
+    for id in Id(max(Int(start), Int(end) - @window - blocks.size))..end {
+      if not graph.is_live(id) and last_resort is not none { continue }
+      if not @serves_all(graph, id, blocks, edit hardest) { continue }
+      if graph.is_live(id) { return id }
+      last_resort = id
+    }
   }
 
-  none
+  last_resort
 }
 
 // `hardest` is the block that ruled out the last candidate. It's tried first, since it often rules
 // out the next one too.
-fn Grower.serves_all(self, id: Id, blocks: [Block], edit hardest: Int) -> Bool {
-  if not @serves(id, blocks[hardest]) { return false }
-  hardest = blocks.find_where(block => not @serves(id, block)) else return true
+fn Grower.serves_all(edit self, graph: Graph, id: Id, blocks: [Block], edit hardest: Int) -> Bool {
+  if not @serves(graph, id, blocks[hardest]) { return false }
+  hardest = blocks.find_where(block => not @serves(graph, id, block)) else return true
   false
 }
 
-fn Grower.serves(self, id: Id, block: Block) -> Bool {
-  @graph.serves(id, block, @source.sets[block.acceptable])
+fn Grower.serves(edit self, graph: Graph, id: Id, block: Block) -> Bool {
+  @work += 1
+  graph.serves(id, block, @source.sets[block.acceptable])
 }

@@ -10,9 +10,33 @@ test "a choice of actions is used to share a branch" {
   all = blocks.of_table(source)
   (idle, heating) = Cut { mask: field.mask, bound: field.place(1) }.split(all)
 
-  var alone = Grower(source, all.size), together = Grower(source, all.size)
-  heating_id = alone.grow(heating)
-  expect alone.graph.vertices[heating_id].cut.bound == 1
-  idle_id = together.grow(idle)
-  expect together.graph.vertices[idle_id].cut.bound == 2 and together.grow(heating) == idle_id
+  var grower = Grower(source, all.size), alone = Graph(3), together = Graph(3)
+  attempt = Attempt { biases: [0.0, 0.0], old_end: 3, first_new: 3, max_live: 9 }
+  heating_id = grower.grow(edit alone, heating, attempt) else panic("there's room")
+  expect alone.vertices[heating_id].cut.bound == 1
+  idle_id = grower.grow(edit together, idle, attempt) else panic("there's room")
+  expect together.vertices[idle_id].cut.bound == 2
+  expect grower.grow(edit together, heating, attempt) == idle_id
+}
+
+test "a branch is replaced only by one that's no worse" {
+  source = read_table(small_head + "17,idle,high\n17.5,idle,low high\n18,idle,off low\n19,idle,off")
+  all = blocks.of_table(source)
+  var grower = Grower(source, all.size), graph = Graph(3)
+
+  // It gives high, low, low and off, where high, high, off and off would do.
+  upper = graph.add_branch(Cut { mask: 7, bound: 3 }, 1, 0)
+  root = graph.add_branch(Cut { mask: 7, bound: 1 }, 2, upper)
+  graph.hold(root)
+  better = grower.regrow(edit graph, root, all, [0.0, 0.0]) else panic("one test will do")
+  expect graph.live_count == 1 and graph.is_live(better) and not graph.is_live(root)
+
+  // A bias toward a useless input gives a larger tree, so the graph stays as it was.
+  wider = read_table(
+    small_head + "17,idle,high\n18,idle,off\n17.5,heating,high\n19,heating,off\n20,heating,off"
+  )
+  var other = Grower(wider, 5)
+  size = graph.size()
+  expect other.regrow(edit graph, better, blocks.of_table(wider), [0.0, 99.0]) is none
+  expect graph.live_count == 1 and graph.is_live(better) and graph.size() == size
 }

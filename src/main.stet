@@ -9,11 +9,12 @@ import ./image { InvalidImage }
 import ./readings { Columns, InvalidReadings }
 import ./routes
 import ./schema { NotANumber }
+import ./search { Effort }
 import ./wording
 
 // The only thing that's ever saved is an image that has passed its check.
 claim before io.save(_, saved, _) {
-  any compile.compile(_) returned packed { packed == saved }
+  any compile.compile(_, _) returned packed { packed == saved }
 }
 
 claim never uses files except [files.read, io.save]
@@ -26,7 +27,8 @@ type Command =
   | lookup(image: cli.File)  // print the action for each line of CSV on standard input
 
 data Build {
-  out: cli.File,  // where to write the image
+  out: cli.File,       // where to write the image
+  effort: Effort = 1,  // how long to search for a smaller image, in units of a few seconds
 }
 
 Command is cli.Cli
@@ -42,11 +44,11 @@ fn read_table(path: Path?) -> ActionTable {
   reader.finish()
 }
 
-fn build(table_path: Path?, out: Path) {
+fn build(table_path: Path?, out: Path, effort: Effort) {
   if table_path is some(path) and io.is_same_file(path, out) { fail OutputIsInput {} }
 
   source = read_table(table_path)
-  packed = compile.compile(source)
+  packed = compile.compile(source, effort)
   report = wording.build_report(source, image.decode(packed), packed.size)
   io.save(out, packed)
   Console.print(report)
@@ -84,7 +86,7 @@ fn look_up_lines(image_path: Path) {
 
 fn run(command: Command) {
   match command {
-    :build(source, options) => build(source.path(), options.out.path())
+    :build(source, options) => build(source.path(), options.out.path(), options.effort)
     :explain(file, arguments) => explain(file.path(), arguments)
     :rules(file, action) => list_rules(file.path(), action)
     :lookup(file) => look_up_lines(file.path())

@@ -1,14 +1,127 @@
 // Searches for a small decision graph that gives every listed state an acceptable action.
+//
+// The order in which the inputs are tested decides how much can be shared, and no rule predicts it.
+// So a search first grows whole graphs with different biases among the inputs. Then it goes over
+// the best one again and again, regrowing each branch from what the rest of the graph has to offer.
 
+import parallel
+import random { Rng }
 import ./action_table { ActionTable }
-import ./blocks
-import ./grower { Grower }
+import ./blocks { Block }
+import ./graph { Draft, Graph, Id }
+import ./grower { Biases, Grower }
 import ./policy { Policy }
 
-pub fn find_policy(source: ActionTable) -> Policy {
+// With 0, each search keeps the first graph that it grows.
+pub type Effort = u16
+
+// This isn't the number of cores, since the image mustn't depend on the machine.
+const search_count = 4
+
+// For each unit of effort, a search gets this much work. Each of its two stages also ends after so
+// many rounds in a row that saved nothing, which is what stops it on a small table.
+const work_per_effort = 400_000_000
+const patience_per_effort = 20
+
+// The largest standard deviation of a change to a bias. It's enough to put the inputs in any order.
+const max_spread = 6.0
+
+pub fn find_policy(source: ActionTable, effort: Effort) -> Policy {
   all = blocks.of_table(source)
-  var grower = Grower(source, all.size)
-  root = grower.grow(all)
-  (merged, merged_root) = grower.graph.merged(root)
-  merged.to_policy(merged_root, source)
+  drafts = parallel.filled_by(search_count, number => Search(source, all, effort, number).run())
+  best = drafts.min_by(draft => draft.cost()) else panic("there's more than one search")
+  best.to_policy(source)
+}
+
+type Search {
+  blocks: [Block],
+  grower: Grower,
+  rng: Rng,
+  biases: Biases,  // These gave the best whole graph so far.
+  work_limit: Int,
+  patience: Int,
+}
+
+// Search 0 starts with no bias. Each later one leans further toward testing coarse inputs first.
+fn Search.new(source: ActionTable, blocks: [Block], effort: Effort, number: Int) -> Search {
+  Search {
+    blocks,
+    grower: Grower(source, blocks.size),
+    rng: random.new(number),
+    biases: source.schema.inputs.map(input => -F64(number) * F64(input.level_count()).ln()),
+    work_limit: Int(effort) * work_per_effort,
+    patience: Int(effort) * patience_per_effort,
+  }
+}
+
+fn Search.run(take self) -> Draft {
+  var search = self
+  var draft = search.best_whole_graph(), idle_rounds = 0
+  while idle_rounds < search.patience and search.grower.work < search.work_limit {
+    size = draft.graph.live_count
+    draft = search.regrow_each_branch(draft)
+    idle_rounds = if draft.graph.live_count < size { 0 } else { idle_rounds + 1 }
+  }
+
+  draft
+}
+
+fn Search.best_whole_graph(edit self) -> Draft {
+  var best = @grower.draft(@blocks, @biases, Int.max_value()) else panic("it has no limit")
+  var idle_rounds = 0
+  while idle_rounds < @patience and @grower.work < @work_limit / 3 {
+    idle_rounds += 1
+    biases = @random_biases()
+    draft = @grower.draft(@blocks, biases, best.graph.live_count - 1) else continue
+    if draft.graph.live_count < best.graph.live_count {
+      (best, @biases, idle_rounds) = (draft, biases, 0)
+    }
+  }
+
+  best
+}
+
+// Half are variations on the best so far, and half start afresh.
+fn Search.random_biases(edit self) -> Biases {
+  share = if @rng.chance(0.5) { 1.0 } else { 0.0 }
+  spread = @rng.float() * max_spread
+  var biases = copy @biases
+  for edit bias in biases { bias = bias * share + @rng.normal() * spread }
+  biases
+}
+
+// It goes from the root down, so by a branch's turn, every block that will reach it has been found.
+fn Search.regrow_each_branch(edit self, take draft: Draft) -> Draft {
+  var graph = take draft.graph, replaced = Map<Id, Id>()
+  var arrivals = List.filled(graph.size(), List<Block>())
+  arrivals[draft.root] = copy @blocks
+  for id in reverse graph.action_count..draft.root + 1 {
+    if @grower.work >= @work_limit { break }
+    reaching = replace(edit arrivals[id], [])
+    if reaching.is_empty() { continue }
+
+    other = @grower.regrow(edit graph, id, reaching, @random_biases())
+    if other is some(found) { replaced[id] = found }
+    pass_down(graph, other else id, id, reaching, edit arrivals)
+  }
+
+  graph.merged(draft.root, replaced)
+}
+
+// Sends blocks from `at` to the branches before `turn`, which are those whose turn is still to
+// come.
+fn pass_down(
+  graph: Graph,
+  at: Id,
+  turn: Id,
+  take blocks: List<Block>,
+  edit arrivals: [List<Block>],
+) {
+  if at < graph.action_count or blocks.is_empty() { return }
+  if at < turn { return arrivals[at].append(blocks) }
+
+  vertex = graph.vertices[at]
+  (below, at_least) = vertex.cut.split(blocks)
+  pass_down(graph, vertex.below, turn, below, edit arrivals)
+  pass_down(graph, vertex.at_least, turn, at_least, edit arrivals)
 }

@@ -1,19 +1,60 @@
+import ./routes
 import ./samples { Sketch, read_table, small_head }
 import ./schema { Level }
 
 test "every listed state gets an acceptable action" (sketch: Sketch) {
-  policy = find_policy(read_table(sketch.table_text()))
+  policy = find_policy(read_table(sketch.table_text()), 1)
   for state in sketch.states().filter(state => state.actions != 0) {
     expect state.accepts(policy.action(state.levels.map(level => Level(level))))
   }
 }
 
 test "an action that suits every state needs no test" {
-  policy = find_policy(read_table(small_head + "17,idle,off high\n20,heating,low high"))
+  policy = find_policy(read_table(small_head + "17,idle,off high\n20,heating,low high"), 1)
   expect policy.nodes.is_empty() and policy.root == :action(2)
 }
 
 test "a choice of actions is used to save a test" {
   rows = "17,idle,high\n17.5,idle,low high\n18,idle,off low\n18.5,idle,off"
-  expect find_policy(read_table(small_head + rows)).nodes.size == 1
+  expect find_policy(read_table(small_head + rows), 1).nodes.size == 1
+}
+
+test "the search finds the sharing that a greedy tree misses" {
+  // Modes a and b can use one test of temperature, but only if the mode is tested first.
+  text = """
+    input temperature 0..3
+    input mode a stop b
+    actions off low high
+    fallback off
+    temperature,mode,actions
+    0,a,high
+    1,a,high
+    2,a,low
+    3,a,low
+    0,stop,off
+    1,stop,off
+    2,stop,off
+    3,stop,off
+    0,b,high
+    1,b,low high
+    2,b,low
+    3,b,low
+    """
+  expect find_policy(read_table(text), 1).nodes.size == 3
+}
+
+test "more effort never gives a larger graph than none, and a search repeats exactly" (
+  sketch: Sketch,
+) {
+  source = read_table(sketch.table_text())
+  policy = find_policy(source, 1)
+  expect policy.nodes.size <= find_policy(source, 0).nodes.size
+  expect policy.nodes == find_policy(source, 1).nodes
+}
+
+// The best cut always takes one state off an end, which would make a chain of 999 tests.
+test "actions that alternate don't make a long chain" {
+  var text = "input x 1..1000\nactions a b\nfallback a\nx,actions\n"
+  for x in 1..=1000 { text.add("{x},{if x % 2 == 0 { "a" } else { "b" }}\n") }
+  expect routes.longest_lookup(find_policy(read_table(text), 0)).test_count <= 24 + 10
 }
