@@ -110,9 +110,19 @@ fn Reader.add_content(edit self, content: [u8]) {
     :body(body) => body.add_row(content)
     :head(head) => {
       text = content.utf8() else fail Problem.not_utf8
-      if text.has(',') { @stage = :body(start_body(head.schema(), text)) } else { head.add(text) }
+      if is_declaration(text) {
+        head.add(text)
+      } else {
+        @stage = :body(start_body(head.schema(), text))
+      }
     }
   }
+}
+
+// A declaration with a stray comma, such as `actions off, low`, isn't taken for the column names.
+fn is_declaration(line: Str) -> Bool {
+  (start, rest) = line.cut(',')
+  rest is none or start.words().count() > 1
 }
 
 // The column names guard against an export whose columns are in another order.

@@ -47,6 +47,8 @@ test "each other mistake has a message" {
     == "line 5: expected the column names temperature,equipment,actions"
   expect problem_with("input equipment on\n" + small_head)
     == "line 6: 'equipment' is declared twice"
+  expect problem_with(small_head.replace("low high", "low, high"))
+    == "line 5: 'low,' can't be a name"
   expect problem_with("actions a\nactions b") == "line 2: this is declared twice"
   expect problem_with(
     "input a 1..9999999999\ninput b 1..9999999999\nactions x\nfallback x\na,b,actions"
