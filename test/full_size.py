@@ -1,0 +1,128 @@
+#!/usr/bin/env python3
+"""Builds full-size tables with $PROGRAM, and tries every state with a reader of its own.
+
+The reader is written from FORMAT.md, as a thermostat's would be, and shares nothing with the program.
+"""
+import itertools
+import os
+import random
+import subprocess
+import sys
+import zlib
+from decimal import Decimal
+from pathlib import Path
+
+PROGRAM = os.environ["PROGRAM"]
+MODEL = Path(__file__).resolve().parent.parent / "examples" / "thermostat.py"
+
+
+class Image:
+    def __init__(self, data):
+        assert data[:5] == b"SAFE\x01"
+        assert zlib.crc32(data[:-4]) == int.from_bytes(data[-4:], "little")
+        self.bytes = iter(data[5:-4])
+        self.inputs = [self.read_input() for _ in range(self.number())]
+        self.actions = self.names()
+        self.fallback = self.actions[self.number()]
+        node_count, self.root = self.number(), self.number()
+
+        tests = [(i, level) for i, values in enumerate(self.inputs) for level in range(1, len(values))]
+        test_bits = (len(tests) - 1).bit_length()
+        target_bits = (len(self.actions) + node_count - 1).bit_length()
+        bits = (byte >> i & 1 for byte in self.bytes for i in range(8))
+
+        def take(width):
+            return sum(next(bits) << i for i in range(width))
+
+        self.nodes = [
+            (*tests[take(test_bits)], take(target_bits), take(target_bits)) for _ in range(node_count)
+        ]
+
+    def number(self):
+        byte = next(self.bytes)
+        return byte if byte < 128 else byte - 128 + (self.number() << 7)
+
+    def signed(self):
+        number = self.number()
+        return (number >> 1) ^ -(number & 1)
+
+    def name(self):
+        return bytes(itertools.islice(self.bytes, self.number())).decode()
+
+    def names(self):
+        return [self.name() for _ in range(self.number())]
+
+    def read_input(self):
+        """Returns the input's values in order, written as the tables here write them."""
+        self.name()
+        if next(self.bytes) == 1:
+            return self.names()
+        places, low, high, step = next(self.bytes), self.signed(), self.signed(), self.number()
+        return [f"{Decimal(n).scaleb(-places).normalize():f}" for n in range(low, high + 1, step)]
+
+    def look_up(self, levels):
+        target, test_count = self.root, 0
+        while target >= len(self.actions):
+            which, threshold, below, at_least = self.nodes[target - len(self.actions)]
+            target = below if levels[which] < threshold else at_least
+            test_count += 1
+        return self.actions[target], test_count
+
+
+def build(table, *options, **how):
+    command = [PROGRAM, "build", table, "-o", "image", *options]
+    report = subprocess.run(command, check=True, capture_output=True, text=True, **how).stdout
+    return Path("image").read_bytes(), report
+
+
+def check(table, data, report):
+    image = Image(data)
+    assert image.fallback == "off"
+    level_of = [{value: level for level, value in enumerate(values)} for values in image.inputs]
+    row_count = 0
+    with open(table) as lines:
+        for line in itertools.dropwhile(lambda line: not line.endswith(",actions\n"), lines):
+            *values, acceptable = line.split(",")
+            if acceptable != "actions\n":
+                action, _ = image.look_up([levels[value] for levels, value in zip(level_of, values)])
+                assert action in acceptable.split(), line
+                row_count += 1
+
+    states = itertools.product(*(range(len(values)) for values in image.inputs))
+    longest = max(image.look_up(levels)[1] for levels in states)
+    assert f" {row_count:,} listed" in report and f" {len(data):,} bytes" in report, report
+    assert f"Longest lookup:  {longest} tests" in report, (longest, report)
+
+
+def write_model(table, fineness):
+    with open(table, "w") as out:
+        subprocess.run([sys.executable, MODEL, str(fineness)], check=True, stdout=out)
+
+
+def test_the_model_fits_in_a_kilobyte_and_a_half():
+    write_model("model", 10)
+    data, report = build("model")
+    check("model", data, report)
+    assert len(data) <= 1500, report
+
+
+def test_a_table_with_no_structure_still_builds():
+    rng = random.Random(1)
+    with open("noise", "w") as out:
+        out.write("input x 0..499\ninput y 0..399\nactions off low high\nfallback off\nx,y,actions\n")
+        for x, y in itertools.product(range(500), range(400)):
+            out.write(f"{x},{y},{rng.choice(['off', 'low', 'high', 'off low', 'low high'])}\n")
+    check("noise", *build("noise", "--effort", "0"))
+
+
+def test_the_image_depends_on_neither_the_cores_nor_the_order_of_the_rows():
+    write_model("coarse", 1)
+    lines = Path("coarse").read_text().splitlines(keepends=True)
+    Path("reversed").write_text("".join(lines[:7] + lines[:6:-1]))
+    one_core = {min(os.sched_getaffinity(0))}
+    assert build("coarse") == build("reversed", preexec_fn=lambda: os.sched_setaffinity(0, one_core))
+
+
+test_the_model_fits_in_a_kilobyte_and_a_half()
+test_a_table_with_no_structure_still_builds()
+test_the_image_depends_on_neither_the_cores_nor_the_order_of_the_rows()
