@@ -74,6 +74,18 @@ test "a right checksum doesn't excuse wrong contents" {
   expect decode(with_checksum(concat([header, ending]))) fails :malformed
 }
 
+test "a changed byte under a right checksum is refused, or gives a policy that works" {
+  image = encode(small_policy())
+  byte = each<u8>(0, 1, 2, 19, 0x7f, 0x80, 0xff)
+  for at in 0..image.size - 4 {
+    var contents = copy image[..image.size - 4]
+    contents[at] = byte
+    policy = decode(with_checksum(contents)) catch _ { continue }
+    readings = policy.schema.inputs.map(input => input.value_text(input.level_count() - 1))
+    expect policy.decide(readings.map(reading => reading[..])).reason is :tests(_)
+  }
+}
+
 test "other files and other versions are told apart" {
   expect decode("input x 0..9") fails :not_an_image
   expect decode(with_checksum(concat(["SAFE", [2]]))) fails :unknown_version
