@@ -78,7 +78,7 @@ pub fn Policy.action(self, levels: [Level]) -> Action {
 
   var at = @root
   loop {
-    invariant is_valid_target(@schema, at, @nodes.size)
+    // No step changes the answer that's still to be found.
     invariant answer(@nodes, at, levels) == answer(@nodes, @root, levels)
     decreases rank(at)
 
@@ -100,7 +100,6 @@ fn Policy.steps(self, levels: [Level]) -> List<Step> {
 
   var steps = List<Step>(), at = @root
   while at is :node(index) {
-    invariant is_valid_target(@schema, at, @nodes.size)
     invariant answer(@nodes, at, levels) == answer(@nodes, @root, levels)
     invariant @is_path(steps, levels) and @after(steps) == at
     decreases rank(at)

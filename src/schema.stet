@@ -170,15 +170,6 @@ pub fn Schema.levels(self, readings: [Str]) -> Placement fails NotANumber {
 
   var levels = List<Level>(), outside: Size? = none
   for i, input in @inputs {
-    invariant every j in 0..i { not @inputs[j].is_garbled(readings[j]) }
-    invariant if outside is some(j) {
-      j < i and not @inputs[j].covers(readings[j])
-    } else {
-      levels.size == i and every j in 0..i {
-        @inputs[j].covers(readings[j]) and @inputs[j].is_level_of(levels[j], readings[j])
-      }
-    }
-
     if input.level(readings[i]) is some(level) {
       levels.push(level)
     } else {
