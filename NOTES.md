@@ -16,4 +16,18 @@
 4. A lookup always ends with one of my actions, and never takes more tests than the build reported.
 5. An explanation shows the tests that the image really makes, and the action that it really gives.
 6. A damaged image is refused, and never crashes or hangs the command.
-7. The same table always gives the same image.
+7. The same table and effort always give the same image.
+
+## Other rules
+- A label that wasn't declared is a reading outside the ranges, and gets the fallback.
+- A reading that isn't a plain decimal number, such as `nan` or `1e3`, is an error and gets no action.
+  `lookup` stops at the first line that it can't read.
+- A row's numbers have to be exactly on a step, and a range has to end on one.
+- The column names have to be the inputs in their declared order, and then `actions`. Cells aren't quoted.
+- A table with no rows is refused, and so is an image path that's the table's own file.
+- A name or a label can't have a space, a control character, `..` or any of `, = # "`.
+- Tests on labels follow their declared order, so similar labels compress best next to each other.
+- A range's numbers have at most 18 digits, and a state has to fit in 62 bits, with each input taking
+  enough bits to number its values.
+- The longest lookup counts threshold tests, over all readings within the ranges, listed or not. It
+  doesn't count the range checks. The search goes for size, and only settles ties by the longest path.
