@@ -16,7 +16,8 @@ items and then the items.
 
 An input is a name and then one of these:
 - The byte 0, a byte with its decimal places, and its low end (signed), high end (signed) and step.
-  Those three count in units of its last place, so with one place 18.5 is 185.
+  Those three count in units of its last place, so with one place 18.5 is 185. The ends have at most
+  18 digits.
 - The byte 1, and a list of names, which are its labels.
 
 ## Levels, tests and targets

@@ -90,3 +90,18 @@ test "other files and other versions are told apart" {
   expect decode("input x 0..9") fails :not_an_image
   expect decode(with_checksum(concat(["SAFE", [2]]))) fails :unknown_version
 }
+
+// A reading at such an end would be too long to read, and would get the fallback though in range.
+test "an image whose range ends in a number of 19 digits is refused" {
+  most = 999_999_999_999_999_999
+  expect decode(image_with_range(-most, most)).schema.inputs[0].level_count() == 2 * most + 1
+  expect decode(image_with_range(0, most + 1)) fails :malformed
+  expect decode(image_with_range(-most - 1, 0)) fails :malformed
+}
+
+fn image_with_range(low: Int, high: Int) -> List<u8> {
+  var contents = concat(["SAFE", [1, 1, 1], "x", [0, 0]])
+  leb128.put_zigzag(edit contents, low)
+  leb128.put_zigzag(edit contents, high)
+  with_checksum(concat([contents, [1, 1, 1], "a", [0, 0, 0]]))
+}

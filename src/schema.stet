@@ -4,7 +4,7 @@
 
 must not panic
 
-import ./decimal { Number, Places, Units }
+import ./decimal { Number, Places, Units, max_units }
 
 pub type Level = Int where 0 <= it < 1 << 62
 
@@ -51,8 +51,9 @@ pub NotANumber is Shown {
   fn text(self) -> Text { "{@input} has to be a number, but is '{@reading}'" }
 }
 
+// Its ends have to be under `max_units`, since a reading of that size is only known to be huge.
 pub fn is_range(low: Units, high: Units, step: Units) -> Bool {
-  low <= high and step > 0 and (high - low) % step == 0
+  -max_units < low <= high < max_units and step > 0 and (high - low) % step == 0
 }
 
 // Returns the level of the last step that isn't above the number, or none if it's out of range.
@@ -82,24 +83,30 @@ spec fn Range.covers(self, number: Number) -> Bool {
 }
 
 // Whether the reading is a number within the input's range, or one of its labels.
-pub spec fn Input.covers(self, reading: Str) -> Bool {
-  match @scale {
-    :numbers(range) => decimal.read(reading, range.places) is some(number) and range.covers(number)
-    :labels(labels) => any label in labels { label == reading }
-  }
-}
-
-spec fn Input.is_level_of(self, level: Int, reading: Str) -> Bool {
+pub spec fn Input.covers(self, reading: [u8]) -> Bool {
   match @scale {
     :numbers(range) => {
-      decimal.read(reading, range.places) is some(number) and range.is_level_of(level, number)
+      decimal.is_number(reading)
+        and decimal.compare(reading, range.low, range.places) >= 0
+        and decimal.compare(reading, range.high, range.places) <= 0
     }
-    :labels(labels) => 0 <= level < labels.size and labels[level] == reading
+    :labels(labels) => any label in labels { label.bytes == reading }
   }
 }
 
-spec fn Input.is_garbled(self, reading: Str) -> Bool {
-  @scale is :numbers(range) and decimal.read(reading, range.places) is none
+// Whether the reading is at least this level's number and under the next one's, or is its label.
+spec fn Input.is_level_of(self, level: Int, reading: [u8]) -> Bool {
+  match @scale {
+    :numbers(range) => {
+      decimal.compare(reading, range.low + level * range.step, range.places) >= 0
+        and decimal.compare(reading, range.low + (level + 1) * range.step, range.places) < 0
+    }
+    :labels(labels) => 0 <= level < labels.size and labels[level].bytes == reading
+  }
+}
+
+spec fn Input.is_garbled(self, reading: [u8]) -> Bool {
+  @scale is :numbers(_) and not decimal.is_number(reading)
 }
 
 // Returns none if the reading is outside the input's range.
