@@ -6,10 +6,10 @@
 //
 // A # starts a comment, and blank lines are ignored.
 
-import ./decimal
 import ./declarations { Declarations, InvalidDeclaration }
 import ./layout { Layout, State }
-import ./schema { Action, Input, InvalidSchema, Level, Schema }
+import ./row_text
+import ./schema { Action, InvalidSchema, Schema }
 
 // The actions are sorted, and none is repeated.
 pub type ActionSet = List<Action> where it.size > 0
@@ -82,6 +82,7 @@ type Body {
   set_ids: Map<List<Action>, SetId> = Map(),
   cell_ids: Map<List<u8>, SetId> = Map(),  // Each spelling of a set is only parsed once.
 }
+  claim @layout.suits(@schema.inputs)
 
 pub fn Reader.new() -> Reader { Reader {} }
 
@@ -137,42 +138,13 @@ fn start_body(take schema: Schema, column_names: Str) -> Body {
 }
 
 fn Body.add_row(edit self, line: [u8]) {
-  var rest = line, state: State = 0
-  for i, input in @schema.inputs {
-    (cell, some(after)) = rest.cut(',') else fail Problem.wrong_cell_count(@schema.inputs.size + 1)
-    level = listed_level(input, cell.trim())
-      else fail Problem.unknown_value(input.name, cell.trim().utf8_lossy())
-    state |= @layout.fields[i].place(level)
-    rest = after
-  }
-
-  acceptable = @cell_ids.get(rest) else @add_actions_cell(rest, state)
+  (state, cell) = row_text.read_state(@schema, @layout, line)
+  acceptable = @cell_ids.get(cell) else @add_actions_cell(cell, state)
   @rows.push(Row { state, acceptable })
 }
 
-// Unlike a reading, a row's number has to be exactly on a step.
-fn listed_level(input: Input, cell: [u8]) -> Level? {
-  match input.scale {
-    :labels(labels) => labels.find_where(label => label.bytes == cell)
-    :numbers(range) => {
-      :exactly(units) = (try decimal.read(cell, range.places)) else return none
-      level = try range.level(:exactly(units))
-      if range.low + level * range.step == units { level } else { none }
-    }
-  }
-}
-
 fn Body.add_actions_cell(edit self, cell: [u8], state: State) -> SetId {
-  if cell.has(',') { fail Problem.wrong_cell_count(@schema.inputs.size + 1) }
-
-  var actions = List<Action>()
-  for word in cell.words() {
-    action = @schema.actions.find_where(name => name.bytes == word)
-      else fail Problem.unknown_action(word.utf8_lossy())
-    actions.push_unique(action)
-  }
-
-  id = @intern(actions.sorted()) else fail Problem.no_action(@state_text(state))
+  id = @intern(row_text.read_actions(@schema, cell)) else fail Problem.no_action(@state_text(state))
   @cell_ids[cell] = id
   id
 }

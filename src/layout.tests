@@ -10,7 +10,7 @@ test "a state gives back the levels that were placed in it" (picks: [(Count, u32
   layout = Layout.of(picks.map(((count, _)) => input_with(count))) else panic("60 bits fit")
   levels = picks.map(((count, pick)) => Level(Int(pick) % count))
   var state: State = 0
-  for i, level in levels { state |= layout.fields[i].place(level) }
+  for i, level in levels { state = layout.with_level(state, i, level) }
   expect layout.levels(state) == levels
 }
 

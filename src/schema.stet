@@ -101,7 +101,19 @@ spec fn Input.is_level_of(self, level: Int, reading: [u8]) -> Bool {
       decimal.compare(reading, range.low + level * range.step, range.places) >= 0
         and decimal.compare(reading, range.low + (level + 1) * range.step, range.places) < 0
     }
-    :labels(labels) => 0 <= level < labels.size and labels[level].bytes == reading
+    :labels(labels) =>
+      labels.find_where(label => label.bytes == reading) is some(at) and at == level
+  }
+}
+
+// Whether the text is exactly this level's number, however it's spelled, or is its label.
+pub spec fn Input.is_value_of(self, level: Int, text: [u8]) -> Bool {
+  0 <= level < @level_count() and match @scale {
+    :numbers(range) => {
+      decimal.is_number(text)
+        and decimal.compare(text, range.low + level * range.step, range.places) == 0
+    }
+    :labels(_) => @is_level_of(level, text)
   }
 }
 
