@@ -6,18 +6,12 @@
 //
 // A # starts a comment, and blank lines are ignored.
 
+import ./action_sets { ActionSet, ActionSets, SetId }
 import ./declarations { Declarations, InvalidDeclaration }
 import ./layout { Layout, State }
 import ./row_text
-import ./schema { Action, InvalidSchema, Schema }
-
-// The actions are sorted, and none is repeated.
-pub type ActionSet = List<Action> where it.size > 0
-
-// A position in a table's `sets`. A table has many rows, but few different sets.
-pub type SetId = u32
-
-pub data Row { state: State, acceptable: SetId }
+import ./rows { Row }
+import ./schema { InvalidSchema, Schema }
 
 // The rows are sorted by state, and each state has only one.
 pub type ActionTable {
@@ -78,11 +72,14 @@ type Body {
   schema: Schema,
   layout: Layout,
   rows: List<Row> = [],
-  sets: List<ActionSet> = [],
-  set_ids: Map<List<Action>, SetId> = Map(),
+  known: ActionSets = ActionSets(),
   cell_ids: Map<List<u8>, SetId> = Map(),  // Each spelling of a set is only parsed once.
 }
   claim @layout.suits(@schema.inputs)
+  claim every row in @rows {
+    row.acceptable < @known.sets.size and @layout.is_packed(row.state)
+  }
+  claim every _, id in @cell_ids { id < @known.sets.size }
 
 pub fn Reader.new() -> Reader { Reader {} }
 
@@ -144,49 +141,24 @@ fn Body.add_row(edit self, line: [u8]) {
 }
 
 fn Body.add_actions_cell(edit self, cell: [u8], state: State) -> SetId {
-  id = @intern(row_text.read_actions(@schema, cell)) else fail Problem.no_action(@state_text(state))
+  id = @known.intern(row_text.read_actions(@schema, cell))
+    else fail Problem.no_action(state_text(@schema, @layout, state))
   @cell_ids[cell] = id
   id
 }
 
-// Returns none if there are no actions.
-fn Body.intern(edit self, take actions: List<Action>) -> SetId? {
-  if actions.is_empty() { return none }
-  if @set_ids.get(actions) is some(id) { return id }
-
-  id = SetId(@sets.size)
-  @set_ids[actions] = id
-  @sets.push(actions)
-  id
+fn state_text(schema: Schema, layout: Layout, state: State) -> Text {
+  schema.state_text(layout.levels(state))
 }
-
-fn Body.state_text(self, state: State) -> Text { @schema.state_text(@layout.levels(state)) }
 
 fn take_table(take stage: Stage) -> ActionTable {
-  :body(read) = take stage else fail Problem.no_rows
-  var body = take read
+  :body(body) = take stage else fail Problem.no_rows
   if body.rows.is_empty() { fail Problem.no_rows }
 
-  body.merge_repeated_states()
-  Body { schema, layout, sets, rows, .. } = take body
-  ActionTable { schema, layout, sets, rows }
-}
-
-// Sorts the rows, and leaves a state that's listed twice with the actions that both rows accept.
-fn Body.merge_repeated_states(edit self) {
-  @rows.sort_by_int(row => Int(row.state))
-  var last = 0
-  for i in 1..@rows.size {
-    row = @rows[i]
-    if row.state != @rows[last].state {
-      last += 1
-      @rows[last] = row
-    } else if row.acceptable != @rows[last].acceptable {
-      shared = @sets[@rows[last].acceptable].filter(action => @sets[row.acceptable].has(action))
-      @rows[last].acceptable =
-        @intern(shared) else fail Problem.no_shared_action(@state_text(row.state))
-    }
+  var merged = take body.rows, known = take body.known
+  rows.merge_repeated_states(edit merged, edit known) catch e {
+    fail Problem.no_shared_action(state_text(body.schema, body.layout, e.state))
   }
 
-  @rows.truncate(last + 1)
+  ActionTable { schema: body.schema, layout: body.layout, sets: known.sets, rows: merged }
 }

@@ -57,3 +57,51 @@ test "each other mistake has a message" {
   var reader = Reader()
   expect reader.add_line([0xff]) fails InvalidTable { line_number: 1, problem: :not_utf8 }
 }
+
+// There are few states, so that they're often repeated. `actions` has a bit for each action.
+data WrittenRow {
+  step: Int where 0 <= it <= 2,
+  is_heating: Bool,
+  actions: Int where 0 <= it <= 7,
+  is_padded: Bool,
+}
+
+fn WrittenRow.state(self) -> Text {
+  equipment = if @is_heating { "heating" } else { "idle" }
+  "temperature={["17.0", "17.5", "20.0"][@step]} equipment={equipment}"
+}
+
+fn WrittenRow.line(self) -> Text {
+  equipment = if @is_heating { "heating" } else { "idle" }
+  names = names_of(@actions)
+  if not @is_padded {
+    return "{["17", "17.5", "20"][@step]},{equipment},{names.join(" ")}\n"
+  }
+
+  twice = (names.reversed() + names).join("\t")
+  "\n {["+17.", "017.500", "20.0"][@step]} , {equipment} , {twice} # off, low\n"
+}
+
+fn names_of(actions: Int) -> List<Text> {
+  [0, 1, 2].filter(i => ((actions >> i) & 1) == 1).map(i => Text(["off", "low", "high"][i]))
+}
+
+test "a table keeps just what its rows share, and is refused only if a state has nothing" (
+  first: WrittenRow,
+  others: List<WrittenRow>,
+) {
+  // Most long tables are refused, so the table is tried after each row.
+  var text = Text(small_head), shared = Map<Text, Int>()
+  for row in [first] + others {
+    left = (shared.get(row.state()) else 7) & row.actions
+    if left == 0 {
+      expect problem_with(text + row.line()).contains("for {row.state()}")
+      continue
+    }
+
+    text.add(row.line())
+    shared[row.state()] = left
+    expected = shared.map((state, actions) => "{state}: {names_of(actions).join(" ")}")
+    expect rows_of(text).sorted() == expected.sorted()
+  }
+}

@@ -1,7 +1,8 @@
 // The search works on blocks of states and not on rows. Neighboring states mostly have the same
 // acceptable actions, so a table of millions of rows comes to some thousands of blocks.
 
-import ./action_table { ActionTable, SetId }
+import ./action_sets { SetId }
+import ./action_table { ActionTable }
 import ./layout { Field, State }
 
 // Every state whose levels are all between `low`'s and `high`'s, inclusive. The table lists each of

@@ -2,9 +2,10 @@
 // its bytes and tried on every row, so no mistake of theirs can give an unsafe image.
 
 import parallel
-import ./action_table { ActionTable, Row }
+import ./action_table { ActionTable }
 import ./image
 import ./policy { Policy, answer }
+import ./rows { Row }
 import ./search { Effort }
 
 pub fn compile(source: ActionTable, effort: Effort) -> List<u8> {

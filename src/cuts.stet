@@ -1,6 +1,7 @@
 // Chooses the threshold test that best separates blocks that need different actions.
 
-import ./action_table { ActionSet, ActionTable, SetId }
+import ./action_sets { ActionSet, SetId }
+import ./action_table { ActionTable }
 import ./blocks { Block, Cut }
 import ./layout { Field }
 

@@ -1,7 +1,8 @@
 // The decision graph while it's being searched for. It's laid out for speed, and nothing here is
 // trusted: a build checks the finished image against the table.
 
-import ./action_table { ActionSet, ActionTable }
+import ./action_sets { ActionSet }
+import ./action_table { ActionTable }
 import ./blocks { Block, Cut }
 import ./policy { Node, Policy, Target }
 

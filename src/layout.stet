@@ -37,9 +37,14 @@ pub spec fn Layout.suits(self, inputs: [Input]) -> Bool {
 }
 
 // Whether the state has no bits outside its fields.
-pub spec fn Layout.is_packed(self, state: State) -> Bool { (state & ~bits_of(@fields)) == 0 }
+pub spec fn Layout.is_packed(self, state: State) -> Bool {
+  claim if result { state < 1 << max_state_bits }
+
+  (state & ~bits_of(@fields)) == 0
+}
 
 spec fn bits_of(fields: [Field]) -> u64 {
+  claim result < 1 << max_state_bits
   claim every field in fields { (field.mask & ~result) == 0 }
 
   last = fields.last() else return 0

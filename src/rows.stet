@@ -1,0 +1,111 @@
+// A table's rows once they've been read, and the merging of those that are for one state.
+
+import ./action_sets { ActionSet, ActionSets, SetId }
+import ./layout { State, max_state_bits }
+import ./schema { Action }
+
+pub data Row { state: State, acceptable: SetId }
+
+pub data NoSharedAction { state: State }
+
+pub spec fn Row.accepts(self, sets: [ActionSet], action: Action) -> Bool {
+  @acceptable < sets.size and sets[@acceptable].has(action)
+}
+
+// Whether every one of the rows for this state accepts the action.
+pub spec fn all_accept(rows: [Row], sets: [ActionSet], state: State, action: Action) -> Bool {
+  every row in rows {
+    if row.state == state { row.accepts(sets, action) }
+  }
+}
+
+pub spec fn lists(rows: [Row], state: State) -> Bool {
+  any row in rows { row.state == state }
+}
+
+// Sorts the rows, and leaves one for each state, with the actions that all of its rows accept.
+pub fn merge_repeated_states(edit rows: List<Row>, edit known: ActionSets) fails NoSharedAction {
+  require rows.size > 0
+  proved require every row in rows {
+    row.acceptable < known.sets.size and row.state < 1 << max_state_bits
+  }
+
+  claim (old known.sets).is_prefix_of(known.sets)
+  claim if succeeds {
+    every i in 1..rows.size { rows[i - 1].state < rows[i].state }
+  }
+
+  claim if succeeds {
+    every state: State { lists(rows, state) == lists(old rows, state) }
+  }
+
+  claim if succeeds {
+    every row in rows {
+      row.acceptable < known.sets.size and every action: Action {
+        row.accepts(known.sets, action) == all_accept(old rows, old known.sets, row.state, action)
+      }
+    }
+  }
+
+  claim if fails NoSharedAction(e) {
+    every action: Action { not all_accept(old rows, old known.sets, e.state, action) }
+  }
+
+  rows.sort_by_int(row => Int(row.state))
+  spec sorted = rows
+  spec sets = known.sets
+  prove every state: State { lists(sorted, state) == lists(old rows, state) }
+  prove every state: State {
+    every action: Action {
+      all_accept(sorted, sets, state, action) == all_accept(old rows, sets, state, action)
+    }
+  }
+
+  prove every j in 0..sorted.size {
+    every k in 0..j { sorted[k].state <= sorted[j].state }
+  }
+
+  var last = 0
+  for i in 1..rows.size {
+    invariant 0 <= last < i and rows.size == sorted.size and sets.is_prefix_of(known.sets)
+    invariant every j in i..rows.size { rows[j] == sorted[j] }
+    invariant rows[last].state == sorted[i - 1].state
+    invariant every j in 0..=last {
+      every k in 0..j { rows[k].state < rows[j].state }
+    }
+
+    invariant every state: State { lists(rows[..last + 1], state) == lists(sorted[..i], state) }
+    invariant every j in 0..=last {
+      rows[j].acceptable < known.sets.size and every action: Action {
+        rows[j].accepts(known.sets, action) == all_accept(sorted[..i], sets, rows[j].state, action)
+      }
+    }
+
+    row = rows[i]
+    prove row == sorted[i] and rows[last].state <= row.state
+    prove every j in 0..last { rows[j].state < rows[last].state }
+    proof one_more_row(sorted, sets, i)
+    if row.state != rows[last].state {
+      prove every earlier in sorted[..i] { earlier.state < row.state }
+      prove every action: Action { all_accept(sorted[..i], sets, row.state, action) }
+      last += 1
+      rows[last] = row
+    } else {
+      rows[last].acceptable = known.shared(rows[last].acceptable, row.acceptable)
+        else fail NoSharedAction { state: row.state }
+    }
+  }
+
+  rows.truncate(last + 1)
+}
+
+proof fn one_more_row(rows: [Row], sets: [ActionSet], at: Int) {
+  require 0 <= at < rows.size
+  claim every state: State {
+    every action: Action {
+      all_accept(rows[..at + 1], sets, state, action)
+        == (all_accept(rows[..at], sets, state, action)
+          and (rows[at].state != state or rows[at].accepts(sets, action)))
+    }
+  }
+}
