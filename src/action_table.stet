@@ -9,20 +9,45 @@
 import ./action_sets { ActionSet, ActionSets, SetId }
 import ./declarations { Declarations, InvalidDeclaration }
 import ./layout { Layout, State }
-import ./row_text
+import ./row_text { has_column_names, rows_in }
 import ./rows { Row }
 import ./schema { InvalidSchema, Schema }
 
-// The rows are sorted by state, and each state has only one.
 pub type ActionTable {
   pub readonly schema: Schema,
   pub readonly layout: Layout,
   pub readonly sets: List<ActionSet>,
   pub readonly rows: List<Row>,
+  pub readonly lines: ProofOnly<List<List<u8>>>,  // The text that it was read from.
 }
   where rows.size > 0
     and layout.fields.size == schema.inputs.size
     and every row in rows { row.acceptable < sets.size }
+  // The rows are sorted by state, and each state has only one.
+  claim every i, row in @rows {
+    every j in 0..i { @rows[j].state < row.state }
+  }
+  claim every row in @rows { @layout.is_packed(row.state) }
+
+  // Every row that's written is kept, with no action that it doesn't name.
+  claim every written in rows_in(@lines) {
+    any row in @rows { stands_for(@schema, @layout, @sets, row, written) }
+  }
+
+// Whether the row is for the written one's state, and has no action that the written one lacks.
+pub spec fn stands_for(
+  schema: Schema,
+  layout: Layout,
+  sets: [ActionSet],
+  row: Row,
+  written: [u8],
+) -> Bool {
+  row_text.is_for_state(schema, written, layout.levels(row.state))
+    and row.acceptable < sets.size
+    and every action in sets[row.acceptable] {
+      row_text.names(schema, row_text.last_cell(written), action)
+    }
+}
 
 pub data InvalidTable { line_number: Int?, problem: Problem }
 
@@ -64,9 +89,19 @@ pub InvalidTable is Shown {
 }
 
 // Takes a table a line at a time, so that its text is never all in memory.
-pub type Reader { line_number: Int = 0, stage: Stage = :head(Declarations()) }
+pub type Reader {
+  line_number: Int = 0,
+  stage: Stage = :head(Declarations()),
+  pub readonly lines: ProofOnly<List<List<u8>>> = proof_only([]),  // Those that it has accepted.
+}
+  claim has_column_names(@lines) == (@stage is :body(_))
+  claim rows_in(@lines) == @stage.written()
 
 type Stage = head(Declarations) | body(Body)
+
+spec fn Stage.written(self) -> List<List<u8>> {
+  if self is :body(body) { body.written } else { [] }
+}
 
 type Body {
   schema: Schema,
@@ -74,21 +109,32 @@ type Body {
   rows: List<Row> = [],
   known: ActionSets = ActionSets(),
   cell_ids: Map<List<u8>, SetId> = Map(),  // Each spelling of a set is only parsed once.
+  written: ProofOnly<List<List<u8>>> = proof_only([]),  // The text of each row.
 }
   claim @layout.suits(@schema.inputs)
   claim every row in @rows {
     row.acceptable < @known.sets.size and @layout.is_packed(row.state)
   }
-  claim every _, id in @cell_ids { id < @known.sets.size }
+  claim @written.size == @rows.size
+    and every i, row in @rows { stands_for(@schema, @layout, @known.sets, row, @written[i]) }
+  claim every cell, id in @cell_ids {
+    id < @known.sets.size
+      and not cell.has(',')
+      and row_text.names_just(@schema, cell, @known.sets[id])
+  }
 
-pub fn Reader.new() -> Reader { Reader {} }
+pub fn Reader.new() -> Reader {
+  claim result.lines.is_empty()
+
+  Reader {}
+}
 
 pub fn Reader.add_line(edit self, line: [u8]) {
+  claim if succeeds { @lines == old @lines + [line] }
+
   @line_number += 1
   content = line.cut('#').0.trim()
-  if content.is_empty() { return }
-
-  @add_content(content) catch e {
+  @stage.add(content) catch e {
     problem: Problem = match e {
       Problem(problem) => problem
       InvalidDeclaration(invalid) => :declaration(invalid)
@@ -97,21 +143,36 @@ pub fn Reader.add_line(edit self, line: [u8]) {
 
     fail InvalidTable { line_number: @line_number, problem }
   }
+
+  @lines = proof_only(@lines + [line])
 }
 
 pub fn Reader.finish(take self) -> ActionTable {
-  take_table(take @stage) catch problem { fail InvalidTable { line_number: none, problem } }
+  claim if succeeds { result.lines == (old self).lines }
+
+  take_table(take @stage, @lines) catch problem { fail InvalidTable { line_number: none, problem } }
 }
 
-fn Reader.add_content(edit self, content: [u8]) {
-  match edit @stage {
+fn Stage.add(edit self, content: [u8]) {
+  claim (self is :body(_))
+    == (old self is :body(_) or (succeeds and row_text.is_column_names(content)))
+  claim @written()
+    == if succeeds and old self is :body(_) and not content.is_empty() {
+      (old self).written() + [content]
+    } else {
+      (old self).written()
+    }
+
+  if content.is_empty() { return }
+
+  match edit self {
     :body(body) => body.add_row(content)
     :head(head) => {
       text = content.utf8() else fail Problem.not_utf8
       if is_declaration(text) {
         head.add(text)
       } else {
-        @stage = :body(start_body(head.schema(), text))
+        self = :body(start_body(head.schema(), text))
       }
     }
   }
@@ -119,12 +180,16 @@ fn Reader.add_content(edit self, content: [u8]) {
 
 // A declaration with a stray comma, such as `actions off, low`, isn't taken for the column names.
 fn is_declaration(line: Str) -> Bool {
+  claim result == not row_text.is_column_names(line)
+
   (start, rest) = line.cut(',')
   rest is none or start.words().count() > 1
 }
 
 // The column names guard against an export whose columns are in another order.
 fn start_body(take schema: Schema, column_names: Str) -> Body {
+  claim if succeeds { result.written.is_empty() }
+
   expected = schema.inputs.map(input => input.name).join(",") + ",actions"
   if column_names.split(',').map(name => name.trim()).join(",") != expected {
     fail Problem.wrong_columns(expected)
@@ -135,12 +200,17 @@ fn start_body(take schema: Schema, column_names: Str) -> Body {
 }
 
 fn Body.add_row(edit self, line: [u8]) {
+  claim @written == if succeeds { old @written + [line] } else { old @written }
+
   (state, cell) = row_text.read_state(@schema, @layout, line)
   acceptable = @cell_ids.get(cell) else @add_actions_cell(cell, state)
   @rows.push(Row { state, acceptable })
+  @written = proof_only(@written + [line])
 }
 
 fn Body.add_actions_cell(edit self, cell: [u8], state: State) -> SetId {
+  claim if succeeds { @cell_ids.get(cell) == result }
+
   id = @known.intern(row_text.read_actions(@schema, cell))
     else fail Problem.no_action(state_text(@schema, @layout, state))
   @cell_ids[cell] = id
@@ -151,14 +221,35 @@ fn state_text(schema: Schema, layout: Layout, state: State) -> Text {
   schema.state_text(layout.levels(state))
 }
 
-fn take_table(take stage: Stage) -> ActionTable {
+fn take_table(take stage: Stage, lines: ProofOnly<List<List<u8>>>) -> ActionTable {
+  proved require rows_in(lines) == stage.written()
+  claim if succeeds { result.lines == lines }
+
   :body(body) = take stage else fail Problem.no_rows
   if body.rows.is_empty() { fail Problem.no_rows }
 
+  spec before = body
+  spec unmerged = before.rows
   var merged = take body.rows, known = take body.known
   rows.merge_repeated_states(edit merged, edit known) catch e {
     fail Problem.no_shared_action(state_text(body.schema, body.layout, e.state))
   }
 
-  ActionTable { schema: body.schema, layout: body.layout, sets: known.sets, rows: merged }
+  prove every row in merged {
+    rows.lists(merged, row.state) and rows.lists(unmerged, row.state)
+  }
+
+  prove every row in unmerged {
+    rows.lists(unmerged, row.state) and rows.lists(merged, row.state)
+  }
+
+  prove every i, read in unmerged {
+    every row in merged {
+      if row.state == read.state {
+        stands_for(before.schema, before.layout, known.sets, row, before.written[i])
+      }
+    }
+  }
+
+  ActionTable { schema: body.schema, layout: body.layout, sets: known.sets, rows: merged, lines }
 }

@@ -6,6 +6,7 @@ import ./action_table { ActionTable }
 import ./image
 import ./policy { Policy, answer }
 import ./rows { Row }
+import ./safety
 import ./search { Effort }
 
 pub fn compile(source: ActionTable, effort: Effort) -> List<u8> {

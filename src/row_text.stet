@@ -4,7 +4,26 @@
 import ./action_table { Problem }
 import ./decimal
 import ./layout { Layout, State }
-import ./schema { Action, Input, Level, Schema }
+import ./schema { Action, Input, Level, Schema, value_is_read_as_its_level }
+
+// A table's rows are the lines after its column names that have anything but a comment.
+pub spec fn rows_in(lines: [[u8]]) -> List<List<u8>> {
+  last = lines.last() else return []
+  earlier = lines[..lines.size - 1]
+  is_row = has_column_names(earlier) and not content_of(last).is_empty()
+  if is_row { rows_in(earlier) + [content_of(last)] } else { rows_in(earlier) }
+}
+
+// The column names are the first line that has a comma, with at most one word before it.
+pub spec fn has_column_names(lines: [[u8]]) -> Bool {
+  any line in lines { is_column_names(content_of(line)) }
+}
+
+pub spec fn is_column_names(content: [u8]) -> Bool {
+  content.has(',') and content.cut(',').0.word_list().size <= 1
+}
+
+pub spec fn content_of(line: [u8]) -> [u8] { line.cut('#').0.trim() }
 
 // Whether the row has the right number of cells, and its values are exactly those of the levels.
 pub spec fn is_for_state(schema: Schema, row: [u8], levels: [Level]) -> Bool {
@@ -12,6 +31,23 @@ pub spec fn is_for_state(schema: Schema, row: [u8], levels: [Level]) -> Bool {
   cells.size == schema.inputs.size + 1
     and levels.size == schema.inputs.size
     and every i, input in schema.inputs { input.is_value_of(levels[i], cells[i].trim()) }
+}
+
+pub proof fn has_one_state(schema: Schema, row: [u8], a: [Level], b: [Level]) {
+  require is_for_state(schema, row, a), is_for_state(schema, row, b)
+  claim a == b
+
+  prove every i, input in schema.inputs { a[i] == b[i] } by {
+    value_is_read_as_its_level(input, a[i], row.parts(',')[i].trim())
+    value_is_read_as_its_level(input, b[i], row.parts(',')[i].trim())
+  }
+}
+
+// Whether the action is named by every row that's written for the state.
+pub spec fn is_acceptable(schema: Schema, lines: [[u8]], levels: [Level], action: Int) -> Bool {
+  every row in rows_in(lines) {
+    if is_for_state(schema, row, levels) { names(schema, last_cell(row), action) }
+  }
 }
 
 pub spec fn last_cell(row: [u8]) -> [u8] { row.parts(',').last() else [] }
@@ -36,8 +72,7 @@ pub fn read_state(schema: Schema, layout: Layout, row: [u8]) -> (State, [u8]) {
   proved require layout.suits(schema.inputs)
   claim if succeeds { layout.is_packed(result.0) }
   claim if succeeds and not result.1.has(',') {
-    is_for_state(schema, row, layout.fields.map(field => field.level(result.0)))
-      and result.1 == last_cell(row)
+    is_for_state(schema, row, layout.levels(result.0)) and result.1 == last_cell(row)
   }
 
   var rest = row, state: State = 0

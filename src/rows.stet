@@ -32,7 +32,9 @@ pub fn merge_repeated_states(edit rows: List<Row>, edit known: ActionSets) fails
 
   claim (old known.sets).is_prefix_of(known.sets)
   claim if succeeds {
-    every i in 1..rows.size { rows[i - 1].state < rows[i].state }
+    every i, row in rows {
+      every j in 0..i { rows[j].state < row.state }
+    }
   }
 
   claim if succeeds {

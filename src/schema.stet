@@ -121,6 +121,13 @@ spec fn Input.is_garbled(self, reading: [u8]) -> Bool {
   @scale is :numbers(_) and not decimal.is_number(reading)
 }
 
+// A level's own value is in range, and no other level takes it.
+pub proof fn value_is_read_as_its_level(input: Input, level: Int, text: [u8]) {
+  require input.is_value_of(level, text)
+  claim input.covers(text) and not input.is_garbled(text)
+  claim every other: Int { input.is_level_of(other, text) == (other == level) }
+}
+
 // Returns none if the reading is outside the input's range.
 pub fn Input.level(self, reading: Str) -> Level? fails NotANumber {
   claim if succeeds { (result is not none) == @covers(reading) }
