@@ -11,6 +11,7 @@ import ./search { Effort }
 
 pub fn compile(source: ActionTable, effort: Effort) -> List<u8> {
   claim if succeeds { is_safe(image.decode(result), source) }
+  claim if succeeds { safety.obeys(image.decode(result), source.lines) }
 
   packed = image.encode(search.find_policy(source, effort))
   read_back = image.decode(packed) catch _ { panic("a new image can be read") }

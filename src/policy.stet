@@ -136,6 +136,7 @@ spec fn Policy.leads_to(self, step: Step) -> Target {
 pub fn Policy.decide(self, readings: [Str]) -> Decision fails NotANumber {
   require readings.size == @schema.inputs.size
   claim terminates
+  claim fails == (any i, input in @schema.inputs { input.is_garbled(readings[i]) })
   claim if succeeds { result.action < @schema.actions.size }
 
   // A reading that's out of range gets the fallback, whatever the graph and the other readings are.

@@ -2,8 +2,42 @@
 
 import ./action_table { ActionTable, stands_for }
 import ./layout
-import ./row_text { is_acceptable, is_for_state, rows_in }
+import ./policy { Policy, answer }
+import ./row_text { is_acceptable, is_for_state, last_cell, names, rows_in }
 import ./schema { Level }
+
+// Whether each of a table's rows is for a state in which the graph gives an action that it names.
+pub spec fn obeys(policy: Policy, lines: [[u8]]) -> Bool {
+  every written in rows_in(lines) {
+    any levels: List<Level> {
+      is_for_state(policy.schema, written, levels)
+        and names(policy.schema, last_cell(written), answer(policy.nodes, policy.root, levels))
+    }
+  }
+}
+
+// A row's own values, given to a lookup as readings, get one of the row's actions from the graph.
+pub proof fn lookup_gives_a_listed_action(
+  policy: Policy,
+  lines: [[u8]],
+  written: [u8],
+  readings: [Str],
+) {
+  require obeys(policy, lines), rows_in(lines).has(written)
+  require readings.size == written.parts(',').size - 1
+  require every i, reading in readings { reading.bytes == written.parts(',')[i].trim() }
+
+  claim policy.decide(readings).reason is :tests(_)
+  claim names(policy.schema, last_cell(written), policy.decide(readings).action)
+
+  prove every levels: List<Level> {
+    if is_for_state(policy.schema, written, levels) {
+      policy.schema.levels(readings) is :inside(found) and found == levels
+    }
+  } by {
+    schema.values_are_read_as_their_levels(policy.schema, levels, readings)
+  }
+}
 
 // A listed state with no acceptable action stops the build, since no ActionTable has one.
 pub proof fn listed_state_has_an_action(source: ActionTable, levels: [Level]) {
@@ -19,8 +53,8 @@ pub proof fn listed_state_has_an_action(source: ActionTable, levels: [Level]) {
   }
 }
 
-// So a check of the stored rows is a check of the written ones.
-pub proof fn stored_actions_are_acceptable(source: ActionTable, levels: [Level]) {
+// A state that's written is stored, with only actions that all of its written rows name.
+proof fn stored_actions_are_acceptable(source: ActionTable, levels: [Level]) {
   require any written in rows_in(source.lines) { is_for_state(source.schema, written, levels) }
 
   claim any row in source.rows { source.layout.levels(row.state) == levels }
