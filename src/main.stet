@@ -8,6 +8,7 @@ import ./compile
 import ./image { InvalidImage }
 import ./readings { Columns, InvalidReadings }
 import ./routes
+import ./safety
 import ./schema { NotANumber }
 import ./search { Effort }
 import ./wording
@@ -15,6 +16,19 @@ import ./wording
 // The only thing that's ever saved is an image that has passed its check.
 claim before io.save(_, saved, _) {
   any compile.compile(_, _) returned packed { packed == saved }
+}
+
+// It goes where the command line says, and is safe for the table that the command line names.
+claim before io.save(out, saved, _) {
+  any cli.read<Command>(_, _, _, _, _) returned command {
+    command is :build(table_file, options)
+      and out == options.out.path()
+      and any read_table(path) returned source {
+        path == table_file.path()
+          and image.decode(saved).schema == source.schema
+          and safety.obeys(image.decode(saved), source.lines)
+      }
+  }
 }
 
 claim never uses files except [files.read, io.save]
@@ -39,9 +53,26 @@ type UnknownAction { name: Text }
 type InvalidLine { line_number: Int, problem: Text }
 
 fn read_table(path: Path?) -> ActionTable {
+  claim before io.reader_or_stdin(opened) { opened == path }
+  claim if succeeds {
+    io.Reader.each_line returned _ and io.Reader.each_line never failed
+  }
+
   var reader = action_table.Reader()
-  io.reader_or_stdin(path).each_line(line => reader.add_line(line))
-  reader.finish()
+  spec var lines = List<List<u8>>()
+  io.reader_or_stdin(path).each_line(line => {
+    // No line is skipped or changed.
+    invariant reader.lines == lines
+
+    spec lines += [line]
+    reader.add_line(line)
+  })
+
+  source = reader.finish()
+
+  // The table has every line of the input.
+  prove source.lines == lines
+  source
 }
 
 fn build(table_path: Path?, out: Path, effort: Effort) {
