@@ -6,6 +6,7 @@ import system
 import ./action_table { ActionTable, InvalidTable }
 import ./compile
 import ./image { InvalidImage }
+import ./policy { Policy }
 import ./readings { Columns, InvalidReadings }
 import ./routes
 import ./safety
@@ -86,6 +87,19 @@ fn build(table_path: Path?, out: Path, effort: Effort) {
 }
 
 fn explain(image_path: Path, arguments: [Text]) {
+  // It prints the explanation of what that file's image decides for those arguments.
+  claim before io.write_stdout(text) {
+    any io.read(path, _) returned packed {
+      policy = image.decode(packed)
+      values = readings.from_arguments(policy.schema, arguments)
+      path == image_path
+        and text == wording.explanation(policy, values, policy.decide(values)).bytes
+    }
+  }
+
+  claim if succeeds { io.write_stdout.calls.size == 1 }
+  claim Console.print never called
+
   policy = image.decode(io.read(image_path))
   values = readings.from_arguments(policy.schema, arguments)
   io.write_stdout(wording.explanation(policy, values, policy.decide(values)))
@@ -99,9 +113,24 @@ fn list_rules(image_path: Path, name: Str) {
 }
 
 fn look_up_lines(image_path: Path) {
+  claim before Policy.decide(used, _) {
+    any io.read(path, _) returned packed { path == image_path and used == image.decode(packed) }
+  }
+
   policy = image.decode(io.read(image_path))
   var header: Columns? = none, line_number = 0
   io.each_stdin_line(line => {
+    // The first line names the columns. Each later one prints the action that's decided for it.
+    claim if succeeds {
+      if old header is some(columns) {
+        header == old header
+          and io.printed()
+            == policy.schema.actions[policy.decide(columns.readings(line)).action].bytes + ['\n']
+      } else {
+        header == Columns(policy.schema, line) and Console.print never called
+      }
+    }
+
     line_number += 1
     {
       if header is some(columns) {

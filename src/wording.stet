@@ -23,6 +23,8 @@ pub fn build_report(source: ActionTable, policy: Policy, image_size: Size) -> Te
 
 // Gives the action, and then a line for each test that led to it. `readings` are those it's for.
 pub fn explanation(policy: Policy, readings: [Str], decision: Decision) -> Text {
+  claim result.starts_with("{policy.schema.actions[decision.action]}, ")
+
   action = policy.schema.actions[decision.action]
   match decision.reason {
     :out_of_range(index) => {
