@@ -77,6 +77,15 @@ fn read_table(path: Path?) -> ActionTable {
 }
 
 fn build(table_path: Path?, out: Path, effort: Effort) {
+  // The report is on the image that was saved.
+  claim before Console.print(text) {
+    any io.save(_, saved, _) returned _ {
+      any read_table(_) returned source {
+        text == wording.build_report(source, image.decode(saved), saved.size)
+      }
+    }
+  }
+
   if table_path is some(path) and io.is_same_file(path, out) { fail OutputIsInput {} }
 
   source = read_table(table_path)

@@ -27,7 +27,7 @@ pub type Reason =
   | out_of_range(input: Size)  // This is the first input whose reading is out of range.
   | tests(List<Step>)
 
-fn is_valid_target(schema: Schema, target: Target, node_count: Size) -> Bool {
+pub fn is_valid_target(schema: Schema, target: Target, node_count: Size) -> Bool {
   match target {
     :action(action) => action < schema.actions.size
     :node(index) => index < node_count
@@ -66,6 +66,18 @@ pub spec fn answer(nodes: [Node], from: Target, levels: [Level]) -> Int {
   }
 }
 
+// The number of tests that a lookup makes.
+pub spec fn tests_made(nodes: [Node], from: Target, levels: [Level]) -> Int {
+  decreases rank(from)
+  claim result >= 0
+
+  :node(index) = from else return 0
+  if index >= nodes.size or nodes[index].input >= levels.size { return 0 }
+  node = nodes[index]
+  next = if levels[node.input] < node.threshold { node.below } else { node.at_least }
+  if rank(next) < rank(from) { tests_made(nodes, next, levels) + 1 } else { 0 }
+}
+
 // It falls at each step of a lookup.
 spec fn rank(target: Target) -> Int {
   if target is :node(index) { index + 1 } else { 0 }
@@ -97,11 +109,13 @@ fn Policy.steps(self, levels: [Level]) -> List<Step> {
   require levels.size == @schema.inputs.size
   claim terminates
   claim @is_path(result, levels) and @after(result) == :action(@action(levels))
+  claim result.size == tests_made(@nodes, @root, levels)
 
   var steps = List<Step>(), at = @root
   while at is :node(index) {
     invariant answer(@nodes, at, levels) == answer(@nodes, @root, levels)
     invariant @is_path(steps, levels) and @after(steps) == at
+    invariant steps.size + tests_made(@nodes, at, levels) == tests_made(@nodes, @root, levels)
     decreases rank(at)
 
     node = @nodes[index]
@@ -154,6 +168,7 @@ pub fn Policy.decide(self, readings: [Str]) -> Decision fails NotANumber {
       and result.action == answer(@nodes, @root, levels)
       and @is_path(steps, levels)
       and @after(steps) == :action(result.action)
+      and steps.size == tests_made(@nodes, @root, levels)
   }
 
   match @schema.levels(readings) {

@@ -1,7 +1,7 @@
 // Follows the routes that lookups can take through a policy. Since branches are shared, a graph can
 // have paths that no lookup takes, such as one that needs both `hour < 6` and `hour >= 9`.
 
-import ./policy { Policy, Target }
+import ./policy { Policy, Target, is_valid_target, tests_made }
 import ./schema { Action, Level }
 
 // The levels from `first` up to, but not including, `end`.
@@ -10,17 +10,52 @@ pub data Span { first: Level, end: Level } where first < end
 // The states that get to `at` by one particular path. It has a span for each input.
 data Route { at: Target, spans: List<Span>, test_count: Int }
 
+spec fn Route.holds(self, levels: [Level]) -> Bool {
+  levels.size == @spans.size and every i, span in @spans { span.first <= levels[i] < span.end }
+}
+
+// Whether its states are within the ranges, and all get to `at` after `test_count` tests.
+spec fn Route.is_in(self, policy: Policy) -> Bool {
+  is_valid_target(policy.schema, @at, policy.nodes.size)
+    and @spans.size == policy.schema.inputs.size
+    and (every i, span in @spans { span.end <= policy.schema.inputs[i].level_count() })
+    and every levels: List<Level> {
+      if @holds(levels) {
+        tests_made(policy.nodes, policy.root, levels)
+          == @test_count + tests_made(policy.nodes, @at, levels)
+      }
+    }
+}
+
 pub data Longest { test_count: Int, example: List<Level> }
 
 // Returns the most tests that any readings within the ranges take, and a state that takes them.
 pub fn longest_lookup(policy: Policy) -> Longest {
-  var heights = List<Int>()
-  for node in policy.nodes {
-    heights.push(max(height(heights, node.below), height(heights, node.at_least)) + 1)
+  claim every levels: List<Level> {
+    if policy.schema.is_state(levels) {
+      tests_made(policy.nodes, policy.root, levels) <= result.test_count
+    }
   }
 
+  claim result.test_count == -1
+    or policy.schema.is_state(result.example)
+      and tests_made(policy.nodes, policy.root, result.example) == result.test_count
+
+  heights = node_heights(policy)
   var longest = Longest { test_count: -1, example: [] }, pending: List<Route> = [start(policy)]
   while pending.pop() is some(route) {
+    invariant every other in pending { other.is_in(policy) }
+    invariant every levels: List<Level> {
+      if policy.schema.is_state(levels)
+          and tests_made(policy.nodes, policy.root, levels) > longest.test_count {
+        any other in pending { other.holds(levels) }
+      }
+    }
+
+    invariant longest.test_count == -1
+      or policy.schema.is_state(longest.example)
+        and tests_made(policy.nodes, policy.root, longest.example) == longest.test_count
+
     if route.test_count + height(heights, route.at) <= longest.test_count { continue }
     match route.at {
       // The taller branch is tried first, since it's the likelier to rule out the other.
@@ -35,7 +70,17 @@ pub fn longest_lookup(policy: Policy) -> Longest {
     }
   }
 
+  // There's at least one state, so the -1 has been replaced.
+  prove policy.schema.is_state(start(policy).spans.map(span => span.first))
   longest
+}
+
+// No readings at all take more tests than that. Those that are out of range take none.
+pub proof fn no_lookup_is_longer(policy: Policy, readings: [Str]) {
+  require readings.size == policy.schema.inputs.size
+  claim if longest_lookup(policy) returns longest and policy.decide(readings) returns decision {
+    if decision.reason is :tests(steps) { steps.size <= longest.test_count }
+  }
 }
 
 // Calls `visit` for each route that ends in the action, with the levels of each input that take it.
@@ -50,17 +95,52 @@ pub fn each_route_to<E>(policy: Policy, action: Action, visit: fn([Span]) fails 
   }
 }
 
+// Returns the most tests on any path from each node, whether or not a lookup can take it.
+fn node_heights(policy: Policy) -> List<Int> {
+  claim result.size == policy.nodes.size
+  claim every i, most in result {
+    every levels: List<Level> { tests_made(policy.nodes, :node(i), levels) <= most }
+  }
+
+  var heights = List<Int>()
+  for at, node in policy.nodes {
+    invariant heights.size == at
+    invariant every i, most in heights {
+      most >= 0 and every levels: List<Level> { tests_made(policy.nodes, :node(i), levels) <= most }
+    }
+
+    heights.push(max(height(heights, node.below), height(heights, node.at_least)) + 1)
+  }
+
+  heights
+}
+
 fn height(heights: [Int], target: Target) -> Int {
   if target is :node(index) { heights[index] } else { 0 }
 }
 
 fn start(policy: Policy) -> Route {
+  claim result.is_in(policy)
+  claim every levels: List<Level> {
+    if policy.schema.is_state(levels) { result.holds(levels) }
+  }
+
   spans = policy.schema.inputs.map(input => Span { first: 0, end: input.level_count() })
   Route { at: policy.root, spans, test_count: 0 }
 }
 
 // Returns the ways on from a node that some of the route's states take.
 fn branches(policy: Policy, route: Route, index: Size) -> List<Route> {
+  claim if route.is_in(policy) and route.at == :node(index) {
+    every next in result { next.is_in(policy) }
+  }
+
+  claim every levels: List<Level> {
+    if route.holds(levels) {
+      any next in result { next.holds(levels) }
+    }
+  }
+
   node = policy.nodes[index]
   span = route.spans[node.input]
   sides = [

@@ -1,7 +1,7 @@
 import ./policy { Node }
 import ./samples { Sketch, small_policy }
 
-fn tests_made(policy: Policy, readings: [Text]) -> Int {
+fn steps_taken(policy: Policy, readings: [Text]) -> Int {
   :tests(steps) =
     policy.decide(readings.map(reading => reading[..])).reason else panic("they're in range")
   steps.size
@@ -10,11 +10,11 @@ fn tests_made(policy: Policy, readings: [Text]) -> Int {
 test "the longest lookup is the longest of any state's" (sketch: Sketch, picks: List<[u8; 4]>) {
   policy = sketch.random_policy(picks)
   longest = longest_lookup(policy)
-  expect sketch.states().map(state => tests_made(policy, state.readings())).max()
+  expect sketch.states().map(state => steps_taken(policy, state.readings())).max()
     == longest.test_count
 
   example = List.filled_by(3, i => policy.schema.inputs[i].value_text(longest.example[i]))
-  expect tests_made(policy, example) == longest.test_count
+  expect steps_taken(policy, example) == longest.test_count
 }
 
 test "a path that no lookup can take doesn't count" {

@@ -131,7 +131,10 @@ pub proof fn value_is_read_as_its_level(input: Input, level: Int, text: [u8]) {
 // Returns none if the reading is outside the input's range.
 pub fn Input.level(self, reading: Str) -> Level? fails NotANumber {
   claim if succeeds { (result is not none) == @covers(reading) }
-  claim if succeeds and result is some(level) { @is_level_of(level, reading) }
+  claim if succeeds and result is some(level) {
+    @is_level_of(level, reading) and level < @level_count()
+  }
+
   claim fails == @is_garbled(reading)
 
   match @scale {
@@ -189,7 +192,7 @@ pub fn Schema.levels(self, readings: [Str]) -> Placement fails NotANumber {
   }
 
   claim if succeeds and result is :inside(levels) {
-    levels.size == @inputs.size and every i, input in @inputs {
+    @is_state(levels) and every i, input in @inputs {
       input.covers(readings[i]) and input.is_level_of(levels[i], readings[i])
     }
   }

@@ -7,6 +7,10 @@ import ./routes { Span }
 import ./schema { Input, Schema }
 
 pub fn build_report(source: ActionTable, policy: Policy, image_size: Size) -> Text {
+  claim result.contains(
+    "Longest lookup:  {counted(routes.longest_lookup(policy).test_count, "test")}, "
+  )
+
   var state_count = 1
   for input in source.schema.inputs { state_count *= input.level_count() }
 
@@ -90,5 +94,7 @@ fn alternatives(names: [Text]) -> Text {
 }
 
 fn counted(count: Int, noun: Str) -> Text {
+  claim result.starts_with("{count.with_commas()} ")
+
   "{count.with_commas()} {noun}{if count == 1 { "" } else { "s" }}"
 }
