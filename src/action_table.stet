@@ -11,7 +11,7 @@ import ./declarations { Declarations, InvalidDeclaration }
 import ./layout { Layout, State }
 import ./row_text { has_column_names, rows_in }
 import ./rows { Row }
-import ./schema { InvalidSchema, Schema }
+import ./schema { Input, InvalidSchema, Schema }
 
 pub type ActionTable {
   pub readonly schema: Schema,
@@ -23,6 +23,8 @@ pub type ActionTable {
   where rows.size > 0
     and layout.fields.size == schema.inputs.size
     and every row in rows { row.acceptable < sets.size }
+  claim declarations.declare(@lines, @schema)
+
   // The rows are sorted by state, and each state has only one.
   claim every i, row in @rows {
     every j in 0..i { @rows[j].state < row.state }
@@ -96,11 +98,26 @@ pub type Reader {
 }
   claim has_column_names(@lines) == (@stage is :body(_))
   claim rows_in(@lines) == @stage.written()
+  claim declarations.are_declared(@lines, @stage.inputs(), @stage.fallback())
 
 type Stage = head(Declarations) | body(Body)
 
 spec fn Stage.written(self) -> List<List<u8>> {
   if self is :body(body) { body.written } else { [] }
+}
+
+spec fn Stage.inputs(self) -> [Input] {
+  match self {
+    :head(head) => head.inputs
+    :body(body) => body.schema.inputs
+  }
+}
+
+spec fn Stage.fallback(self) -> Text? {
+  match self {
+    :head(head) => head.fallback
+    :body(body) => body.schema.actions[body.schema.fallback]
+  }
 }
 
 type Body {
@@ -154,6 +171,12 @@ pub fn Reader.finish(take self) -> ActionTable {
 }
 
 fn Stage.add(edit self, content: [u8]) {
+  claim every input in @inputs() {
+    (old self).inputs().has(input) or (succeeds and declarations.declares_input(content, input))
+  }
+
+  claim @fallback() == (old self).fallback()
+    or (succeeds and @fallback() is some(name) and declarations.declares_fallback(content, name))
   claim (self is :body(_))
     == (old self is :body(_) or (succeeds and row_text.is_column_names(content)))
   claim @written()
@@ -188,7 +211,7 @@ fn is_declaration(line: Str) -> Bool {
 
 // The column names guard against an export whose columns are in another order.
 fn start_body(take schema: Schema, column_names: Str) -> Body {
-  claim if succeeds { result.written.is_empty() }
+  claim if succeeds { result.written.is_empty() and result.schema == old schema }
 
   expected = schema.inputs.map(input => input.name).join(",") + ",actions"
   if column_names.split(',').map(name => name.trim()).join(",") != expected {
@@ -223,6 +246,7 @@ fn state_text(schema: Schema, layout: Layout, state: State) -> Text {
 
 fn take_table(take stage: Stage, lines: ProofOnly<List<List<u8>>>) -> ActionTable {
   proved require rows_in(lines) == stage.written()
+    and declarations.are_declared(lines, stage.inputs(), stage.fallback())
   claim if succeeds { result.lines == lines }
 
   :body(body) = take stage else fail Problem.no_rows

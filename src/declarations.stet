@@ -6,12 +6,13 @@
 //   fallback off
 
 import ./decimal { Places, Units }
+import ./row_text { content_of }
 import ./schema { Input, Range, Scale, Schema }
 
 pub type Declarations {
-  inputs: List<Input> = [],
+  pub readonly inputs: List<Input> = [],
   actions: List<Text>? = none,
-  fallback: Text? = none,
+  pub readonly fallback: Text? = none,
 }
 
 pub table InvalidDeclaration | message: Str {
@@ -23,10 +24,66 @@ pub table InvalidDeclaration | message: Str {
   missing_fallback           | "the fallback has to be declared before the column names"
 }
 
+// Whether each of the inputs, and the fallback if there is one, is declared by one of the lines.
+pub spec fn are_declared(lines: [[u8]], inputs: [Input], fallback: Text?) -> Bool {
+  (every input in inputs {
+    any line in lines { declares_input(content_of(line), input) }
+  })
+    and if fallback is some(name) {
+      any line in lines { declares_fallback(content_of(line), name) }
+    }
+}
+
+pub spec fn declares_fallback(line: [u8], name: [u8]) -> Bool {
+  words = line.word_list()
+  words.size == 2 and words[0] == "fallback".bytes and words[1] == name
+}
+
+pub spec fn declares_input(line: [u8], input: Input) -> Bool {
+  words = line.word_list()
+  words.size > 2
+    and words[0] == "input".bytes
+    and words[1] == input.name.bytes
+    and spells(words[2..], input.scale)
+}
+
+spec fn spells(words: [[u8]], scale: Scale) -> Bool {
+  match scale {
+    :labels(labels) => words == labels.map(label => label.bytes)
+    :numbers(range) => {
+      if words.size != 1 and words.size != 3 { return false }
+      ends = words[0]
+      dots = first_split_index(ends, "..", 0)
+      step = if words.size == 3 { words[2] } else { "1".bytes }
+      0 <= dots <= ends.size - 2 and spells_range(ends[..dots], ends[dots + 2..], step, range)
+    }
+  }
+}
+
+spec fn spells_range(low: [u8], high: [u8], step: [u8], range: Range) -> Bool {
+  decimal.compare(low, range.low, range.places) == 0
+    and decimal.compare(high, range.high, range.places) == 0
+    and decimal.compare(step, range.step, range.places) == 0
+}
+
+// A schema's ranges and fallback are the ones that the lines declare.
+pub spec fn declare(lines: [[u8]], schema: Schema) -> Bool {
+  are_declared(lines, schema.inputs, schema.actions[schema.fallback])
+}
+
 pub fn Declarations.new() -> Declarations { Declarations {} }
 
 pub fn Declarations.add(edit self, line: Str) {
+  claim @inputs == old @inputs
+    or (succeeds
+      and @inputs.last() is some(input)
+      and @inputs == old @inputs + [input]
+      and declares_input(line, input))
+  claim @fallback == old @fallback
+    or (succeeds and @fallback is some(name) and declares_fallback(line, name))
+
   words = line.words().map(word => Text(word))
+  prove words.map(word => word.bytes) == line.word_list()
   match words {
     ["input", name, _, ..] => @inputs.push(Input { name, scale: read_scale(words[2..]) })
     ["actions", _, ..] => {
@@ -42,6 +99,10 @@ pub fn Declarations.add(edit self, line: Str) {
 }
 
 pub fn Declarations.schema(self) -> Schema {
+  claim if succeeds {
+    result.inputs == @inputs and @fallback == result.actions[result.fallback]
+  }
+
   actions = @actions else fail InvalidDeclaration.missing_actions
   name = @fallback else fail InvalidDeclaration.missing_fallback
   fallback = actions.find(name) else fail schema.InvalidSchema.unknown_fallback
@@ -49,6 +110,8 @@ pub fn Declarations.schema(self) -> Schema {
 }
 
 fn read_scale(words: [Text]) -> Scale {
+  claim if succeeds { spells(words.map(word => word.bytes), result) }
+
   (low, some(high)) = words[0].cut_text("..") else return :labels(copy words)
   match words {
     [_] => :numbers(read_range(low, high, "1"))
@@ -58,6 +121,8 @@ fn read_scale(words: [Text]) -> Scale {
 }
 
 fn read_range(low_text: Str, high_text: Str, step_text: Str) -> Range {
+  claim if succeeds { spells_range(low_text, high_text, step_text, result) }
+
   // 0...5 could end at 5 or at 0.5.
   if high_text.starts_with(".") { fail InvalidDeclaration.bad_range }
 

@@ -5,6 +5,7 @@ import io
 import system
 import ./action_table { ActionTable, InvalidTable }
 import ./compile
+import ./declarations
 import ./image { InvalidImage }
 import ./policy { Policy }
 import ./readings { Columns, InvalidReadings }
@@ -27,6 +28,7 @@ claim before io.save(out, saved, _) {
       and any read_table(path) returned source {
         path == table_file.path()
           and image.decode(saved).schema == source.schema
+          and declarations.declare(source.lines, source.schema)
           and safety.obeys(image.decode(saved), source.lines)
       }
   }
