@@ -105,3 +105,10 @@ test "a table keeps just what its rows share, and is refused only if a state has
     expect rows_of(text).sorted() == expected.sorted()
   }
 }
+
+test "a mistake in the declarations has a message" {
+  expect problem_with("actions a\nfallback a\nx,actions") == "line 3: no input is declared"
+  expect problem_with(small_head.replace("fallback off", "fallback max"))
+    == "line 5: the fallback isn't one of the actions"
+  expect problem_with("input x 0..0.0000000000000000001").starts_with("line 1: expected a range")
+}

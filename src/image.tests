@@ -95,8 +95,9 @@ test "other files and other versions are told apart" {
 test "an image whose range ends in a number of 19 digits is refused" {
   most = 999_999_999_999_999_999
   expect decode(image_with_range(-most, most)).schema.inputs[0].level_count() == 2 * most + 1
-  expect decode(image_with_range(0, most + 1)) fails :malformed
-  expect decode(image_with_range(-most - 1, 0)) fails :malformed
+  too_large = each(most + 1, most + 2, Int.max_value())
+  expect decode(image_with_range(0, too_large)) fails :malformed
+  expect decode(image_with_range(-too_large, 0)) fails :malformed
 }
 
 fn image_with_range(low: Int, high: Int) -> List<u8> {

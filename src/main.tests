@@ -171,3 +171,42 @@ test "any table builds, with its actions inside its ranges and its fallback outs
     }
   })
 }
+
+test "rows for one state that share no action stop the build, however they're spelled"
+    with scenarios {
+  message = "the rows for temperature=17.5 equipment=idle have no acceptable action in common"
+  with_tool(() => {
+    expect run_command("build - -o image", input: small_head + rows + " +17.50 , idle , off")
+      == refusal(1, message)
+    expect read_file_bytes("image") == image.encode(small_policy())
+  })
+}
+
+test "a reading a hair to either side of a negative step or end is told apart" with scenarios {
+  table_text = """
+    input trend -1..-0.25 step 0.25
+    actions a b c d safe
+    fallback safe
+    trend,actions
+    -1,a
+    -.75,b
+    -.5,c
+    -.25,d
+    """
+  (reading, action) = each(
+    ("-1.0000000000000000000001", "safe"),
+    ("-1.0000000000000000000000", "a"),
+    ("-0.7500000000000000000001", "a"),
+    ("-0.7499999999999999999999", "b"),
+    ("-0.2500000000000000000001", "c"),
+    ("-0.2500000000000000000000", "d"),
+    ("-0.2499999999999999999999", "safe"),
+    ("-10000000000000000000000", "safe"),
+  )
+
+  with_tool(() => {
+    expect run_command("build - -o image", input: table_text).exit_code == 0
+    expect run_command("lookup image", input: "trend\n{reading}").stdout == "{action}\n"
+    expect run_command("explain image trend={reading}").stdout.starts_with("{action}, ")
+  })
+}
