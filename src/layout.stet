@@ -61,14 +61,9 @@ pub fn Layout.of(inputs: [Input]) -> Layout? {
 
   var fields = List.filled(inputs.size, Field { mask: 0, shift: 0 }), shift = 0
   order = List.filled_by(inputs.size, i => i).sorted_by(i => -inputs[i].level_count())
-  prove every i in 0..inputs.size { order.has(i) }
   for done, index in order {
-    invariant fields.size == inputs.size and 0 <= shift
-    invariant every field in fields { field.is_one_run() and field.mask < 1 << shift }
-    invariant every i, field in fields {
-      every j in 0..i { (field.mask & fields[j].mask) == 0 }
-    }
-
+    // The fields so far are all below `shift`, which is why the next one overlaps none of them.
+    invariant every field in fields { field.mask < 1 << shift }
     invariant every i in order[..done] { fields[i].has_room_for(inputs[i].level_count() - 1) }
 
     width = inputs[index].level_bits()

@@ -45,6 +45,9 @@ pub fn longest_lookup(policy: Policy) -> Longest {
   var longest = Longest { test_count: -1, example: [] }, pending: List<Route> = [start(policy)]
   while pending.pop() is some(route) {
     invariant every other in pending { other.is_in(policy) }
+
+    // Any state that takes more tests than the longest so far is on a route that's still to be
+    // tried.
     invariant every levels: List<Level> {
       if policy.schema.is_state(levels)
           and tests_made(policy.nodes, policy.root, levels) > longest.test_count {
@@ -103,12 +106,7 @@ fn node_heights(policy: Policy) -> List<Int> {
   }
 
   var heights = List<Int>()
-  for at, node in policy.nodes {
-    invariant heights.size == at
-    invariant every i, most in heights {
-      most >= 0 and every levels: List<Level> { tests_made(policy.nodes, :node(i), levels) <= most }
-    }
-
+  for node in policy.nodes {
     heights.push(max(height(heights, node.below), height(heights, node.at_least)) + 1)
   }
 

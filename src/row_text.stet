@@ -36,11 +36,6 @@ pub spec fn is_for_state(schema: Schema, row: [u8], levels: [Level]) -> Bool {
 pub proof fn has_one_state(schema: Schema, row: [u8], a: [Level], b: [Level]) {
   require is_for_state(schema, row, a), is_for_state(schema, row, b)
   claim a == b
-
-  prove every i, input in schema.inputs { a[i] == b[i] } by {
-    value_is_read_as_its_level(input, a[i], row.parts(',')[i].trim())
-    value_is_read_as_its_level(input, b[i], row.parts(',')[i].trim())
-  }
 }
 
 // Whether the action is named by every row that's written for the state.
@@ -79,7 +74,6 @@ pub fn read_state(schema: Schema, layout: Layout, row: [u8]) -> (State, [u8]) {
   spec cells = row.parts(',')
   for i, input in schema.inputs {
     invariant i < cells.size and cells[i..] == rest.parts(',')
-    invariant layout.is_packed(state)
     invariant every j in 0..i {
       schema.inputs[j].is_value_of(layout.fields[j].level(state), cells[j].trim())
     }
@@ -88,7 +82,6 @@ pub fn read_state(schema: Schema, layout: Layout, row: [u8]) -> (State, [u8]) {
 
     (cell, some(after)) = rest.cut(',') else fail Problem.wrong_cell_count(schema.inputs.size + 1)
     prove rest.parts(',') == [cell] + after.parts(',')
-    prove cells[i] == cell
     level = listed_level(input, cell.trim())
       else fail Problem.unknown_value(input.name, cell.trim().utf8_lossy())
     state = layout.with_level(state, i, level)

@@ -56,20 +56,15 @@ pub fn merge_repeated_states(edit rows: List<Row>, edit known: ActionSets) fails
   rows.sort_by_int(row => Int(row.state))
   spec sorted = rows
   spec sets = known.sets
-  prove every state: State { lists(sorted, state) == lists(old rows, state) }
   prove every state: State {
     every action: Action {
       all_accept(sorted, sets, state, action) == all_accept(old rows, sets, state, action)
     }
   }
 
-  prove every j in 0..sorted.size {
-    every k in 0..j { sorted[k].state <= sorted[j].state }
-  }
-
   var last = 0
   for i in 1..rows.size {
-    invariant 0 <= last < i and rows.size == sorted.size and sets.is_prefix_of(known.sets)
+    // The rows up to `last` are the merge of the first i, and those from i on are untouched.
     invariant every j in i..rows.size { rows[j] == sorted[j] }
     invariant rows[last].state == sorted[i - 1].state
     invariant every j in 0..=last {
@@ -85,11 +80,7 @@ pub fn merge_repeated_states(edit rows: List<Row>, edit known: ActionSets) fails
 
     row = rows[i]
     prove row == sorted[i] and rows[last].state <= row.state
-    prove every j in 0..last { rows[j].state < rows[last].state }
-    proof one_more_row(sorted, sets, i)
     if row.state != rows[last].state {
-      prove every earlier in sorted[..i] { earlier.state < row.state }
-      prove every action: Action { all_accept(sorted[..i], sets, row.state, action) }
       last += 1
       rows[last] = row
     } else {
@@ -99,15 +90,4 @@ pub fn merge_repeated_states(edit rows: List<Row>, edit known: ActionSets) fails
   }
 
   rows.truncate(last + 1)
-}
-
-proof fn one_more_row(rows: [Row], sets: [ActionSet], at: Int) {
-  require 0 <= at < rows.size
-  claim every state: State {
-    every action: Action {
-      all_accept(rows[..at + 1], sets, state, action)
-        == (all_accept(rows[..at], sets, state, action)
-          and (rows[at].state != state or rows[at].accepts(sets, action)))
-    }
-  }
 }

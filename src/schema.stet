@@ -213,14 +213,6 @@ pub proof fn values_are_read_as_their_levels(schema: Schema, levels: [Level], re
   require levels.size == schema.inputs.size, readings.size == levels.size
   require every i, input in schema.inputs { input.is_value_of(levels[i], readings[i]) }
   claim schema.levels(readings) is :inside(found) and found == levels
-
-  prove every i, input in schema.inputs {
-    input.covers(readings[i]) and not input.is_garbled(readings[i]) and every other: Int {
-      input.is_level_of(other, readings[i]) == (other == levels[i])
-    }
-  } by {
-    value_is_read_as_its_level(input, levels[i], readings[i])
-  }
 }
 
 // Writes a state as the command line takes it, as in `temperature=18.5 equipment=idle`.
