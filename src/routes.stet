@@ -37,9 +37,8 @@ pub fn longest_lookup(policy: Policy) -> Longest {
     }
   }
 
-  claim result.test_count == -1
-    or policy.schema.is_state(result.example)
-      and tests_made(policy.nodes, policy.root, result.example) == result.test_count
+  claim policy.schema.is_state(result.example)
+    and tests_made(policy.nodes, policy.root, result.example) == result.test_count
 
   heights = node_heights(policy)
   var longest = Longest { test_count: -1, example: [] }, pending: List<Route> = [start(policy)]
