@@ -67,22 +67,45 @@ heuristic, so a smaller graph may exist.
 
 ## How sure it is
 **Checked on every build.** The image is read back from its bytes. It has to have the table's ranges
-and fallback, and give every row an acceptable action. It's proved that nothing is saved but an image
-that has passed this check. That the search always finds one is only tested.
+and fallback, and give every row an acceptable action. The search and the packer aren't proved, so
+it's only tested that they always give an image that passes. If one didn't, the build would crash and
+save nothing.
 
-**Proved,** for every image that loads:
+**Proved of a build:**
+- Nothing is saved but an image that has passed that check, for the table that the command line
+  names, and at the path that it names.
+- The check covers the rows as they're written. So if a row's own values are given to the saved image
+  as readings, they get one of the actions that the row names.
+- A state that's listed twice keeps just the actions that its rows share. If a listed state has no
+  acceptable action, the table is refused before the search starts.
+- The image's fallback, and each of its inputs with its range or labels, is what a line of the table
+  declares.
+- No readings take more tests than the report's longest lookup, and some take just that many.
+
+**Proved** for every image that loads:
+- A reading is compared as the exact number that's written, whatever its sign and length. It's an
+  error just when it isn't a plain decimal number and its input needs one.
 - If the readings are well formed and any is outside its range, they get the fallback. Otherwise the
   graph decides, with each number taken as the step at or below it.
 - A lookup ends, doesn't crash, and gives one of the declared actions.
+- `lookup` and `explain` give each reading to the input that it's named for, and the action that they
+  print is the one that was decided.
 - The steps behind an explanation are the lookup's own path, with their true outcomes, and end at the
   action that's given.
 
 It's also proved that no file can crash or hang the code that loads an image.
 
+**Where the proofs stop.** They start from the arguments and the lines that Stet's library hands over,
+and take it that those are all of the input. What a table's text means is stated in src/row_text.stet,
+src/declarations.stet and src/decimal.stet, and src/safety.stet has the rules about listed states. The
+proofs are about this command's lookups, and say nothing of a thermostat's own reader.
+
 **Only tested:**
-- Turning text into numbers, readings and rows, on which all of the above relies. That includes
-  stopping the build at a state with no acceptable action.
-- The longest lookup and the list of rules, against trying every state, and the wording of all output.
+- That a good table or log is accepted, and that a table with wrong column names is refused.
+- That `lookup` and `explain` are handed the right parts of the command line.
+- The list of rules, against trying every state.
+- The rest of the output: how an explanation words its steps, the report's other numbers, how its
+  example is written, and the error messages and exit codes.
 - That a damaged image is refused, and that a crash leaves the old image or the new one.
 - That the bytes follow FORMAT.md, by a separate reader that tries all 1.3 million rows.
 - That the image doesn't depend on the number of cores or the order of the rows.
