@@ -76,7 +76,7 @@ save nothing.
   names, and at the path that it names.
 - The check covers the rows as they're written. So if a row's own values are given to the saved image
   as readings, they get one of the actions that the row names.
-- A state that's listed twice keeps just the actions that its rows share. If a listed state has no
+- A state that's listed twice keeps no action that one of its rows lacks. If a listed state has no
   acceptable action, the table is refused before the search starts.
 - The image's fallback, and each of its inputs with its range or labels, is what a line of the table
   declares.
@@ -102,6 +102,8 @@ proofs are about this command's lookups, and say nothing of a thermostat's own r
 
 **Only tested:**
 - That a good table or log is accepted, and that a table with wrong column names is refused.
+- That a state keeps every action that its rows share, against a plain model. It's proved of reading
+  a row and of merging rows, but not of the code between them.
 - That `lookup` and `explain` are handed the right parts of the command line.
 - The list of rules, against trying every state.
 - The rest of the output: how an explanation words its steps, the report's other numbers, how its
