@@ -22,3 +22,10 @@ code=0
 [ "$code" = 1 ]
 grep -q 'line 8: no action is acceptable for temperature=19.0' error
 cmp image before
+
+# A table that comes by standard input isn't replaced by its own image.
+cp table original
+code=0
+"$PROGRAM" build - -o table < table 2> error || code=$?
+cmp table original
+[ "$code" = 2 ]
