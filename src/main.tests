@@ -58,6 +58,37 @@ test "build says why it can't read or write" with scenarios {
   })
 }
 
+test "a build never replaces a table, wherever its own comes from" (
+  sketch: Sketch,
+  has_comments: Bool,
+  is_exported: Bool,
+) with scenarios {
+  var lines = sketch.table_text().lines().map(line => Text(line))
+
+  // It may start with an input, its actions or its fallback.
+  first = lines.remove(each(0, 3, 4))
+  lines.insert(0, first)
+  var text = (if has_comments { "# Winter, 2027\n\n  " } else { "" }) + lines.join("\n")
+  if is_exported { text = "\u{feff}" + text.replace("\n", "\r\n") }
+
+  source = each("kept", "-", "table")
+  with_tool(() => {
+    write_file("kept", text)
+    result = run_command("build {source} -o kept", input: text)
+    expect read_file("kept") == text and result.exit_code == 2
+  })
+}
+
+test "a build replaces an empty file, or an image even if it's damaged" with scenarios {
+  good = image.encode(small_policy())
+  with_tool(() => {
+    write_file("image", good[..each(0, 3, 20, good.size)])
+    expect run_command("build table -o image").exit_code == 0
+    expect run_command("build table -o new").exit_code == 0
+    expect read_file_bytes("image") == read_file_bytes("new")
+  })
+}
+
 test "whatever fails, the image is the old one or the new one" with scenarios {
   with_tool(() => check_all_or_nothing("build table -o image"))
 }
