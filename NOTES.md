@@ -24,7 +24,8 @@
   `lookup` stops at the first line that it can't read.
 - A row's numbers have to be exactly on a step, and a range has to end on one.
 - The column names have to be the inputs in their declared order, and then `actions`. Cells aren't quoted.
-- A table with no rows is refused, and so is an image path that's the table's own file.
+- A table with no rows is refused. So is an image path that holds a table, which is any file whose
+  first word, apart from comments, is `input`, `actions` or `fallback`.
 - A name or a label can't have a space, a control character, `..` or any of `, = # "`.
 - Tests on labels follow their declared order, so similar labels compress best next to each other.
 - A range's numbers have at most 18 digits, and a state has to fit in 62 bits, with each input taking

@@ -71,6 +71,8 @@ pub spec fn declare(lines: [[u8]], schema: Schema) -> Bool {
   are_declared(lines, schema.inputs, schema.actions[schema.fallback])
 }
 
+pub fn is_keyword(word: [u8]) -> Bool { word.utf8() is some("input" | "actions" | "fallback") }
+
 pub fn Declarations.new() -> Declarations { Declarations {} }
 
 pub fn Declarations.add(edit self, line: Str) {

@@ -34,6 +34,9 @@ claim before io.save(out, saved, _) {
   }
 }
 
+// It never takes the place of a table.
+claim before io.save(out, _, _) { holds_table(out) returned false }
+
 claim never uses files except [files.read, io.save]
 
 // Shrinks a thermostat's table of acceptable actions into a tiny decision graph.
@@ -51,7 +54,7 @@ data Build {
 Command is cli.Cli
 Build is cli.Cli { out as "-o --out IMAGE" }
 
-type OutputIsInput {}
+type OutputIsTable {}
 type UnknownAction { name: Text }
 type InvalidLine { line_number: Int, problem: Text }
 
@@ -78,6 +81,19 @@ fn read_table(path: Path?) -> ActionTable {
   source
 }
 
+// It goes by how the file starts, since a table that's piped in has no path to compare.
+fn holds_table(path: Path) -> Bool {
+  if io.stat(path)?.kind is not some(:file) { return false }
+
+  // A file that can only be written, as a driver's may be, isn't one that a table is read from.
+  var reader = io.reader(path) catch io.Error { reason: :denied, .. } { return false }
+  while reader.read_line() is some(line) {
+    if line.cut('#').0.words().first() is some(word) { return declarations.is_keyword(word) }
+  }
+
+  false
+}
+
 fn build(table_path: Path?, out: Path, effort: Effort) {
   // The report is on the image that was saved.
   claim before Console.print(text) {
@@ -88,7 +104,7 @@ fn build(table_path: Path?, out: Path, effort: Effort) {
     }
   }
 
-  if table_path is some(path) and io.is_same_file(path, out) { fail OutputIsInput {} }
+  if holds_table(out) { fail OutputIsTable {} }
 
   source = read_table(table_path)
   packed = compile.compile(source, effort)
@@ -178,7 +194,7 @@ fn main() -> u8 {
       NotANumber(e) => report_error(1, "{e}")
       InvalidLine(e) => report_error(1, "line {e.line_number}: {e.problem}")
       UnknownAction(e) => report_error(1, "the image has no action named '{e.name}'")
-      OutputIsInput(_) => report_error(2, "the image would overwrite the table")
+      OutputIsTable(_) => report_error(2, "the image would overwrite a table")
       io.Error(e) => report_error(2, "{e}")
     }
   }

@@ -51,8 +51,7 @@ test "build says why it can't read or write" with scenarios {
     expect run_command("build lost -o new") == refusal(2, "\"lost\": no such file or folder")
     expect run_command("build table -o lost/new")
       == refusal(2, "\"lost/new\": no such file or folder")
-    expect run_command("build table -o ./table")
-      == refusal(2, "the image would overwrite the table")
+    expect run_command("build table -o ./table") == refusal(2, "the image would overwrite a table")
     expect read_file("table") == small_head + rows
     expect run_command("build table").exit_code == 2
   })
