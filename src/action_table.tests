@@ -112,3 +112,12 @@ test "a mistake in the declarations has a message" {
     == "line 5: the fallback isn't one of the actions"
   expect problem_with("input x 0..0.0000000000000000001").starts_with("line 1: expected a range")
 }
+
+test "a name with a # is refused, and isn't cut short" {
+  stages = "input t 17..19\nactions off stage#1 stage#2\nfallback off\nt,actions\n17,stage#2"
+  expect problem_with(stages).starts_with("line 2: ")
+
+  // The rows for #1 and #2 would be taken for comments, and the last has no acceptable action.
+  units = "input unit off #1 #2\nactions off low\nfallback off\nunit,actions\noff,off\n#1,low\n#2,"
+  expect problem_with(units).starts_with("line 1: ")
+}
