@@ -121,3 +121,30 @@ test "a name with a # is refused, and isn't cut short" {
   units = "input unit off #1 #2\nactions off low\nfallback off\nunit,actions\noff,off\n#1,low\n#2,"
   expect problem_with(units).starts_with("line 1: ")
 }
+
+// It's made of letters, and of characters that mean something in a table.
+data OddName { first: OddChar, rest: [OddChar?; 2] }
+type OddChar = Int where 0 <= it <= 6
+
+fn OddName.written(self) -> Text {
+  ([@first] + @rest.filter_map(at => at))
+    .map(at => ["a", "1", "#", ",", "=", ".", "\""][at])
+    .join("")
+}
+
+test "a table has just the labels and actions that it declares, or is refused" (odd: OddName) {
+  name = odd.written()
+  if name == "#" { return }  // By itself, it starts a comment.
+
+  (labels, actions) = each(("on {name}", "off"), ("on", "off {name}"))
+  comment = each("", " #", " # stage#1, or #2")
+  text =
+    "input fan {labels}{comment}\nactions {actions}{comment}\nfallback off\nfan,actions\non,off"
+  read = read_table(text) catch _ {
+    expect not name.bytes.all(byte => byte.is_letter() or byte.is_digit())
+    return
+  }
+
+  expect read.schema.inputs[0].scale is :labels(found) and found.join(" ") == labels
+  expect read.schema.actions.join(" ") == actions
+}
