@@ -27,6 +27,8 @@
 - A table with no rows is refused. So is an image path that holds a table, which is any file whose
   first word, apart from comments, is `input`, `actions` or `fallback`.
 - A name or a label can't have a space, a control character, `..` or any of `, = # "`.
+- A `#` starts a comment. After a declaration it has to be a word by itself, so that `stage#1` or `#1`
+  is refused and not taken for a comment.
 - Tests on labels follow their declared order, so similar labels compress best next to each other.
 - A range's numbers have at most 18 digits, and a state has to fit in 62 bits, with each input taking
   enough bits to number its values.

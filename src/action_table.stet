@@ -4,7 +4,7 @@
 //   temperature,equipment,actions
 //   18.5,idle,low high
 //
-// A # starts a comment, and blank lines are ignored.
+// A # starts a comment, and blank lines are ignored. After a declaration, the # has to stand apart.
 
 import ./action_sets { ActionSet, ActionSets, SetId }
 import ./declarations { Declarations, InvalidDeclaration }
@@ -55,6 +55,7 @@ pub data InvalidTable { line_number: Int?, problem: Problem }
 
 pub type Problem =
   | not_utf8
+  | unclear_comment
   | declaration(InvalidDeclaration)
   | schema(InvalidSchema)
   | too_many_states
@@ -70,6 +71,8 @@ pub Problem is Shown {
   fn text(self) -> Text {
     match self {
       :not_utf8 => "the line isn't UTF-8"
+      :unclear_comment =>
+        "a name can't have a #, and a comment here needs a space on each side of its #"
       :declaration(invalid) => invalid.message
       :schema(invalid) => "{invalid}"
       :too_many_states => "the inputs' values need more than {layout.max_state_bits} bits in all"
@@ -150,6 +153,10 @@ pub fn Reader.add_line(edit self, line: [u8]) {
   claim if succeeds { @lines == old @lines + [line] }
 
   @line_number += 1
+  if @stage is :head(_) and has_unclear_comment(line) {
+    fail InvalidTable { line_number: @line_number, problem: :unclear_comment }
+  }
+
   content = line.cut('#').0.trim()
   @stage.add(content) catch e {
     problem: Problem = match e {
@@ -207,6 +214,14 @@ fn is_declaration(line: Str) -> Bool {
 
   (start, rest) = line.cut(',')
   rest is none or start.words().count() > 1
+}
+
+// Whether it's a declaration whose # may be meant as part of a name, as in `stage#1` or `off #1`.
+fn has_unclear_comment(line: [u8]) -> Bool {
+  (before, some(_)) = line.cut('#') else return false
+  not before.trim().is_empty()
+    and is_declaration(before.utf8_lossy())
+    and line.words().first_where(word => word.has('#')) != "#".bytes
 }
 
 // The column names guard against an export whose columns are in another order.

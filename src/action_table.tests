@@ -148,3 +148,9 @@ test "a table has just the labels and actions that it declares, or is refused" (
   expect read.schema.inputs[0].scale is :labels(found) and found.join(" ") == labels
   expect read.schema.actions.join(" ") == actions
 }
+
+test "any other # starts a comment, with or without spaces" {
+  head = "#winter\n  ##\n" + small_head.replace(",actions", ",actions#columns")
+  expect rows_of(head + "#17,idle,low\n18,idle,off#low\n19,idle,off #low")
+    == ["temperature=18.0 equipment=idle: off", "temperature=19.0 equipment=idle: off"]
+}
