@@ -29,3 +29,11 @@ code=0
 "$PROGRAM" build - -o table < table 2> error || code=$?
 cmp table original
 [ "$code" = 2 ]
+
+# An image that's sent to standard output has nothing after it, and the report still shows.
+"$PROGRAM" build table -o /dev/stdout 2> piped_report | cat > piped
+"$PROGRAM" build table -o /dev/fd/1 2> redirected_report > redirected
+cmp piped image
+cmp redirected image
+cmp piped_report report
+cmp redirected_report report
