@@ -96,7 +96,7 @@ fn holds_table(path: Path) -> Bool {
 
 fn build(table_path: Path?, out: Path, effort: Effort) {
   // The report is on the image that was saved.
-  claim before Console.print(text) {
+  claim before print_report(text, _) {
     any io.save(_, saved, _) returned _ {
       any read_table(_) returned source {
         text == wording.build_report(source, image.decode(saved), saved.size)
@@ -109,8 +109,17 @@ fn build(table_path: Path?, out: Path, effort: Effort) {
   source = read_table(table_path)
   packed = compile.compile(source, effort)
   report = wording.build_report(source, image.decode(packed), packed.size)
+  is_stdout_taken = io.is_same_file(out, "/dev/stdout")
   io.save(out, packed)
-  Console.print(report)
+  print_report(report, is_stdout_taken)
+}
+
+// On standard output after the image, it would become part of the image.
+fn print_report(report: Str, is_stdout_taken: Bool) {
+  claim before Console.print(text) { text == report }
+  claim before io.print_error(text) { text == report }
+
+  if is_stdout_taken { io.print_error(report) } else { Console.print(report) }
 }
 
 fn explain(image_path: Path, arguments: [Text]) {
