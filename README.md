@@ -49,7 +49,8 @@ A state that's left out gets whichever action compresses best, so list every one
     off
 
 The exit code is 1 for a bad table, image, reading or action, and 2 for a wrong command line or a file
-that can't be read or written. FORMAT.md says how a thermostat reads the image.
+that can't be read or written. If standard output can't be written, it's 2 or 101. FORMAT.md says how
+a thermostat reads the image.
 
 ## At full size
 examples/thermostat.py makes a heat pump's table from a model of a room.
@@ -64,6 +65,9 @@ That build takes about 5 seconds on four cores, nearly all of it searching. With
 0.2 seconds and gives 1,985 bytes, and with `--effort 5`, 17 seconds and 1,192 bytes. A finer table of
 8.2 million rows (205 MB) takes 7 seconds and 200 MB of memory, and gives 1,675 bytes. The search is a
 heuristic, so a smaller graph may exist.
+
+`--effort` doesn't limit the time that it takes to find the longest lookup. That's minutes for a table
+that has some 60 inputs and lists only scattered states, and `rules` can print gigabytes for one.
 
 ## How sure it is
 **Checked on every build.** The image is read back from its bytes. It has to have the table's ranges
@@ -101,7 +105,10 @@ src/declarations.stet and src/decimal.stet, and src/safety.stet has the rules ab
 proofs are about this command's lookups, and say nothing of a thermostat's own reader.
 
 **Only tested:**
-- That a good table or log is accepted, and that a table with wrong column names is refused.
+- That a good table gets an image and a report, that a good log is accepted, and that a table with
+  wrong column names is refused.
+- That no declared input is lost, and that no part of a declared name is taken for a comment.
+- That a table at the image's path is recognized. It's proved that a build looks before it saves.
 - That a state keeps every action that its rows share, against a plain model. It's proved of reading
   a row and of merging rows, but not of the code between them.
 - That `lookup` and `explain` are handed the right parts of the command line.
