@@ -66,8 +66,9 @@ That build takes about 5 seconds on four cores, nearly all of it searching. With
 8.2 million rows (205 MB) takes 7 seconds and 200 MB of memory, and gives 1,675 bytes. The search is a
 heuristic, so a smaller graph may exist.
 
-`--effort` doesn't limit the time that it takes to find the longest lookup. That's minutes for a table
-that has some 60 inputs and lists only scattered states, and `rules` can print gigabytes for one.
+The longest lookup is exact, and `--effort` doesn't limit the time that it takes to find. With 60
+on-or-off inputs and 200,000 scattered rows, a build takes 3.5 minutes even at `--effort 0`, most of it
+for that number. `rules` can print gigabytes for such a table.
 
 ## How sure it is
 **Checked on every build.** The image is read back from its bytes. It has to have the table's ranges
