@@ -240,3 +240,23 @@ test "a reading a hair to either side of a negative step or end is told apart" w
     expect run_command("explain image trend={reading}").stdout.starts_with("{action}, ")
   })
 }
+
+test "a comment doesn't swallow the row after a carriage return" with scenarios {
+  text =
+    "input t 17..19\nactions off heat\nfallback off\nt,actions\n17,heat\n18,heat # cold\r19,off\n"
+  message = "line 6: a carriage return has text after it, but only a line feed ends a line"
+  with_tool(() => {
+    expect run_command("build - -o {each("image", "new")}", input: text) == refusal(1, message)
+    expect read_file_bytes("image") == image.encode(small_policy()) and read_file("new") is none
+  })
+}
+
+test "a comment doesn't hide that a file with carriage returns for line ends is a table"
+    with scenarios {
+  text = ("# Winter\n" + small_head + rows).replace("\n", "\r")
+  with_tool(() => {
+    write_file("kept", text)
+    expect run_command("build table -o kept") == refusal(2, "the image would overwrite a table")
+    expect read_file("kept") == text
+  })
+}
