@@ -25,6 +25,9 @@ pub type ActionTable {
     and every row in rows { row.acceptable < sets.size }
   claim declarations.declare(@lines, @schema)
 
+  // No row or declaration is hidden in another line.
+  claim every line in @lines { row_text.is_one_line(line) }
+
   // The rows are sorted by state, and each state has only one.
   claim every i, row in @rows {
     every j in 0..i { @rows[j].state < row.state }

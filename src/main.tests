@@ -68,7 +68,7 @@ test "a build never replaces a table, wherever its own comes from" (
   first = lines.remove(each(0, 3, 4))
   lines.insert(0, first)
   var text = (if has_comments { "# Winter, 2027\n\n  " } else { "" }) + lines.join("\n")
-  if is_exported { text = "\u{feff}" + text.replace("\n", "\r\n") }
+  if is_exported { text = "\u{feff}" + text.replace("\n", each("\r\n", "\r")) }
 
   source = each("kept", "-", "table")
   with_tool(() => {
@@ -258,5 +258,45 @@ test "a comment doesn't hide that a file with carriage returns for line ends is 
     write_file("kept", text)
     expect run_command("build table -o kept") == refusal(2, "the image would overwrite a table")
     expect read_file("kept") == text
+  })
+}
+
+table LineEnd | text: Str | is_allowed: Bool {
+  lf          | "\n"      | true
+  cr_lf       | "\r\n"    | true
+  cr_cr_lf    | "\r\r\n"  | true
+  cr_space_lf | "\r \t\n" | true
+  cr          | "\r"      | false
+  cr_space    | "\r "     | false
+  lf_cr       | "\n\r"    | false
+}
+
+data LineTail { has_comment: Bool, end: LineEnd }
+
+test "whatever its line ends, a table gives the same image or is refused" (
+  sketch: Sketch,
+  usual: LineTail,
+  odd: LineTail,
+  odd_pick: u8,
+) with scenarios {
+  lines = sketch.table_text().lines().map(line => Text(line)) + ["# the end"]
+  odd_at = Int(odd_pick) % (lines.size - 1)
+  tails = List.filled_by(lines.size, i => if i == odd_at { odd } else { usual })
+  var text = ""
+  for i, line in lines {
+    text.add(line + (if tails[i].has_comment { " # why" } else { "" }) + tails[i].end.text)
+  }
+
+  with_tool(() => {
+    result = run_command("build - -o image", input: text)
+    if tails.find_where(tail => not tail.end.is_allowed) is some(at) {
+      line_number = at + 1 + tails[at].end.text.count("\n")
+      expect result.exit_code == 1 and result.stdout == ""
+      expect result.stderr.starts_with("safetable: line {line_number}: a carriage return ")
+      expect read_file_bytes("image") == image.encode(small_policy())
+    } else {
+      expect result == run_command("build - -o plain", input: sketch.table_text())
+      expect result.exit_code == 0 and read_file_bytes("image") == read_file_bytes("plain")
+    }
   })
 }

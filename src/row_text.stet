@@ -25,6 +25,16 @@ pub spec fn is_column_names(content: [u8]) -> Bool {
 
 pub spec fn content_of(line: [u8]) -> [u8] { line.cut('#').0.trim() }
 
+// Whether it's still one line, apart from blank ones, to someone who ends a line at a carriage
+// return.
+pub spec fn is_one_line(line: [u8]) -> Bool {
+  every i, byte in line {
+    if byte == '\r' {
+      every j in i..line.size { line[j].is_space() }
+    }
+  }
+}
+
 // Whether the row has the right number of cells, and its values are exactly those of the levels.
 pub spec fn is_for_state(schema: Schema, row: [u8], levels: [Level]) -> Bool {
   cells = row.parts(',')
