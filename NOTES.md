@@ -1,6 +1,9 @@
 # Notes
 
 ## Open questions about the spec
+- **Does anything but a carriage return count as a stray line end?** We take it not. A form feed, a
+  vertical tab, U+0085, U+2028 or U+2029 in a comment is part of the comment, and so is what follows it,
+  though a few editors show that as a new line. They could be refused as a carriage return is.
 - **Is a garbled label outside the ranges, or an error?** We take it as outside. So `lookup` gives the
   fallback, with no warning, for an empty cell, `"idle"` in quotes, `Idle`, or `1.0` where the label is
   `1`. A garbled number is an error, and these could be too.
@@ -15,6 +18,8 @@
 7. The same table and effort always give the same image.
 8. If my table says `rows counted`, then wherever the file is cut off, the build either has every row
    whole or stops and leaves my old image alone.
+9. Every state that my table lists gets one of its acceptable actions, whatever its line ends, or the
+   table is refused.
 
 ## Other rules
 - A state that's left out may get any action. If its readings are within the ranges, it gets whichever
@@ -32,10 +37,13 @@
 - A label that wasn't declared is a reading outside the ranges, and gets the fallback.
 - A reading that isn't a plain decimal number, such as `nan` or `1e3`, is an error and gets no action.
   `lookup` stops at the first line that it can't read.
+- A line ends at a line feed, with any number of carriage returns before it. A table is refused if a
+  carriage return has anything but white space after it on its line, even in a comment.
 - A row's numbers have to be exactly on a step, and a range has to end on one.
 - The column names have to be the inputs in their declared order, and then `actions`. Cells aren't quoted.
 - A table with no rows is refused. So is an image path that holds a table, which is any file whose
-  first word, apart from comments, is `input`, `actions`, `fallback` or `rows`.
+  first word, apart from comments, is `input`, `actions`, `fallback` or `rows`. For that check, a
+  comment doesn't hide such a word if a carriage return comes just before it.
 - If the image goes to standard output, as with `-o /dev/stdout`, the report goes to standard error.
 - A name or a label can't have a space, a control character, `..` or any of `, = # "`.
 - A `#` starts a comment. After a declaration it has to be a word by itself, so that `stage#1` or `#1`

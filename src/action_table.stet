@@ -58,6 +58,7 @@ pub data InvalidTable { line_number: Int?, problem: Problem }
 
 pub type Problem =
   | not_utf8
+  | inner_carriage_return
   | unclear_comment
   | declaration(InvalidDeclaration)
   | schema(InvalidSchema)
@@ -74,6 +75,8 @@ pub Problem is Shown {
   fn text(self) -> Text {
     match self {
       :not_utf8 => "the line isn't UTF-8"
+      :inner_carriage_return =>
+        "a carriage return has text after it, but only a line feed ends a line"
       :unclear_comment =>
         "a name can't have a #, and a comment here needs a space on each side of its #"
       :declaration(invalid) => invalid.message
@@ -102,6 +105,7 @@ pub type Reader {
   stage: Stage = :head(Declarations()),
   pub readonly lines: ProofOnly<List<List<u8>>> = proof_only([]),  // Those that it has accepted.
 }
+  claim every line in @lines { row_text.is_one_line(line) }
   claim has_column_names(@lines) == (@stage is :body(_))
   claim rows_in(@lines) == @stage.written()
   claim declarations.are_declared(@lines, @stage.inputs(), @stage.fallback())
@@ -156,6 +160,10 @@ pub fn Reader.add_line(edit self, line: [u8]) {
   claim if succeeds { @lines == old @lines + [line] }
 
   @line_number += 1
+  if has_inner_carriage_return(line) {
+    fail InvalidTable { line_number: @line_number, problem: :inner_carriage_return }
+  }
+
   if @stage is :head(_) and has_unclear_comment(line) {
     fail InvalidTable { line_number: @line_number, problem: :unclear_comment }
   }
@@ -219,6 +227,13 @@ fn is_declaration(line: Str) -> Bool {
   rest is none or start.words().count() > 1
 }
 
+// An editor may show what follows it as a line of its own, which a comment would then swallow.
+fn has_inner_carriage_return(line: [u8]) -> Bool {
+  claim result == not row_text.is_one_line(line)
+
+  line.trim_end().has('\r')
+}
+
 // Whether it's a declaration whose # may be meant as part of a name, as in `stage#1` or `off #1`.
 fn has_unclear_comment(line: [u8]) -> Bool {
   (before, some(_)) = line.cut('#') else return false
@@ -263,6 +278,7 @@ fn state_text(schema: Schema, layout: Layout, state: State) -> Text {
 }
 
 fn take_table(take stage: Stage, lines: ProofOnly<List<List<u8>>>) -> ActionTable {
+  proved require every line in lines { row_text.is_one_line(line) }
   proved require rows_in(lines) == stage.written()
     and declarations.are_declared(lines, stage.inputs(), stage.fallback())
   claim if succeeds { result.lines == lines }

@@ -88,11 +88,18 @@ fn holds_table(path: Path) -> Bool {
   // A file that can only be written, as a driver's may be, isn't one that a table is read from.
   var reader = io.reader(path) catch io.Error { reason: :denied, .. } { return false }
   while reader.read_line() is some(line) {
-    if line.cut('#').0.words().first() is some(word) { return declarations.is_keyword(word) }
+    if first_word(line) is some(word) { return declarations.is_keyword(word) }
+
+    // If a table's lines end in carriage returns, this comment may have swallowed them all.
+    for part in line.split('\r') {
+      if first_word(part) is some(word) and declarations.is_keyword(word) { return true }
+    }
   }
 
   false
 }
+
+fn first_word(line: [u8]) -> [u8]? { line.cut('#').0.words().first() }
 
 fn build(table_path: Path?, out: Path, effort: Effort) {
   // The report is on the image that was saved.
