@@ -300,3 +300,15 @@ test "whatever its line ends, a table gives the same image or is refused" (
     }
   })
 }
+
+test "a garbled label is an error, and a label that's only undeclared gets the fallback"
+    with scenarios {
+  log = "temperature,equipment\n17, heating\n19,idle\n17,Idle\n17,1.0\n17,\"idle\"\n17,idle\n"
+  with_tool(() => {
+    message = "line 6: equipment has to be a label, but is '\"idle\"'"
+    expect run_command("lookup image", input: log)
+      == CommandResult { ..refusal(1, message), stdout: "high\noff\noff\noff\n" }
+    expect run_command("explain image temperature={each("17", "25")} equipment=")
+      == refusal(1, "equipment has to be a label, but is ''")
+  })
+}
