@@ -1,4 +1,5 @@
 // These tests run the real main on a simulated machine.
+import shlex
 import server/scenarios {
   CommandResult, check_all_or_nothing, check_concurrent, read_file, read_file_bytes, run_command,
   write_file,
@@ -310,5 +311,44 @@ test "a garbled label is an error, and a label that's only undeclared gets the f
       == CommandResult { ..refusal(1, message), stdout: "high\noff\noff\noff\n" }
     expect run_command("explain image temperature={each("17", "25")} equipment=")
       == refusal(1, "equipment has to be a label, but is ''")
+  })
+}
+
+const label_chars: List<Char> = "aI1.-'é\u{a0}\"#=, \t\r\u{1b}\u{202e}".char_list()
+
+type LabelChar = Int where 0 <= it < label_chars.size
+
+fn can_be_declared(label: Str) -> Bool {
+  read = samples.read_table(small_head.replace("heating", label) + "17,idle,low") catch _ {
+    return false
+  }
+
+  read.schema.inputs[1].scale == :labels(["idle", label])
+}
+
+test "an unknown label gets the fallback just if a table could declare it" (picks: [LabelChar?; 3])
+    with scenarios {
+  label = picks.filter_map(at => at).map(at => "{label_chars[at]}").join("")
+  temperature = each("17", "25")
+  with_tool(() => {
+    explained =
+      run_command("explain image temperature={temperature} {shlex.join(["equipment={label}"])}")
+    if can_be_declared(label) {
+      expect explained.exit_code == 0 and explained.stdout.starts_with("off, the fallback")
+    } else {
+      expect explained.exit_code == 1 and explained.stdout == ""
+      expect explained.stderr.starts_with("safetable: equipment has to be a label")
+    }
+
+    // In a log, a comma ends the cell, and spaces around the cell are ignored.
+    if label.has(',') { return }
+    log = "temperature,equipment\n{temperature},{label}\n17,idle\n"
+    replayed = run_command("lookup image", input: log)
+    if can_be_declared(label.trim()) {
+      expect replayed == CommandResult { stdout: "off\nlow\n" }
+    } else {
+      expect replayed.exit_code == 1 and replayed.stdout == ""
+      expect replayed.stderr.starts_with("safetable: line 2: equipment has to be a label")
+    }
   })
 }

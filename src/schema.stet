@@ -117,14 +117,22 @@ pub spec fn Input.is_value_of(self, level: Int, text: [u8]) -> Bool {
   }
 }
 
-pub spec fn Input.is_garbled(self, reading: [u8]) -> Bool {
-  @scale is :numbers(_) and not decimal.is_number(reading)
+// Whether no table could have the reading as a value of this kind of input.
+pub spec fn Input.is_garbled(self, reading: Str) -> Bool {
+  match @scale {
+    :numbers(_) => not decimal.is_number(reading)
+    :labels(_) => not @covers(reading) and not is_name(reading)
+  }
 }
 
 // A level's own value is in range, and no other level takes it.
 pub proof fn value_is_read_as_its_level(input: Input, level: Int, text: [u8]) {
   require input.is_value_of(level, text)
-  claim input.covers(text) and not input.is_garbled(text)
+  claim input.covers(text)
+  claim every reading: Str {
+    if reading.bytes == text { not input.is_garbled(reading) }
+  }
+
   claim every other: Int { input.is_level_of(other, text) == (other == level) }
 }
 
