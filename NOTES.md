@@ -4,9 +4,6 @@
 - **Does anything but a carriage return count as a stray line end?** We take it not. A form feed, a
   vertical tab, U+0085, U+2028 or U+2029 in a comment is part of the comment, and so is what follows it,
   though a few editors show that as a new line. They could be refused as a carriage return is.
-- **Is a garbled label outside the ranges, or an error?** We take it as outside. So `lookup` gives the
-  fallback, with no warning, for an empty cell, `"idle"` in quotes, `Idle`, or `1.0` where the label is
-  `1`. A garbled number is an error, and these could be too.
 
 ## Rules that must always hold
 1. In every state that my table lists, the image gives one of that state's acceptable actions.
@@ -34,9 +31,13 @@
 - If the closing line is missing, the table is "cut short", and if its count is wrong, the message gives
   both numbers. A cut that leaves a bad row is reported as that bad row. So is a line such as `rows` or
   `rows 1,000`, and a closing line in a table that doesn't say `rows counted`.
-- A label that wasn't declared is a reading outside the ranges, and gets the fallback.
-- A reading that isn't a plain decimal number, such as `nan` or `1e3`, is an error and gets no action.
-  `lookup` stops at the first line that it can't read.
+- A label that could be declared but isn't, such as `Idle` or `1.0`, is a reading outside the ranges,
+  and gets the fallback.
+- A garbled reading is an error and gets no action, even if another is out of range. That's a number
+  that isn't a plain decimal, such as `nan` or `1e3`, or a label that no table could declare, such as an
+  empty one or `"idle"` in quotes.
+- `lookup` ignores spaces around a cell, and stops at the first line that it can't read. `explain` takes
+  a reading just as it's given.
 - A line ends at a line feed, with any number of carriage returns before it. A table is refused if a
   carriage return has anything but white space after it on its line, even in a comment.
 - A row's numbers have to be exactly on a step, and a range has to end on one.
@@ -45,7 +46,7 @@
   first word, apart from comments, is `input`, `actions`, `fallback` or `rows`. For that check, a
   comment doesn't hide such a word if a carriage return comes just before it.
 - If the image goes to standard output, as with `-o /dev/stdout`, the report goes to standard error.
-- A name or a label can't have a space, a control character, `..` or any of `, = # "`.
+- A name or a label can't be empty, or have a space, a control character, `..` or any of `, = # "`.
 - A `#` starts a comment. After a declaration it has to be a word by itself, so that `stage#1` or `#1`
   is refused and not taken for a comment.
 - Tests on labels follow their declared order, so similar labels compress best next to each other.

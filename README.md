@@ -88,8 +88,9 @@ save nothing.
 - No readings take more tests than the report's longest lookup, and some take just that many.
 
 **Proved** for every image that loads:
-- A reading is compared as the exact number that's written, whatever its sign and length. It's an
-  error just when it isn't a plain decimal number and its input needs one.
+- A reading is compared as the exact number that's written, whatever its sign and length.
+- A reading is an error just when its input needs a number and it isn't a plain decimal one, or needs a
+  label and it's an undeclared one that fails the check on names.
 - If the readings are well formed and any is outside its range, they get the fallback. Otherwise the
   graph decides, with each number taken as the step at or below it.
 - A lookup ends, doesn't crash, and gives one of the declared actions.
@@ -108,6 +109,7 @@ proofs are about this command's lookups, and say nothing of a thermostat's own r
 **Only tested:**
 - That a good table gets an image and a report, that a good log is accepted, and that a table with
   wrong column names is refused.
+- That the check on names passes just the labels that a table can declare.
 - That no declared input is lost, and that no part of a declared name is taken for a comment.
 - That a table at the image's path is recognized. It's proved that a build looks before it saves.
 - That a state keeps every action that its rows share, against a plain model. It's proved of reading

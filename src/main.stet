@@ -11,7 +11,7 @@ import ./policy { Policy }
 import ./readings { Columns, InvalidReadings }
 import ./routes
 import ./safety
-import ./schema { NotANumber }
+import ./schema { NotALabel, NotANumber }
 import ./search { Effort }
 import ./wording
 
@@ -208,6 +208,7 @@ fn main() -> u8 {
       InvalidImage(e) => report_error(1, "can't use the image: {e.message}")
       InvalidReadings(e) => report_error(1, "{e}")
       NotANumber(e) => report_error(1, "{e}")
+      NotALabel(e) => report_error(1, "{e}")
       InvalidLine(e) => report_error(1, "line {e.line_number}: {e.problem}")
       UnknownAction(e) => report_error(1, "the image has no action named '{e.name}'")
       OutputIsTable(_) => report_error(2, "the image would overwrite a table")

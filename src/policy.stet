@@ -2,7 +2,7 @@
 
 must not panic
 
-import ./schema { Action, Level, NotANumber, Schema }
+import ./schema { Action, Level, NotALabel, NotANumber, Schema }
 
 pub type Target = action(Action) | node(Size)
 
@@ -147,7 +147,7 @@ spec fn Policy.leads_to(self, step: Step) -> Target {
 }
 
 // Takes a reading for each input, in the schema's order.
-pub fn Policy.decide(self, readings: [Str]) -> Decision fails NotANumber {
+pub fn Policy.decide(self, readings: [Str]) -> Decision fails NotANumber | NotALabel {
   require readings.size == @schema.inputs.size
   claim terminates
   claim fails == (any i, input in @schema.inputs { input.is_garbled(readings[i]) })

@@ -51,6 +51,12 @@ pub NotANumber is Shown {
   fn text(self) -> Text { "{@input} has to be a number, but is '{@reading}'" }
 }
 
+pub data NotALabel { input: Text, reading: Text }
+
+pub NotALabel is Shown {
+  fn text(self) -> Text { "{@input} has to be a label, but is '{@reading}'" }
+}
+
 // Its ends have to be under `max_units`, since a reading of that size is only known to be huge.
 pub fn is_range(low: Units, high: Units, step: Units) -> Bool {
   -max_units < low <= high < max_units and step > 0 and (high - low) % step == 0
@@ -137,7 +143,7 @@ pub proof fn value_is_read_as_its_level(input: Input, level: Int, text: [u8]) {
 }
 
 // Returns none if the reading is outside the input's range.
-pub fn Input.level(self, reading: Str) -> Level? fails NotANumber {
+pub fn Input.level(self, reading: Str) -> Level? fails NotANumber | NotALabel {
   claim if succeeds { (result is not none) == @covers(reading) }
   claim if succeeds and result is some(level) {
     @is_level_of(level, reading) and level < @level_count()
@@ -150,7 +156,11 @@ pub fn Input.level(self, reading: Str) -> Level? fails NotANumber {
       number = decimal.read(reading, range.places) else fail NotANumber { input: @name, reading }
       range.level(number)
     }
-    :labels(labels) => labels.find_where(label => label == reading)
+    :labels(labels) => {
+      level = labels.find_where(label => label == reading)
+      if level is none and not is_name(reading) { fail NotALabel { input: @name, reading } }
+      level
+    }
   }
 }
 
@@ -192,7 +202,7 @@ pub fn Schema.new(take inputs: List<Input>, take actions: List<Text>, fallback: 
 }
 
 // Takes a reading for each input. They all have to be well formed, even if one is out of range.
-pub fn Schema.levels(self, readings: [Str]) -> Placement fails NotANumber {
+pub fn Schema.levels(self, readings: [Str]) -> Placement fails NotANumber | NotALabel {
   require readings.size == @inputs.size
   claim fails == (any i, input in @inputs { input.is_garbled(readings[i]) })
   claim if succeeds and result is :outside(i) {

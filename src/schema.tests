@@ -16,11 +16,16 @@ test "a reading gets the level of the step at or below it" {
 
 test "a reading that's out of range by any amount has no level" {
   expect trend().level(each("-1.00001", "1.50001", "1.6", "99999999999999999999999")) is none
-  expect equipment().level(each("defrost", "Idle", "", "0")) is none
+  expect equipment().level(each("defrost", "Idle", "0")) is none
 }
 
 test "a word isn't a number" {
   expect trend().level("up") fails NotANumber { input: "trend", reading: "up" }
+}
+
+test "a label can't be empty, or have what a name can't" {
+  reading = each("", "\"idle\"", "idle ", "a=b", "#1", "1..2", "idle\u{0}")
+  expect equipment().level(reading) fails NotALabel { input: "equipment", .. }
 }
 
 test "each level's text reads back as that level" {
