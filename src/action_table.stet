@@ -4,6 +4,9 @@
 //   temperature,equipment,actions
 //   18.5,idle,low high
 //
+// If it declares `rows counted`, it ends with a closing line that gives their number, as in
+// `rows 1`.
+//
 // A # starts a comment, and blank lines are ignored. After a declaration, the # has to stand apart.
 
 import ./action_sets { ActionSet, ActionSets, SetId }
@@ -70,6 +73,9 @@ pub type Problem =
   | no_action(state: Text)
   | no_shared_action(state: Text)
   | no_rows
+  | cut_short
+  | wrong_row_count(stated: Text, found: Int)
+  | after_closing_line
 
 pub Problem is Shown {
   fn text(self) -> Text {
@@ -89,6 +95,10 @@ pub Problem is Shown {
       :no_action(state) => "no action is acceptable for {state}"
       :no_shared_action(state) => "the rows for {state} have no acceptable action in common"
       :no_rows => "the table lists no states"
+      :cut_short => "the table is cut short: it says 'rows counted', but doesn't end with 'rows N'"
+      :wrong_row_count(stated, found) =>
+        "the closing line says {stated}, but the number of rows is {found}"
+      :after_closing_line => "only blank lines and comments may follow the closing line"
     }
   }
 }
@@ -130,9 +140,13 @@ spec fn Stage.fallback(self) -> Text? {
   }
 }
 
+// Where a table stands with its closing line.
+type Closing = not_counted | awaited | read
+
 type Body {
   schema: Schema,
   layout: Layout,
+  closing: Closing,
   rows: List<Row> = [],
   known: ActionSets = ActionSets(),
   cell_ids: Map<List<u8>, SetId> = Map(),  // Each spelling of a set is only parsed once.
@@ -207,15 +221,22 @@ fn Stage.add(edit self, content: [u8]) {
   if content.is_empty() { return }
 
   match edit self {
-    :body(body) => body.add_row(content)
+    :body(body) => body.add(content)
     :head(head) => {
       text = content.utf8() else fail Problem.not_utf8
       if is_declaration(text) {
         head.add(text)
       } else {
-        self = :body(start_body(head.schema(), text))
+        self = :body(start_body(head.schema(), head.is_counted, text))
       }
     }
+  }
+}
+
+fn Stage.awaits_closing_line(self) -> Bool {
+  match self {
+    :head(head) => head.is_counted
+    :body(body) => body.closing is :awaited
   }
 }
 
@@ -243,7 +264,7 @@ fn has_unclear_comment(line: [u8]) -> Bool {
 }
 
 // The column names guard against an export whose columns are in another order.
-fn start_body(take schema: Schema, column_names: Str) -> Body {
+fn start_body(take schema: Schema, is_counted: Bool, column_names: Str) -> Body {
   claim if succeeds { result.written.is_empty() and result.schema == old schema }
 
   expected = schema.inputs.map(input => input.name).join(",") + ",actions"
@@ -252,7 +273,21 @@ fn start_body(take schema: Schema, column_names: Str) -> Body {
   }
 
   layout = Layout.of(schema.inputs) else fail Problem.too_many_states
-  Body { schema, layout }
+  Body { schema, layout, closing: if is_counted { :awaited } else { :not_counted } }
+}
+
+fn Body.add(edit self, content: [u8]) {
+  if @closing is :read { fail Problem.after_closing_line }
+
+  if @closing is :awaited and row_text.closing_digits(content) is some(digits) {
+    if digits.parse_digits(10) != @rows.size {
+      fail Problem.wrong_row_count(digits.utf8_lossy(), @rows.size)
+    }
+
+    @closing = :read
+  } else {
+    @add_row(content)
+  }
 }
 
 fn Body.add_row(edit self, line: [u8]) {
@@ -283,6 +318,7 @@ fn take_table(take stage: Stage, lines: ProofOnly<List<List<u8>>>) -> ActionTabl
     and declarations.are_declared(lines, stage.inputs(), stage.fallback())
   claim if succeeds { result.lines == lines }
 
+  if stage.awaits_closing_line() { fail Problem.cut_short }
   :body(body) = take stage else fail Problem.no_rows
   if body.rows.is_empty() { fail Problem.no_rows }
 

@@ -154,3 +154,78 @@ test "any other # starts a comment, with or without spaces" {
   expect rows_of(head + "#17,idle,low\n18,idle,off#low\n19,idle,off #low")
     == ["temperature=18.0 equipment=idle: off", "temperature=19.0 equipment=idle: off"]
 }
+
+const counted_head = "rows counted\n" + small_head
+const cut_short = "the table is cut short: it says 'rows counted', but doesn't end with 'rows N'"
+
+test "rows count as they're written, and blank lines and comments don't" {
+  body = "18,idle,off low\n\n# again\n18,idle,low\n"
+  closing = each("rows 2", " rows\t02 ", "rows 2 # done", "rows 2#", "rows 2\n\n  # rows 3\n")
+  expect rows_of(counted_head + body + closing) == ["temperature=18.0 equipment=idle: low"]
+}
+
+test "rows counted is declared once, anywhere among the declarations" {
+  var lines = small_head.lines().map(line => Text(line))
+  lines.insert(each(0..5), "rows counted  # by the generator")
+  head = lines.join("\n") + "\n"
+  expect rows_of(head + "18,idle,off\nrows 1").size == 1
+  expect problem_with(head + "18,idle,off") == cut_short
+  expect problem_with("rows counted\n" + head).ends_with(": this is declared twice")
+}
+
+test "a counted table with no closing line is cut short, whatever else it lacks" {
+  expect problem_with(each("rows counted", "rows counted\nactions off", counted_head)) == cut_short
+  expect problem_with(counted_head + "18,idle,off\n18,idle,low\n# rows 2") == cut_short
+}
+
+test "a wrong count is refused, with both numbers" {
+  stated = each("0", "1", "3", "20", "18446744073709551618")
+  expect problem_with(counted_head + "18,idle,off\n18,idle,off\nrows {stated}")
+    == "line 9: the closing line says {stated}, but the number of rows is 2"
+}
+
+test "a counted table needs a row too" {
+  expect problem_with(counted_head + "rows 0") == "the table lists no states"
+}
+
+test "nothing but blank lines and comments follows the closing line" {
+  after = each("19,idle,off", "19,idle,off\nrows 2", "rows 1", "rows counted")
+  expect problem_with(counted_head + "18,idle,off\nrows 1\n\n{after}")
+    == "line 10: only blank lines and comments may follow the closing line"
+  expect problem_with(counted_head + "18,idle,off\nrows 1\n# done\r{after}")
+    .starts_with("line 9: a carriage return")
+}
+
+test "any other line among counted rows is a bad row" {
+  line =
+    each("rows", "rows +1", "rows 1.0", "rows one", "rows 1 1", "rows1", "rowss 1", "rows counted")
+  expect problem_with(counted_head + "18,idle,off\n{line}") == "line 8: expected 3 cells"
+  expect problem_with(counted_head + "18,idle,hi") == "line 7: 'hi' isn't a declared action"
+}
+
+test "a closing line needs the declaration, and comes after the column names" {
+  expect problem_with(small_head + "18,idle,off\nrows 1") == "line 7: expected 3 cells"
+  expect problem_with(each("", "rows counted") + "\nrows 0\n" + small_head)
+    .starts_with("line 2: expected 'input NAME VALUES'")
+}
+
+test "rows may be the name of an input, a label or an action" {
+  text = "input rows rows 1\nactions rows\nfallback rows\nrows counted\nrows ,actions\nrows ,rows\n"
+  expect rows_of(text + "rows 1") == ["rows=rows: rows"]
+}
+
+// Some cuts leave a good row, a smaller count, or a row that starts as a closing line does.
+test "wherever a counted table is cut off, it has every row whole or is refused" {
+  row_count = each(1..=12)
+  end = each("\n", "\r\n", " # rows 1\n\n")
+  head = "input k rows 1 2\nactions a ab abc\nfallback a\nk,actions\n"
+  rows = List.filled_by(row_count, i => ["rows , a\n", "1,ab abc\n", "2,abc\n"][i % 3]).join("")
+  text = samples.counted(head + rows).replace("\n", end)
+  for size in 0..=text.size {
+    if size < text.size - end.size {
+      expect read_table(text[..size]) fails InvalidTable { .. }
+    } else {
+      expect rows_of(text[..size]) == rows_of(head + rows)
+    }
+  }
+}

@@ -1,9 +1,10 @@
-// Reads the lines at the top of a table, which give its schema:
+// Reads the lines at the top of a table, which give its schema and may ask for a count:
 //
 //   input temperature 10..30 step 0.5
 //   input equipment idle heating
 //   actions off low high
 //   fallback off
+//   rows counted
 
 import ./decimal { Places, Units }
 import ./row_text { content_of }
@@ -13,10 +14,11 @@ pub type Declarations {
   pub readonly inputs: List<Input> = [],
   actions: List<Text>? = none,
   pub readonly fallback: Text? = none,
+  pub readonly is_counted: Bool = false,
 }
 
 pub table InvalidDeclaration | message: Str {
-  unknown                    | "expected 'input NAME VALUES', 'actions NAMES', 'fallback NAME' or the column names"
+  unknown                    | "expected 'input NAME VALUES', 'actions NAMES', 'fallback NAME', 'rows counted' or the column names"
   repeated                   | "this is declared twice"
   bad_range                  | "expected a range such as 0..23 or 10..30 step 0.5, in numbers of up to 18 digits"
   uneven_range               | "a range has to rise from its start to its end in a whole number of steps"
@@ -71,7 +73,9 @@ pub spec fn declare(lines: [[u8]], schema: Schema) -> Bool {
   are_declared(lines, schema.inputs, schema.actions[schema.fallback])
 }
 
-pub fn is_keyword(word: [u8]) -> Bool { word.utf8() is some("input" | "actions" | "fallback") }
+pub fn is_keyword(word: [u8]) -> Bool {
+  word.utf8() is some("input" | "actions" | "fallback" | "rows")
+}
 
 pub fn Declarations.new() -> Declarations { Declarations {} }
 
@@ -95,6 +99,10 @@ pub fn Declarations.add(edit self, line: Str) {
     ["fallback", name] => {
       if @fallback is not none { fail InvalidDeclaration.repeated }
       @fallback = name
+    }
+    ["rows", "counted"] => {
+      if @is_counted { fail InvalidDeclaration.repeated }
+      @is_counted = true
     }
     else => fail InvalidDeclaration.unknown
   }

@@ -62,11 +62,13 @@ test "a build never replaces a table, wherever its own comes from" (
   sketch: Sketch,
   has_comments: Bool,
   is_exported: Bool,
+  is_counted: Bool,
 ) with scenarios {
-  var lines = sketch.table_text().lines().map(line => Text(line))
+  var lines = samples.counted(sketch.table_text()).lines().map(line => Text(line))
+  if not is_counted { lines = copy lines[1..lines.size - 1] }
 
-  // It may start with an input, its actions or its fallback.
-  first = lines.remove(each(0, 3, 4))
+  // It may start with any of its declarations.
+  first = lines.remove(if is_counted { each(0, 1) } else { each(0, 3, 4) })
   lines.insert(0, first)
   var text = (if has_comments { "# Winter, 2027\n\n  " } else { "" }) + lines.join("\n")
   if is_exported { text = "\u{feff}" + text.replace("\n", each("\r\n", "\r")) }
@@ -350,5 +352,86 @@ test "an unknown label gets the fallback just if a table could declare it" (pick
       expect replayed.exit_code == 1 and replayed.stdout == ""
       expect replayed.stderr.starts_with("safetable: line 2: equipment has to be a label")
     }
+  })
+}
+
+test "a whole counted table gives the same image and report as it would without the two lines" (
+  sketch: Sketch,
+) with scenarios {
+  with_tool(() => {
+    result = run_command("build - -o image", input: samples.counted(sketch.table_text()))
+    expect result == run_command("build - -o plain", input: sketch.table_text())
+    expect result.exit_code == 0 and read_file_bytes("image") == read_file_bytes("plain")
+  })
+}
+
+test "a counted table that has lost rows stops the build, and no image is touched" with scenarios {
+  (text, message) = each(
+    (rows, "the table is cut short: it says 'rows counted', but doesn't end with 'rows N'"),
+    (rows + "rows 9\n", "line 11: the closing line says 9, but the number of rows is 4"),
+    (rows + "19,id", "line 11: expected 3 cells"),
+  )
+
+  with_tool(() => {
+    expect run_command(
+      "build - -o {each("image", "new")}",
+      input: "rows counted\n" + small_head + text,
+    ) == refusal(1, message)
+    expect read_file_bytes("image") == image.encode(small_policy()) and read_file("new") is none
+  })
+}
+
+test "a counted table may have repeated states, comments and blank lines" with scenarios {
+  text = """
+    input temperature 17..19 step 0.5
+    input equipment idle heating
+    actions off low high
+    fallback off
+    rows counted
+    temperature,equipment,actions
+    17,idle,low
+    17,heating,high
+    17.5,idle,low
+    17.5,heating,low high
+
+    # warmer
+    18,idle,off low
+    18,heating,low
+    18.5,idle,off
+    18.5,heating,off low
+    19,idle,off
+    18,idle,low off
+    rows 10
+
+    # done
+
+    """
+  report = """
+    States:          9 listed, 1 left out
+    Graph:           3 nodes
+    Image:           75 bytes
+    Longest lookup:  2 tests, as for temperature=17.0 equipment=idle
+
+    """
+  with_tool(() => {
+    expect run_command("build - -o image", input: text) == CommandResult { stdout: report }
+  })
+}
+
+test "a counted table needs no last line end, and isn't overwritten" with scenarios {
+  text = "rows counted\r\ninput t 17..19\r\nactions off heat\r\nfallback off\r\nt,actions\r\n"
+    + "17,heat\r\r\n18,heat # cold\r\n19,off\r\nrows 3"
+  report = """
+    States:          3 listed, 0 left out
+    Graph:           1 node
+    Image:           31 bytes
+    Longest lookup:  1 test, as for t=17
+
+    """
+  with_tool(() => {
+    write_file("kept", text)
+    expect run_command("build kept -o image") == CommandResult { stdout: report }
+    expect run_command("build kept -o kept") == refusal(2, "the image would overwrite a table")
+    expect read_file("kept") == text
   })
 }

@@ -71,6 +71,14 @@ pub spec fn names_just(schema: Schema, cell: [u8], actions: [Action]) -> Bool {
   }
 }
 
+// Returns the digits of a closing line, such as `rows 12`, or none if it's any other line.
+pub fn closing_digits(content: [u8]) -> [u8]? {
+  if not content.starts_with("rows") { return none }
+
+  [keyword, digits] = content.words().list() else return none
+  if keyword == "rows".bytes and digits.all(byte => byte.is_digit()) { digits } else { none }
+}
+
 // Returns the row's state, and what follows the cells that give it.
 pub fn read_state(schema: Schema, layout: Layout, row: [u8]) -> (State, [u8]) {
   from row

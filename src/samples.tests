@@ -18,6 +18,12 @@ pub fn read_table(text: Str) -> ActionTable {
   reader.finish()
 }
 
+// Adds the declaration and the closing line to a table that has no blank lines or comments.
+pub fn counted(text: Str) -> Text {
+  row_count = text.lines().count(line => line.has(',')) - 1
+  "rows counted\n{text}rows {row_count}\n"
+}
+
 // It's off from 19 degrees. Below that it's low, or high below 18 if it's already heating.
 pub fn small_policy() -> Policy {
   nodes = [
