@@ -25,6 +25,16 @@ then has a row for each state that can occur, in any order.
 
 A state that's left out gets whichever action compresses best, so list every one that can occur.
 
+### A generated table
+Have any program that writes a table put `rows counted` among the declarations, and end with a closing
+line that gives the number of rows that it wrote. For the table above, that's `rows 9`. A state that's
+listed twice counts twice, and blank lines and comments don't count. The build then stops if the table
+is cut short or the count is wrong, and leaves the old image alone.
+
+Without those two lines, a table that has lost rows still builds, since the lost states look like ones
+that can never occur, and they may get any action. Cut off after 300,000 lines, as if its generator had
+died, the heat pump's table below would give `high` at 29 degrees, where the whole one says `off`.
+
 ## Commands
     $ safetable build examples/small.table -o small.image
     States:          9 listed, 1 left out
@@ -53,7 +63,7 @@ that can't be read or written. If standard output can't be written, it's 2 or 10
 a thermostat reads the image.
 
 ## At full size
-examples/thermostat.py makes a heat pump's table from a model of a room.
+examples/thermostat.py makes a heat pump's table from a model of a room, and counts its rows.
 
     $ python3 examples/thermostat.py | safetable build - -o thermostat.image
     States:          1,337,760 listed, 144,144 left out

@@ -51,16 +51,21 @@ def main():
     print("input equipment", *EQUIPMENT)
     print("actions", *ACTIONS)
     print("fallback off")
+    print("rows counted")
     print("temperature,trend,hour,equipment,actions")
+    row_count = 0
     for temperature in range(500, 3001, step):
         for trend in range(-200, 201, step):
             start = f"{temperature / 100:g},{trend / 100:g}"
-            sys.stdout.write("".join(
+            rows = [
                 f"{start},{hour},{equipment},{' '.join(acceptable(temperature, trend, hour, equipment))}\n"
                 for hour in range(24)
                 for equipment in EQUIPMENT
                 if can_occur(temperature, trend, equipment)
-            ))
+            ]
+            sys.stdout.write("".join(rows))
+            row_count += len(rows)
+    print("rows", row_count)
 
 
 main()

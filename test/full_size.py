@@ -83,7 +83,7 @@ def check(table, data, report):
     with open(table) as lines:
         for line in itertools.dropwhile(lambda line: not line.endswith(",actions\n"), lines):
             *values, acceptable = line.split(",")
-            if acceptable != "actions\n":
+            if values and acceptable != "actions\n":  # The closing line has no values.
                 action, _ = image.look_up([levels[value] for levels, value in zip(level_of, values)])
                 assert action in acceptable.split(), line
                 row_count += 1
@@ -106,6 +106,15 @@ def test_the_model_fits_in_a_kilobyte_and_a_half():
     assert len(data) <= 1500, report
 
 
+def test_the_model_is_refused_if_its_generator_dies():
+    with open("model") as lines:
+        start = "".join(itertools.islice(lines, 300_000))
+    before = Path("image").read_bytes()
+    result = subprocess.run([PROGRAM, "build", "-", "-o", "image"], input=start, capture_output=True, text=True)
+    assert (result.returncode, result.stdout) == (1, "") and "cut short" in result.stderr, result
+    assert Path("image").read_bytes() == before
+
+
 def test_a_table_with_no_structure_still_builds():
     rng = random.Random(1)
     with open("noise", "w") as out:
@@ -118,11 +127,12 @@ def test_a_table_with_no_structure_still_builds():
 def test_the_image_depends_on_neither_the_cores_nor_the_order_of_the_rows():
     write_model("coarse", 1)
     lines = Path("coarse").read_text().splitlines(keepends=True)
-    Path("reversed").write_text("".join(lines[:7] + lines[:6:-1]))
+    Path("reversed").write_text("".join(lines[:8] + lines[-2:7:-1] + lines[-1:]))
     one_core = {min(os.sched_getaffinity(0))}
     assert build("coarse") == build("reversed", preexec_fn=lambda: os.sched_setaffinity(0, one_core))
 
 
 test_the_model_fits_in_a_kilobyte_and_a_half()
+test_the_model_is_refused_if_its_generator_dies()
 test_a_table_with_no_structure_still_builds()
 test_the_image_depends_on_neither_the_cores_nor_the_order_of_the_rows()
