@@ -93,6 +93,10 @@ save nothing.
   as readings, they get one of the actions that the row names.
 - A state that's listed twice keeps no action that one of its rows lacks. If a listed state has no
   acceptable action, the table is refused before the search starts.
+- A table that says `rows counted` is refused unless it has a closing line with its number of rows, and
+  only blank lines and comments after that. So if a good one is cut off, it has every row or is refused,
+  provided that no part of a row reads as a closing line.
+- A table is refused if a carriage return has anything but white space after it on its line.
 - The image's fallback, and each of its inputs with its range or labels, is what a line of the table
   declares.
 - No readings take more tests than the report's longest lookup, and some take just that many.
@@ -119,6 +123,8 @@ proofs are about this command's lookups, and say nothing of a thermostat's own r
 **Only tested:**
 - That a good table gets an image and a report, that a good log is accepted, and that a table with
   wrong column names is refused.
+- That no part of a row reads as a closing line, by cutting tables off at every byte.
+- That counting a table's rows changes neither its image nor its report.
 - That the check on names passes just the labels that a table can declare.
 - That no declared input is lost, and that no part of a declared name is taken for a comment.
 - That a table at the image's path is recognized. It's proved that a build looks before it saves.

@@ -4,15 +4,14 @@
 //   temperature,equipment,actions
 //   18.5,idle,low high
 //
-// If it declares `rows counted`, it ends with a closing line that gives their number, as in
-// `rows 1`.
+// If it declares `rows counted`, it ends with their number, in a closing line such as `rows 1`.
 //
 // A # starts a comment, and blank lines are ignored. After a declaration, the # has to stand apart.
 
 import ./action_sets { ActionSet, ActionSets, SetId }
 import ./declarations { Declarations, InvalidDeclaration }
 import ./layout { Layout, State }
-import ./row_text { has_column_names, rows_in }
+import ./row_text { ends_when_closed, has_column_names, is_closed, is_counted, rows_in }
 import ./rows { Row }
 import ./schema { Input, InvalidSchema, Schema }
 
@@ -30,6 +29,10 @@ pub type ActionTable {
 
   // No row or declaration is hidden in another line.
   claim every line in @lines { row_text.is_one_line(line) }
+
+  // If it says `rows counted`, it ends with a closing line that gives its number of rows.
+  claim is_counted(@lines) == is_closed(@lines) and ends_when_closed(@lines)
+  claim rows_in(@lines).size > 0
 
   // The rows are sorted by state, and each state has only one.
   claim every i, row in @rows {
@@ -118,6 +121,8 @@ pub type Reader {
   claim every line in @lines { row_text.is_one_line(line) }
   claim has_column_names(@lines) == (@stage is :body(_))
   claim rows_in(@lines) == @stage.written()
+  claim is_counted(@lines) == (@stage.closing() is not :not_counted)
+  claim is_closed(@lines) == (@stage.closing() is :read) and ends_when_closed(@lines)
   claim declarations.are_declared(@lines, @stage.inputs(), @stage.fallback())
 
 type Stage = head(Declarations) | body(Body)
@@ -203,6 +208,9 @@ pub fn Reader.finish(take self) -> ActionTable {
 }
 
 fn Stage.add(edit self, content: [u8]) {
+  spec closes =
+    old self is :body(body) and body.closing is :awaited and row_text.is_closing_line(content)
+
   claim every input in @inputs() {
     (old self).inputs().has(input) or (succeeds and declarations.declares_input(content, input))
   }
@@ -212,11 +220,23 @@ fn Stage.add(edit self, content: [u8]) {
   claim (self is :body(_))
     == (old self is :body(_) or (succeeds and row_text.is_column_names(content)))
   claim @written()
-    == if succeeds and old self is :body(_) and not content.is_empty() {
+    == if succeeds and old self is :body(_) and not content.is_empty() and not closes {
       (old self).written() + [content]
     } else {
       (old self).written()
     }
+
+  claim @closing()
+    == if succeeds and closes {
+      :read
+    } else if succeeds and self is :head(_) and declarations.declares_counting(content) {
+      :awaited
+    } else {
+      (old self).closing()
+    }
+
+  claim if succeeds and closes { row_text.gives_count(content, @written().size) }
+  claim if succeeds and (old self).closing() is :read { content.is_empty() }
 
   if content.is_empty() { return }
 
@@ -227,16 +247,16 @@ fn Stage.add(edit self, content: [u8]) {
       if is_declaration(text) {
         head.add(text)
       } else {
-        self = :body(start_body(head.schema(), head.is_counted, text))
+        self = :body(start_body(head.schema(), @closing(), text))
       }
     }
   }
 }
 
-fn Stage.awaits_closing_line(self) -> Bool {
+fn Stage.closing(self) -> Closing {
   match self {
-    :head(head) => head.is_counted
-    :body(body) => body.closing is :awaited
+    :head(head) => if head.is_counted { :awaited } else { :not_counted }
+    :body(body) => body.closing
   }
 }
 
@@ -264,8 +284,10 @@ fn has_unclear_comment(line: [u8]) -> Bool {
 }
 
 // The column names guard against an export whose columns are in another order.
-fn start_body(take schema: Schema, is_counted: Bool, column_names: Str) -> Body {
-  claim if succeeds { result.written.is_empty() and result.schema == old schema }
+fn start_body(take schema: Schema, closing: Closing, column_names: Str) -> Body {
+  claim if succeeds {
+    result.written.is_empty() and result.schema == old schema and result.closing == closing
+  }
 
   expected = schema.inputs.map(input => input.name).join(",") + ",actions"
   if column_names.split(',').map(name => name.trim()).join(",") != expected {
@@ -273,7 +295,7 @@ fn start_body(take schema: Schema, is_counted: Bool, column_names: Str) -> Body 
   }
 
   layout = Layout.of(schema.inputs) else fail Problem.too_many_states
-  Body { schema, layout, closing: if is_counted { :awaited } else { :not_counted } }
+  Body { schema, layout, closing }
 }
 
 fn Body.add(edit self, content: [u8]) {
@@ -314,11 +336,13 @@ fn state_text(schema: Schema, layout: Layout, state: State) -> Text {
 
 fn take_table(take stage: Stage, lines: ProofOnly<List<List<u8>>>) -> ActionTable {
   proved require every line in lines { row_text.is_one_line(line) }
+  proved require is_counted(lines) == (stage.closing() is not :not_counted)
+  proved require is_closed(lines) == (stage.closing() is :read) and ends_when_closed(lines)
   proved require rows_in(lines) == stage.written()
     and declarations.are_declared(lines, stage.inputs(), stage.fallback())
   claim if succeeds { result.lines == lines }
 
-  if stage.awaits_closing_line() { fail Problem.cut_short }
+  if stage.closing() is :awaited { fail Problem.cut_short }
   :body(body) = take stage else fail Problem.no_rows
   if body.rows.is_empty() { fail Problem.no_rows }
 

@@ -41,6 +41,11 @@ pub spec fn declares_fallback(line: [u8], name: [u8]) -> Bool {
   words.size == 2 and words[0] == "fallback".bytes and words[1] == name
 }
 
+pub spec fn declares_counting(line: [u8]) -> Bool {
+  words = line.word_list()
+  words.size == 2 and words[0] == "rows".bytes and words[1] == "counted".bytes
+}
+
 pub spec fn declares_input(line: [u8], input: Input) -> Bool {
   words = line.word_list()
   words.size > 2
@@ -87,6 +92,7 @@ pub fn Declarations.add(edit self, line: Str) {
       and declares_input(line, input))
   claim @fallback == old @fallback
     or (succeeds and @fallback is some(name) and declares_fallback(line, name))
+  claim @is_counted == (old @is_counted or (succeeds and declares_counting(line)))
 
   words = line.words().map(word => Text(word))
   prove words.map(word => word.bytes) == line.word_list()

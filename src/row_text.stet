@@ -5,13 +5,55 @@ import ./action_table { Problem }
 import ./decimal
 import ./layout { Layout, State }
 import ./schema { Action, Input, Level, Schema, value_is_read_as_its_level }
+import ./declarations
 
-// A table's rows are the lines after its column names that have anything but a comment.
+// A table's rows are the lines after its column names that have anything but a comment, apart from
+// a closing line.
 pub spec fn rows_in(lines: [[u8]]) -> List<List<u8>> {
   last = lines.last() else return []
   earlier = lines[..lines.size - 1]
-  is_row = has_column_names(earlier) and not content_of(last).is_empty()
-  if is_row { rows_in(earlier) + [content_of(last)] } else { rows_in(earlier) }
+  content = content_of(last)
+  is_row = has_column_names(earlier)
+    and not content.is_empty()
+    and not (is_counted(earlier) and is_closing_line(content))
+  if is_row { rows_in(earlier) + [content] } else { rows_in(earlier) }
+}
+
+// Whether a line before the column names says `rows counted`.
+pub spec fn is_counted(lines: [[u8]]) -> Bool {
+  last = lines.last() else return false
+  is_counted(lines[..lines.size - 1])
+    or (not has_column_names(lines) and declarations.declares_counting(content_of(last)))
+}
+
+pub spec fn is_closing_line(content: [u8]) -> Bool {
+  words = content.word_list()
+  content.starts_with("rows")
+    and words.size == 2
+    and words[0] == "rows".bytes
+    and every byte in words[1] { byte.is_digit() }
+}
+
+// Whether it's a closing line that gives this number.
+pub spec fn gives_count(content: [u8], count: Int) -> Bool {
+  is_closing_line(content) and value_of_digits(content.word_list()[1], 10) == count
+}
+
+// Whether there's a closing line that gives the number of rows before it.
+pub spec fn is_closed(lines: [[u8]]) -> Bool {
+  last = lines.last() else return false
+  earlier = lines[..lines.size - 1]
+  is_closed(earlier)
+    or (is_counted(earlier)
+      and has_column_names(earlier)
+      and gives_count(content_of(last), rows_in(earlier).size))
+}
+
+// Whether only blank lines and comments follow such a line.
+pub spec fn ends_when_closed(lines: [[u8]]) -> Bool {
+  last = lines.last() else return true
+  earlier = lines[..lines.size - 1]
+  ends_when_closed(earlier) and if is_closed(earlier) { content_of(last).is_empty() }
 }
 
 // The column names are the first line that has a comma, with at most one word before it.
@@ -73,6 +115,9 @@ pub spec fn names_just(schema: Schema, cell: [u8], actions: [Action]) -> Bool {
 
 // Returns the digits of a closing line, such as `rows 12`, or none if it's any other line.
 pub fn closing_digits(content: [u8]) -> [u8]? {
+  claim (result is not none) == is_closing_line(content)
+  claim if result is some(digits) { digits == content.word_list()[1] }
+
   if not content.starts_with("rows") { return none }
 
   [keyword, digits] = content.words().list() else return none

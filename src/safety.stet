@@ -3,7 +3,10 @@
 import ./action_table { ActionTable, stands_for }
 import ./layout
 import ./policy { Policy, answer }
-import ./row_text { is_acceptable, is_for_state, last_cell, names, rows_in }
+import ./row_text {
+  content_of, ends_when_closed, has_column_names, is_acceptable, is_closed, is_closing_line,
+  is_counted, is_for_state, last_cell, names, rows_in,
+}
 import ./schema { Level }
 
 // Whether each of a table's rows is for a state in which the graph gives an action that it names.
@@ -51,6 +54,37 @@ pub proof fn listed_state_has_an_action(source: ActionTable, levels: [Level]) {
   if source.rows.first_where(row => source.layout.levels(row.state) == levels) is some(row) {
     prove is_acceptable(source.schema, source.lines, levels, source.sets[row.acceptable][0])
   }
+}
+
+// If a counted table is cut off after some lines, and perhaps part of the next, and is still
+// accepted, it has every row. That no row's start reads as a closing line is only tested.
+pub proof fn cut_table_has_every_row(whole: ActionTable, cut: ActionTable, kept: Size, rest: [u8]) {
+  require is_counted(whole.lines), kept <= whole.lines.size
+  require cut.lines == whole.lines[..kept]
+    or (cut.lines == whole.lines[..kept] + [rest] and not is_closing_line(content_of(rest)))
+
+  claim rows_in(cut.lines) == rows_in(whole.lines)
+
+  rows_follow_column_names(cut.lines)
+  start_decides(whole.lines, kept)
+}
+
+proof fn rows_follow_column_names(lines: [[u8]]) {
+  claim if rows_in(lines).size > 0 { lines.size > 0 and has_column_names(lines[..lines.size - 1]) }
+
+  if lines.size > 0 { rows_follow_column_names(lines[..lines.size - 1]) }
+}
+
+// Nothing after the column names makes a table counted, and nothing after its closing line is a
+// row.
+proof fn start_decides(lines: [[u8]], kept: Size) {
+  require kept <= lines.size, ends_when_closed(lines)
+  claim if has_column_names(lines[..kept]) { is_counted(lines) == is_counted(lines[..kept]) }
+  claim if is_closed(lines[..kept]) {
+    is_closed(lines) and rows_in(lines) == rows_in(lines[..kept])
+  }
+
+  if kept < lines.size { start_decides(lines[..lines.size - 1], kept) }
 }
 
 // A state that's written is stored, with only actions that all of its written rows name.
