@@ -26,13 +26,13 @@ pub type ActionTable {
     and layout.fields.size == schema.inputs.size
     and every row in rows { row.acceptable < sets.size }
   claim declarations.declare(@lines, @schema)
+  claim rows_in(@lines).size > 0
 
   // No row or declaration is hidden in another line.
   claim every line in @lines { row_text.is_one_line(line) }
 
   // If it says `rows counted`, it ends with a closing line that gives its number of rows.
   claim is_counted(@lines) == is_closed(@lines) and ends_when_closed(@lines)
-  claim rows_in(@lines).size > 0
 
   // The rows are sorted by state, and each state has only one.
   claim every i, row in @rows {

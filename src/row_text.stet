@@ -3,9 +3,9 @@
 
 import ./action_table { Problem }
 import ./decimal
+import ./declarations
 import ./layout { Layout, State }
 import ./schema { Action, Input, Level, Schema, value_is_read_as_its_level }
-import ./declarations
 
 // A table's rows are the lines after its column names that have anything but a comment, apart from
 // a closing line.
@@ -67,8 +67,7 @@ pub spec fn is_column_names(content: [u8]) -> Bool {
 
 pub spec fn content_of(line: [u8]) -> [u8] { line.cut('#').0.trim() }
 
-// Whether it's still one line, apart from blank ones, to someone who ends a line at a carriage
-// return.
+// Whether only white space follows any carriage return, which some editors take for a line end.
 pub spec fn is_one_line(line: [u8]) -> Bool {
   every i, byte in line {
     if byte == '\r' {

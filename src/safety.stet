@@ -38,6 +38,7 @@ pub proof fn lookup_gives_a_listed_action(
       policy.schema.levels(readings) is :inside(found) and found == levels
     }
   } by {
+    // A value that's written in a row is never garbled or out of range.
     schema.values_are_read_as_their_levels(policy.schema, levels, readings)
   }
 }
@@ -75,8 +76,7 @@ proof fn rows_follow_column_names(lines: [[u8]]) {
   if lines.size > 0 { rows_follow_column_names(lines[..lines.size - 1]) }
 }
 
-// Nothing after the column names makes a table counted, and nothing after its closing line is a
-// row.
+// No line after the column names makes a table counted, and none after a closing line is a row.
 proof fn start_decides(lines: [[u8]], kept: Size) {
   require kept <= lines.size, ends_when_closed(lines)
   claim if has_column_names(lines[..kept]) { is_counted(lines) == is_counted(lines[..kept]) }
