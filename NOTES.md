@@ -1,9 +1,8 @@
 # Notes
 
 ## Open questions about the spec
-- **Does anything but a carriage return count as a stray line end?** We take it not. A form feed, a
-  vertical tab, U+0085, U+2028 or U+2029 in a comment is part of the comment, and so is what follows it,
-  though a few editors show that as a new line. They could be refused as a carriage return is.
+- **May `check` match a table's inputs with an image's in another order?** We take it not, since a
+  thermostat's own reader may take its readings by position. So it reports that the inputs differ.
 
 ## Rules that must always hold
 1. In every state that my table lists, the image gives one of that state's acceptable actions.
@@ -17,10 +16,12 @@
    whole or stops and leaves my old image alone.
 9. Every state that my table lists gets one of its acceptable actions, whatever its line ends, or the
    table is refused.
+10. No readings within my ranges ever get an action that I've banned for them, listed or not.
+11. `check` says `safe` exactly when the image has my inputs and fallback, and keeps every row and ban.
 
 ## Other rules
-- A state that's left out may get any action. If its readings are within the ranges, it gets whichever
-  compressed best, and not the fallback.
+- A state that's left out may get any action that isn't banned for it. If its readings are within the
+  ranges, it gets whichever of those compressed best, and not the fallback.
 - A reading between two steps rounds down, and one above the high end gets the fallback. So with
   `hour 0..23`, 22.5 is hour 22 but 23.5 gets the fallback.
 - A state that's listed twice keeps the actions that all of its rows accept. If there are none, the
@@ -31,6 +32,18 @@
 - If the closing line is missing, the table is "cut short", and if its count is wrong, the message gives
   both numbers. A cut that leaves a bad row is reported as that bad row. So is a line such as `rows` or
   `rows 1,000`, and a closing line in a table that doesn't say `rows counted`.
+- A ban's words are spaced just as `rules` prints them, so `x<5`, `x is a,b or c`, `x is a, b` and
+  `x is a or b or c` are malformed. So is `is` on numbers, or `<` on labels. A word's place says what it
+  is, so `and`, `or`, `if` and `is` can still be names.
+- A ban is refused, with its line, if it's malformed, names anything undeclared or covers no state.
+- If the bans leave a state no action, listed or not, the table is refused. The message has one such
+  state, and the line of every ban that covers it, even one on an action that its rows don't accept.
+- A reading outside the ranges gets the fallback even if that's banned. A build that succeeds warns of
+  each ban on the fallback, and `check` doesn't.
+- Bans aren't rows, and their order doesn't change the image.
+- For `check`, two ranges are the same if they have the same numbers, so `5..5` is `5.0..5.0 step 2`.
+  Labels are never the same as a range, even `0 1` and `0..1`. It writes a state with the table's
+  decimal places, and reads the table before the image.
 - A label that could be declared but isn't, such as `Idle` or `1.0`, is a reading outside the ranges,
   and gets the fallback.
 - A garbled reading is an error and gets no action, even if another is out of range. That's a number
@@ -39,12 +52,13 @@
 - `lookup` ignores spaces around a cell, and stops at the first line that it can't read. `explain` takes
   a reading just as it's given.
 - A line ends at a line feed, with any number of carriage returns before it. A table is refused if a
-  carriage return has anything but white space after it on its line, even in a comment.
+  carriage return has anything but white space after it on its line, even in a comment. A form feed, a
+  vertical tab, U+0085, U+2028 or U+2029 doesn't end a line, so what follows one in a comment is comment.
 - A row's numbers have to be exactly on a step, and a range has to end on one.
 - The column names have to be the inputs in their declared order, and then `actions`. Cells aren't quoted.
 - A table with no rows is refused. So is an image path that holds a table, which is any file whose
-  first word, apart from comments, is `input`, `actions`, `fallback` or `rows`. For that check, a
-  comment doesn't hide such a word if a carriage return comes just before it.
+  first word, apart from comments, is `input`, `actions`, `fallback`, `never` or `rows`. For that
+  check, a comment doesn't hide such a word if a carriage return comes just before it.
 - If the image goes to standard output, as with `-o /dev/stdout`, the report goes to standard error.
 - A name or a label can't be empty, or have a space, a control character, `..` or any of `, = # "`.
 - A `#` starts a comment. After a declaration it has to be a word by itself, so that `stage#1` or `#1`
