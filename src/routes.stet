@@ -2,10 +2,8 @@
 // have paths that no lookup takes, such as one that needs both `hour < 6` and `hour >= 9`.
 
 import ./policy { Policy, Target, is_valid_target, tests_made }
+import ./regions { Span }
 import ./schema { Action, Level }
-
-// The levels from `first` up to, but not including, `end`.
-pub data Span { first: Level, end: Level } where first < end
 
 // The states that get to `at` by one particular path. It has a span for each input.
 data Route { at: Target, spans: List<Span>, test_count: Int }

@@ -153,8 +153,8 @@ pub fn read_state(schema: Schema, layout: Layout, row: [u8]) -> (State, [u8]) {
   (state, rest)
 }
 
-// Unlike a reading, a row's number has to be exactly on a step.
-fn listed_level(input: Input, cell: [u8]) -> Level? {
+// Unlike a reading, a number in a row or a ban has to be exactly on a step.
+pub fn listed_level(input: Input, cell: [u8]) -> Level? {
   claim if result is some(level) { input.is_value_of(level, cell) }
   claim if result is none {
     every level: Level { not input.is_value_of(level, cell) }

@@ -107,3 +107,60 @@ pub fn Sketch.random_policy(self, picks: [[u8; 4]]) -> Policy {
 
   Policy.of(schema, nodes, targets[targets.size - 1]) else panic("it's valid")
 }
+
+// A ban for any sketch. Each pick stands for one of its input's levels, and may be in a condition.
+// `modes` has a bit for each mode that it names.
+pub data SketchBan {
+  action: Int where 0 <= it <= 3,
+  picks: [(u8, u8)?; 2],
+  modes: Int where 0 <= it <= 63,
+  is_reversed: Bool,
+}
+
+// Returns the lowest and the highest level that it covers, of the trend or the hour.
+fn SketchBan.bounds(self, sketch: Sketch, input: Int) -> (Int, Int) {
+  size = sketch.sizes[input]
+  (a, b) = @picks[input] else return (0, size - 1)
+  (min(Int(a) % size, Int(b) % size), max(Int(a) % size, Int(b) % size))
+}
+
+fn SketchBan.named_modes(self, sketch: Sketch) -> List<Int> {
+  List.filled_by(sketch.sizes[2], mode => mode).filter(mode => ((@modes >> mode) & 1) == 1)
+}
+
+pub fn SketchBan.covers(self, sketch: Sketch, state: SketchState) -> Bool {
+  for input in 0..2 {
+    (low, high) = @bounds(sketch, input)
+    if not (low <= state.levels[input] <= high) { return false }
+  }
+
+  modes = @named_modes(sketch)
+  modes.is_empty() or modes.has(state.levels[2])
+}
+
+pub fn SketchBan.line(self, sketch: Sketch) -> Text {
+  var conditions = List<Text>()
+  for input, name in ["trend", "hour"] {
+    if @picks[input] is none { continue }
+    (low, high) = @bounds(sketch, input)
+    first = SketchState { levels: [low, low, 0], actions: 0 }.readings()[input]
+    end = SketchState { levels: [high + 1, high + 1, 0], actions: 0 }.readings()[input]
+    if high + 1 == sketch.sizes[input] {
+      conditions.push("{name} >= {first}")
+    } else if @is_reversed {
+      conditions.extend(["{name} >= {first}", "{name} < {end}"])
+    } else {
+      conditions.push(if low == 0 { "{name} < {end}" } else { "{first} <= {name} < {end}" })
+    }
+  }
+
+  var modes = @named_modes(sketch).map(mode => "mode{mode}")
+  if @is_reversed { modes.reverse() }
+  if modes.pop() is some(last) {
+    conditions.push("mode is {if modes.is_empty() { "" } else { modes.join(", ") + " or " }}{last}")
+  }
+
+  if @is_reversed { conditions.reverse() }
+  start = "never {sketch_actions[@action]}"
+  if conditions.is_empty() { start } else { "{start} if {conditions.join(" and ")}" }
+}

@@ -3,7 +3,8 @@
 import unicode
 import ./action_table { ActionTable }
 import ./policy { Decision, Policy, Step }
-import ./routes { Span }
+import ./regions { Span }
+import ./routes
 import ./schema { Input, Schema }
 
 pub fn build_report(source: ActionTable, policy: Policy, image_size: Size) -> Text {

@@ -1,0 +1,45 @@
+// Sets of states that put a separate condition on each input. They're never gone through a state at
+// a time, since a ban on one of 40 inputs covers half a trillion.
+
+import ./schema { Level, Schema }
+
+// The levels from `first` up to, but not including, `end`.
+pub data Span { first: Level, end: Level } where first < end
+
+// They're in order, and don't overlap. `x is a or c` needs more than one.
+pub type Spans = List<Span> where it.size > 0
+
+// The states whose level for each input is in one of that input's spans. It's never empty.
+pub data Region { spans: List<Spans> }
+
+pub fn Span.has(self, level: Level) -> Bool { @first <= level < @end }
+
+pub fn Span.overlap(self, other: Span) -> Span? {
+  first = max(@first, other.first)
+  end = min(@end, other.end)
+  if first < end { Span { first, end } } else { none }
+}
+
+pub fn Region.whole(schema: Schema) -> Region {
+  Region { spans: schema.inputs.map(input => Spans([Span { first: 0, end: input.level_count() }])) }
+}
+
+pub fn Region.allows(self, input: Size, level: Level) -> Bool {
+  @spans[input].any(span => span.has(level))
+}
+
+pub fn Region.holds(self, levels: [Level]) -> Bool {
+  levels.size == @spans.size and every i, level in levels { @allows(i, level) }
+}
+
+// Returns the states whose level for the input is in one of the spans, or none if there aren't any.
+pub fn Region.narrowed(self, input: Size, spans: [Span]) -> Region? {
+  kept = try common(@spans[input], spans)
+  var region = copy self
+  region.spans[input] = kept
+  region
+}
+
+fn common(ours: [Span], theirs: [Span]) -> Spans? {
+  Spans.of(ours.flat_map(span => theirs.filter_map(other => span.overlap(other))))
+}
