@@ -40,6 +40,17 @@ pub fn Region.narrowed(self, input: Size, spans: [Span]) -> Region? {
   region
 }
 
+// Returns one of its states whose levels are in the spans, with one for each input, if it has any.
+pub fn Region.example_in(self, spans: [Span]) -> List<Level>? {
+  var levels = List<Level>()
+  for i, span in spans {
+    ours = try @spans[i].first_where(other => other.overlap(span) is not none)
+    levels.push(max(ours.first, span.first))
+  }
+
+  levels
+}
+
 fn common(ours: [Span], theirs: [Span]) -> Spans? {
   Spans.of(ours.flat_map(span => theirs.filter_map(other => span.overlap(other))))
 }

@@ -2,7 +2,7 @@
 // have paths that no lookup takes, such as one that needs both `hour < 6` and `hour >= 9`.
 
 import ./policy { Policy, Target, is_valid_target, tests_made }
-import ./regions { Span }
+import ./regions { Region, Span }
 import ./schema { Action, Level }
 
 // The states that get to `at` by one particular path. It has a span for each input.
@@ -92,6 +92,67 @@ pub fn each_route_to<E>(policy: Policy, action: Action, visit: fn([Span]) fails 
       :node(index) => pending.append(branches(policy, route, index))
       :action(found) => if found == action { visit(route.spans) }
     }
+  }
+}
+
+// Returns a state in the region that gets the action, or none if there isn't one.
+pub fn find_state(policy: Policy, action: Action, region: Region) -> List<Level>? {
+  leads = node_leads(policy, action, region)
+  var pending: List<Route> = [start(policy)]
+  while pending.pop() is some(route) {
+    if not may_lead(leads, route.at, action) { continue }
+    example = region.example_in(route.spans) else continue
+    :node(index) = route.at else return example
+    pending.append(branches(policy, route, index))
+  }
+
+  none
+}
+
+// Returns the first such state, by the first input's level, then the second's, and so on.
+pub fn first_state(policy: Policy, action: Action, region: Region) -> List<Level>? {
+  var found = try find_state(policy, action, region)
+  var rest = copy region
+  for input in 0..policy.schema.inputs.size {
+    // This is a binary search for the lowest level that the input can have.
+    var low: Level = 0
+    while low < found[input] {
+      half = Span { first: low, end: (low + found[input] + 1) / 2 }
+      if rest.narrowed(input, [half]) is some(lower)
+          and find_state(policy, action, lower) is some(earlier) {
+        found = earlier
+      } else {
+        low = half.end
+      }
+    }
+
+    rest.spans[input] = [Span { first: low, end: low + 1 }]
+  }
+
+  found
+}
+
+// Returns whether each node has a path to the action on which every test, taken alone, goes as it
+// does for some state in the region. A graph can have 2^40 paths, and this rules most of them out.
+fn node_leads(policy: Policy, action: Action, region: Region) -> List<Bool> {
+  var leads = List<Bool>()
+  for node in policy.nodes {
+    spans = region.spans[node.input]
+    is_below = spans.any(span => span.first < node.threshold)
+    is_at_least = spans.any(span => span.end > node.threshold)
+    leads.push(
+      (is_below and may_lead(leads, node.below, action))
+        or (is_at_least and may_lead(leads, node.at_least, action))
+    )
+  }
+
+  leads
+}
+
+fn may_lead(leads: [Bool], target: Target, action: Action) -> Bool {
+  match target {
+    :action(found) => found == action
+    :node(index) => leads[index]
   }
 }
 

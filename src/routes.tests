@@ -1,5 +1,6 @@
 import ./policy { Node }
-import ./samples { Sketch, small_policy }
+import ./ban_text { BanLine }
+import ./samples { Sketch, SketchBan, read_table, small_policy }
 
 fn steps_taken(policy: Policy, readings: [Text]) -> Int {
   :tests(steps) =
@@ -42,4 +43,40 @@ test "a state is in one route to its action, and none to another" (
       expect holding == Int(policy.action(state.levels.map(level => Level(level))) == action)
     }
   }
+}
+
+test "the first state that gets an action in a region is the first that trying them all finds" (
+  sketch: Sketch,
+  picks: List<[u8; 4]>,
+  ban: SketchBan,
+) {
+  policy = sketch.random_policy(picks)
+  line = BanLine { line_number: 1, content: ban.line(sketch).into_bytes() }
+  region = ban_text.read(policy.schema, line).region
+  covered = sketch.states()
+    .filter(state => ban.covers(sketch, state))
+    .map(state => state.levels.map(level => Level(level)))
+  for action in 0..4 {
+    expected = covered.filter(levels => policy.action(levels) == action)
+    expect first_state(policy, action, region) == expected.first()
+  }
+}
+
+test "a graph with 2^40 paths is searched without following them all" {
+  names = List.filled_by(40, i => "s{i}")
+  head =
+    names.map(name => "input {name} 0..1\n").join("") + "actions even odd unused\nfallback even"
+  schema = read_table("{head}\n{names.join(",")},actions\n{"0,".repeat(40)}even").schema
+
+  // It says whether an even or an odd number of the inputs are on.
+  var nodes = List<Node>(), even: Target = :action(0), odd: Target = :action(1)
+  for input in 0..40 {
+    nodes.push(Node { input, threshold: 1, below: even, at_least: odd })
+    nodes.push(Node { input, threshold: 1, below: odd, at_least: even })
+    (even, odd) = (:node(2 * input), :node(2 * input + 1))
+  }
+
+  policy = Policy.of(schema, nodes, even) else panic("it's valid")
+  expect first_state(policy, 1, Region.whole(schema)) == List.filled(39, Level(0)) + [1]
+  expect first_state(policy, 2, Region.whole(schema)) is none
 }
