@@ -125,6 +125,10 @@ pub fn read(text: [u8], places: Places) -> Number? {
   :just_above(if is_negative { -size - 1 } else { size })
 }
 
+pub fn are_equal(a: Units, a_places: Places, b: Units, b_places: Places) -> Bool {
+  i128(a) * i128(10.pow(b_places)) == i128(b) * i128(10.pow(a_places))
+}
+
 // Counts the digits that are written after the point.
 pub fn places_in(text: [u8]) -> Size {
   if text.cut('.').1 is some(fraction) { fraction.size } else { 0 }

@@ -4,6 +4,7 @@ import cli
 import io
 import system
 import ./action_table { ActionTable, InvalidTable }
+import ./audit { Mismatch }
 import ./compile
 import ./declarations
 import ./image { InvalidImage }
@@ -42,6 +43,7 @@ claim never uses files except [files.read, io.save]
 // Shrinks a thermostat's table of acceptable actions into a tiny decision graph.
 type Command =
   | build(table_file: cli.FileOrDash, Build)  // write a table's image, and report on it
+  | check(table_file: cli.FileOrDash, image: cli.File)  // try an existing image against a table
   | explain(image: cli.File, readings: List<Text>)  // show the tests for readings such as hour=7
   | rules(image: cli.File, action: Text)  // list the conditions that lead to an action
   | lookup(image: cli.File)  // print the action for each line of CSV on standard input
@@ -129,6 +131,14 @@ fn print_report(report: Str, is_stdout_taken: Bool) {
   if is_stdout_taken { io.print_error(report) } else { Console.print(report) }
 }
 
+// Returns the exit code.
+fn check(table_path: Path?, image_path: Path) -> u8 {
+  source = read_table(table_path)
+  offenses = audit.offenses(source, image.decode(io.read(image_path)))
+  io.write_stdout(wording.verdict(source.schema, offenses))
+  if offenses.is_empty() { 0 } else { 1 }
+}
+
 fn explain(image_path: Path, arguments: [Text]) {
   // It prints the explanation of what that file's image decides for those arguments.
   claim before io.write_stdout(text) {
@@ -187,13 +197,17 @@ fn look_up_lines(image_path: Path) {
   })
 }
 
-fn run(command: Command) {
+// Returns the exit code.
+fn run(command: Command) -> u8 {
   match command {
     :build(source, options) => build(source.path(), options.out.path(), options.effort)
+    :check(source, file) => return check(source.path(), file.path())
     :explain(file, arguments) => explain(file.path(), arguments)
     :rules(file, action) => list_rules(file.path(), action)
     :lookup(file) => look_up_lines(file.path())
   }
+
+  0
 }
 
 fn report_error(exit_code: u8, message: Str) -> u8 {
@@ -203,9 +217,10 @@ fn report_error(exit_code: u8, message: Str) -> u8 {
 fn main() -> u8 {
   command = cli.read<Command>("safetable") catch e { return cli.report(e) }
   run(command) catch failure {
-    return match failure {
+    match failure {
       InvalidTable(e) => report_error(1, "{e}")
       InvalidImage(e) => report_error(1, "can't use the image: {e.message}")
+      Mismatch(e) => report_error(1, "{e}")
       InvalidReadings(e) => report_error(1, "{e}")
       NotANumber(e) => report_error(1, "{e}")
       NotALabel(e) => report_error(1, "{e}")
@@ -215,6 +230,4 @@ fn main() -> u8 {
       io.Error(e) => report_error(2, "{e}")
     }
   }
-
-  0
 }

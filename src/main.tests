@@ -435,3 +435,31 @@ test "a counted table needs no last line end, and isn't overwritten" with scenar
     expect read_file("kept") == text
   })
 }
+
+test "check says whether an image keeps the rows, and writes nothing" with scenarios {
+  with_tool(() => {
+    expect run_command("build table -o new").exit_code == 0
+    expect run_command("check table new") == CommandResult { stdout: "safe\n" }
+
+    // The state is written with the table's places.
+    text = small_head.replace("0.5", "0.50") + "17.5,idle,off\n17,heating,low\n19,idle,off"
+    expect run_command("check - image", input: text) == CommandResult {
+      exit_code: 1,
+      stdout: "rows: temperature=17.00 equipment=heating gets high\n",
+    }
+
+    expect read_file_bytes("image") == image.encode(small_policy())
+  })
+}
+
+test "check needs a good table, and an image with its inputs and fallback" with scenarios {
+  with_tool(() => {
+    expect run_command("check - image", input: small_head)
+      == refusal(1, "the table lists no states")
+    expect run_command("check table table") == refusal(1, "can't use the image: it isn't an image")
+    expect run_command(each("check lost image", "check table lost"))
+      == refusal(2, "\"lost\": no such file or folder")
+    expect run_command("check - image", input: small_head.replace("back off", "back low") + rows)
+      == refusal(1, "the fallback differs: the table has low, but the image has off")
+  })
+}

@@ -171,6 +171,16 @@ pub fn Input.level_count(self) -> Level {
   }
 }
 
+// Whether each level has the same value in both, however many places its number is written with.
+pub fn Input.has_values_of(self, other: Input) -> Bool {
+  match (@scale, other.scale) {
+    (:numbers(ours), :numbers(theirs)) => @level_count() == other.level_count()
+      and decimal.are_equal(ours.low, ours.places, theirs.low, theirs.places)
+      and decimal.are_equal(ours.high, ours.places, theirs.high, theirs.places)
+    else => @scale == other.scale
+  }
+}
+
 // Returns how many bits can hold each of the input's levels.
 pub fn Input.level_bits(self) -> Int {
   claim 0 <= result <= 62

@@ -42,3 +42,17 @@ test "a schema needs inputs, distinct names and a fallback among its actions" {
   expect Schema([Input { name: "a", scale: :labels([]) }], ["off"], 0) fails :no_values("a")
   expect Schema([trend()], [each("", "a b", "a,b", "a=b", "1..2", "a\n")], 0) fails :bad_name(_)
 }
+
+fn numbers(low: Units, high: Units, step: Units, places: Places) -> Input {
+  Input { name: "x", scale: :numbers(Range { low, high, step, places }) }
+}
+
+test "two ranges have the same values whatever their places, or their step if it's never taken" {
+  expect trend().has_values_of(numbers(-1000, 1500, 500, 3))
+  expect not trend().has_values_of(numbers(-10, 15, 5, each(0, 2)))
+  expect numbers(5, 5, 1, 0).has_values_of(numbers(50, 50, 20, 1))
+
+  most = max_units - 1
+  expect not numbers(-most, most, 1, 0).has_values_of(numbers(-most, most, 1, 18))
+  expect not numbers(0, 1, 1, 0).has_values_of(Input { name: "x", scale: :labels(["0", "1"]) })
+}

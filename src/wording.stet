@@ -2,6 +2,7 @@
 
 import unicode
 import ./action_table { ActionTable }
+import ./audit { Offense }
 import ./policy { Decision, Policy, Step }
 import ./regions { Span }
 import ./routes
@@ -24,6 +25,15 @@ pub fn build_report(source: ActionTable, policy: Policy, image_size: Size) -> Te
     Image:           {counted(image_size, "byte")}
     Longest lookup:  {counted(longest.test_count, "test")}, as for {example}
     """
+}
+
+// Says `safe`, or has a line for each offense.
+pub fn verdict(schema: Schema, offenses: [Offense]) -> Text {
+  if offenses.is_empty() { return "safe\n" }
+
+  offenses
+    .map(offense => "rows: {schema.state_text(offense.levels)} gets {offense.action}\n")
+    .join("")
 }
 
 // Gives the action, and then a line for each test that led to it. `readings` are those it's for.
