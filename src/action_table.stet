@@ -9,6 +9,8 @@
 // A # starts a comment, and blank lines are ignored. After a declaration, the # has to stand apart.
 
 import ./action_sets { ActionSet, ActionSets, SetId }
+import ./ban_text { BanLine, InvalidBan }
+import ./bans { Ban }
 import ./declarations { Declarations, InvalidDeclaration }
 import ./layout { Layout, State }
 import ./row_text { ends_when_closed, has_column_names, is_closed, is_counted, rows_in }
@@ -18,6 +20,7 @@ import ./schema { Input, InvalidSchema, Schema }
 pub type ActionTable {
   pub readonly schema: Schema,
   pub readonly layout: Layout,
+  pub readonly bans: List<Ban>,  // They're in the order of their lines.
   pub readonly sets: List<ActionSet>,
   pub readonly rows: List<Row>,
   pub readonly lines: ProofOnly<List<List<u8>>>,  // The text that it was read from.
@@ -68,6 +71,7 @@ pub type Problem =
   | unclear_comment
   | declaration(InvalidDeclaration)
   | schema(InvalidSchema)
+  | ban(InvalidBan)
   | too_many_states
   | wrong_columns(expected: Text)
   | wrong_cell_count(expected: Int)
@@ -90,6 +94,7 @@ pub Problem is Shown {
         "a name can't have a #, and a comment here needs a space on each side of its #"
       :declaration(invalid) => invalid.message
       :schema(invalid) => "{invalid}"
+      :ban(invalid) => "{invalid}"
       :too_many_states => "the inputs' values need more than {layout.max_state_bits} bits in all"
       :wrong_columns(expected) => "expected the column names {expected}"
       :wrong_cell_count(expected) => "expected {expected} cells"
@@ -151,6 +156,7 @@ type Closing = not_counted | awaited | read
 type Body {
   schema: Schema,
   layout: Layout,
+  bans: List<Ban>,
   closing: Closing,
   rows: List<Row> = [],
   known: ActionSets = ActionSets(),
@@ -188,11 +194,12 @@ pub fn Reader.add_line(edit self, line: [u8]) {
   }
 
   content = line.cut('#').0.trim()
-  @stage.add(content) catch e {
+  @stage.add(content, @line_number) catch e {
     problem: Problem = match e {
       Problem(problem) => problem
       InvalidDeclaration(invalid) => :declaration(invalid)
       InvalidSchema(invalid) => :schema(invalid)
+      InvalidTable(earlier) => fail earlier
     }
 
     fail InvalidTable { line_number: @line_number, problem }
@@ -207,7 +214,7 @@ pub fn Reader.finish(take self) -> ActionTable {
   take_table(take @stage, @lines) catch problem { fail InvalidTable { line_number: none, problem } }
 }
 
-fn Stage.add(edit self, content: [u8]) {
+fn Stage.add(edit self, content: [u8], line_number: Int) {
   spec closes =
     old self is :body(body) and body.closing is :awaited and row_text.is_closing_line(content)
 
@@ -245,9 +252,9 @@ fn Stage.add(edit self, content: [u8]) {
     :head(head) => {
       text = content.utf8() else fail Problem.not_utf8
       if is_declaration(text) {
-        head.add(text)
+        head.add(text, line_number)
       } else {
-        self = :body(start_body(head.schema(), @closing(), text))
+        self = :body(start_body(head.schema(), head.bans, @closing(), text))
       }
     }
   }
@@ -284,7 +291,12 @@ fn has_unclear_comment(line: [u8]) -> Bool {
 }
 
 // The column names guard against an export whose columns are in another order.
-fn start_body(take schema: Schema, closing: Closing, column_names: Str) -> Body {
+fn start_body(
+  take schema: Schema,
+  ban_lines: [BanLine],
+  closing: Closing,
+  column_names: Str,
+) -> Body {
   claim if succeeds {
     result.written.is_empty() and result.schema == old schema and result.closing == closing
   }
@@ -295,7 +307,15 @@ fn start_body(take schema: Schema, closing: Closing, column_names: Str) -> Body 
   }
 
   layout = Layout.of(schema.inputs) else fail Problem.too_many_states
-  Body { schema, layout, closing }
+  bans = ban_lines.map(line => read_ban(schema, line))
+  Body { schema, layout, bans, closing }
+}
+
+// A mistake is reported with the ban's own line, and not the one that's being read.
+fn read_ban(schema: Schema, line: BanLine) -> Ban {
+  ban_text.read(schema, line) catch invalid {
+    fail InvalidTable { line_number: line.line_number, problem: :ban(invalid) }
+  }
 }
 
 fn Body.add(edit self, content: [u8]) {
@@ -369,5 +389,12 @@ fn take_table(take stage: Stage, lines: ProofOnly<List<List<u8>>>) -> ActionTabl
     }
   }
 
-  ActionTable { schema: body.schema, layout: body.layout, sets: known.sets, rows: merged, lines }
+  ActionTable {
+    schema: body.schema,
+    layout: body.layout,
+    bans: body.bans,
+    sets: known.sets,
+    rows: merged,
+    lines,
+  }
 }

@@ -229,3 +229,34 @@ test "wherever a counted table is cut off, it has every row whole or is refused"
     }
   }
 }
+
+test "a ban may be anywhere among the declarations, and isn't a row" {
+  var lines = counted_head.lines().map(line => Text(line))
+  at = each(0..6)
+  lines.insert(at, "never high if equipment is idle, idle or heating # too loud")
+  read = read_table(lines.join("\n") + "\n18,idle,off\nrows 1")
+  expect read.bans.map(ban => (ban.line_number, ban.action)) == [(at + 1, 2)]
+  expect problem_with(small_head + "never high\n18,idle,off") == "line 6: expected 3 cells"
+}
+
+test "a bad ban is refused with its own line" {
+  (ban, message) = each(
+    ("never", "expected 'never ACTION' or 'never ACTION if CONDITIONS', "),
+    ("never max", "'max' isn't a declared action"),
+    ("never off if hour < 7", "'hour' isn't a declared input"),
+    ("never off if temperature >= 18.2", "'18.2' isn't one of the declared values of temperature"),
+    ("never off if temperature is 18", "temperature has numbers, so a condition on it needs '<' "),
+    ("never off if equipment >= idle", "equipment has labels, so a condition on it needs 'is'"),
+    ("never off if temperature < 17", "the ban covers no state"),
+    ("never off if equipment is idle#1", "a name can't have a #"),
+  )
+
+  expect problem_with("never high\n\n{ban}\n" + small_head + "18,idle,off")
+    .starts_with("line 3: {message}")
+}
+
+test "a form feed or a Unicode separator doesn't end a line" {
+  separator = each("\u{c}", "\u{b}", "\u{85}", "\u{2028}", "\u{2029}")
+  expect rows_of("# old:{separator}never off\n{small_head}18,idle,off # old:{separator}19,idle,low")
+    == ["temperature=18.0 equipment=idle: off"]
+}

@@ -1,7 +1,9 @@
 // Tries an existing image against a table, which needn't be the one that it was built from.
 
 import ./action_table { ActionTable }
+import ./bans { Ban }
 import ./policy { Policy }
+import ./routes
 import ./rows { Row }
 import ./schema { Level, Schema }
 
@@ -22,16 +24,27 @@ pub Mismatch is Shown {
   }
 }
 
-// A state that gets an action that it mustn't.
-pub data Offense { levels: List<Level>, action: Text }
+// A state that gets an action that it mustn't. The line is the ban's, or none if it breaks the
+// rows.
+pub data Offense { line_number: Int?, levels: List<Level>, action: Text }
 
-// Returns the first state that breaks the rows, if any does.
+// Returns the first state that breaks the rows, if any does, and then the first for each broken
+// ban.
 pub fn offenses(source: ActionTable, policy: Policy) -> List<Offense> fails Mismatch {
   compare(source.schema, policy.schema)
 
   var found = List<Offense>()
   if first_broken_row(source, policy) is some(levels) {
-    found.push(Offense { levels, action: action_name(policy, levels) })
+    found.push(Offense { line_number: none, levels, action: action_name(policy, levels) })
+  }
+
+  for ban in source.bans {
+    levels = first_banned_state(source.schema, ban, policy) else continue
+    found.push(Offense {
+      line_number: ban.line_number,
+      levels,
+      action: action_name(policy, levels),
+    })
   }
 
   found
@@ -63,6 +76,11 @@ fn first_broken_row(source: ActionTable, policy: Policy) -> List<Level>? {
   }
 
   first
+}
+
+fn first_banned_state(schema: Schema, ban: Ban, policy: Policy) -> List<Level>? {
+  action = try policy.schema.actions.find(schema.actions[ban.action])
+  routes.first_state(policy, action, ban.region)
 }
 
 fn accepts(source: ActionTable, row: Row, name: Str) -> Bool {

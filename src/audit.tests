@@ -36,7 +36,7 @@ test "the fallback and the actions are matched by name" {
   head = small_head.replace("off low high", "boost low off")
   expect offenses(read_table(head + "17,idle,low\n19,idle,boost off"), small_policy()).is_empty()
   expect offenses(read_table(head + "17,heating,boost low off"), small_policy())
-    == [Offense { levels: [0, 1], action: "high" }]
+    == [Offense { line_number: none, levels: [0, 1], action: "high" }]
 }
 
 test "the offense is the first that trying every state finds" (
@@ -49,9 +49,15 @@ test "the offense is the first that trying every state finds" (
     levels = state.levels.map(level => Level(level))
     action = policy.action(levels)
     if state.actions != 0 and not state.accepts(action) and expected.is_empty() {
-      expected.push(Offense { levels, action: samples.sketch_actions[action] })
+      expected.push(Offense { line_number: none, levels, action: samples.sketch_actions[action] })
     }
   }
 
   expect offenses(read_table(sketch.table_text()), policy) == expected
+}
+
+test "a ban's action is matched by name, and the image may not have it at all" {
+  head = "never boost\nnever high\n" + small_head.replace("off low high", "high boost low off")
+  expect offenses(read_table(head + "19,idle,off"), small_policy())
+    == [Offense { line_number: 2, levels: [0, 1], action: "high" }]
 }

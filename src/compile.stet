@@ -1,10 +1,11 @@
 // Turns a table into an image. The search and the packer only propose one. It's then read back from
-// its bytes and tried on every row, so no mistake of theirs can give an unsafe image.
+// its bytes and tried on every row and ban, so no mistake of theirs can give an unsafe image.
 
 import parallel
 import ./action_table { ActionTable }
 import ./image
 import ./policy { Policy, answer }
+import ./routes
 import ./rows { Row }
 import ./safety
 import ./search { Effort }
@@ -33,6 +34,7 @@ fn passes_check(policy: Policy, source: ActionTable) -> Bool {
 
   policy.schema == source.schema
     and parallel.find_where(source.rows, row => not accepts(source, row, policy)) is none
+    and source.bans.all(ban => routes.find_state(policy, ban.action, ban.region) is none)
 }
 
 fn accepts(source: ActionTable, row: Row, policy: Policy) -> Bool {

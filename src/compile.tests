@@ -20,3 +20,9 @@ test "an image gives acceptable actions for a table's own readings" (sketch: Ske
     expect state.accepts(policy.decide(readings.map(reading => reading[..])).action)
   }
 }
+
+test "the check fails a policy that breaks a ban in a single state that's left out" {
+  text = small_head + "19,idle,off"
+  expect passes_check(small_policy(), read_table("never high if temperature >= 18\n" + text))
+  expect not passes_check(small_policy(), read_table("never high if temperature >= 17.5\n" + text))
+}

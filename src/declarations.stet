@@ -1,11 +1,14 @@
-// Reads the lines at the top of a table, which give its schema and may ask for a count:
+// Reads the lines at the top of a table, which give its schema and any bans, and may ask for a
+// count:
 //
 //   input temperature 10..30 step 0.5
 //   input equipment idle heating
 //   actions off low high
 //   fallback off
+//   never off if equipment is heating
 //   rows counted
 
+import ./ban_text { BanLine }
 import ./decimal { Places, Units }
 import ./row_text { content_of }
 import ./schema { Input, Range, Scale, Schema }
@@ -14,11 +17,12 @@ pub type Declarations {
   pub readonly inputs: List<Input> = [],
   actions: List<Text>? = none,
   pub readonly fallback: Text? = none,
+  pub readonly bans: List<BanLine> = [],
   pub readonly is_counted: Bool = false,
 }
 
 pub table InvalidDeclaration | message: Str {
-  unknown                    | "expected 'input NAME VALUES', 'actions NAMES', 'fallback NAME', 'rows counted' or the column names"
+  unknown                    | "expected 'input NAME VALUES', 'actions NAMES', 'fallback NAME', 'never ACTION', 'rows counted' or the column names"
   repeated                   | "this is declared twice"
   bad_range                  | "expected a range such as 0..23 or 10..30 step 0.5, in numbers of up to 18 digits"
   uneven_range               | "a range has to rise from its start to its end in a whole number of steps"
@@ -79,12 +83,12 @@ pub spec fn declare(lines: [[u8]], schema: Schema) -> Bool {
 }
 
 pub fn is_keyword(word: [u8]) -> Bool {
-  word.utf8() is some("input" | "actions" | "fallback" | "rows")
+  word.utf8() is some("input" | "actions" | "fallback" | "never" | "rows")
 }
 
 pub fn Declarations.new() -> Declarations { Declarations {} }
 
-pub fn Declarations.add(edit self, line: Str) {
+pub fn Declarations.add(edit self, line: Str, line_number: Int) {
   claim @inputs == old @inputs
     or (succeeds
       and @inputs.last() is some(input)
@@ -106,6 +110,7 @@ pub fn Declarations.add(edit self, line: Str) {
       if @fallback is not none { fail InvalidDeclaration.repeated }
       @fallback = name
     }
+    ["never", ..] => @bans.push(BanLine { line_number, content: copy line.bytes })
     ["rows", "counted"] => {
       if @is_counted { fail InvalidDeclaration.repeated }
       @is_counted = true

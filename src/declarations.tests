@@ -1,6 +1,6 @@
 fn schema_of(lines: Str) -> Schema {
   var declarations = Declarations()
-  for line in lines.lines() { declarations.add(line) }
+  for i, line in lines.lines() { declarations.add(line, i + 1) }
   declarations.schema()
 }
 

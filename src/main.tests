@@ -463,3 +463,38 @@ test "check needs a good table, and an image with its inputs and fallback" with 
       == refusal(1, "the fallback differs: the table has low, but the image has off")
   })
 }
+
+test "a file that starts with a ban is never overwritten" with scenarios {
+  text = each("", "# Interlocks\n", "# Interlocks\r") + "never off if equipment is heating\n"
+  with_tool(() => {
+    write_file("kept", text)
+    expect run_command("build table -o kept") == refusal(2, "the image would overwrite a table")
+    expect read_file("kept") == text
+  })
+}
+
+test "check gives the first state that breaks the rows, and then each ban" with scenarios {
+  text = """
+    input temperature 17..20 step 0.5
+    input equipment idle heating
+    actions boost high low off
+    fallback off
+    never off if equipment is heating and temperature >= 19.5
+    never boost
+    never high if 17 <= temperature < 18 and equipment is heating or idle
+    temperature,equipment,actions
+    20,idle,low
+    19,heating,low
+    17,idle,boost low
+    """
+  verdict = """
+    rows: temperature=19.0 equipment=heating gets off
+    line 5: temperature=19.5 equipment=heating gets off
+    line 7: temperature=17.0 equipment=heating gets high
+
+    """
+  with_tool(() => {
+    expect run_command("check - image", input: text)
+      == CommandResult { exit_code: 1, stdout: verdict }
+  })
+}

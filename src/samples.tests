@@ -164,3 +164,8 @@ pub fn SketchBan.line(self, sketch: Sketch) -> Text {
   start = "never {sketch_actions[@action]}"
   if conditions.is_empty() { start } else { "{start} if {conditions.join(" and ")}" }
 }
+
+// The bans come first, so each one's line number is its position, counted from 1.
+pub fn Sketch.text_with(self, bans: [SketchBan]) -> Text {
+  bans.map(ban => ban.line(self) + "\n").join("") + @table_text()
+}

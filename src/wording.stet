@@ -31,9 +31,13 @@ pub fn build_report(source: ActionTable, policy: Policy, image_size: Size) -> Te
 pub fn verdict(schema: Schema, offenses: [Offense]) -> Text {
   if offenses.is_empty() { return "safe\n" }
 
-  offenses
-    .map(offense => "rows: {schema.state_text(offense.levels)} gets {offense.action}\n")
-    .join("")
+  var text = ""
+  for offense in offenses {
+    broken = if offense.line_number is some(number) { "line {number}" } else { "rows" }
+    text.add("{broken}: {schema.state_text(offense.levels)} gets {offense.action}\n")
+  }
+
+  text
 }
 
 // Gives the action, and then a line for each test that led to it. `readings` are those it's for.
