@@ -48,3 +48,10 @@ pub fn ActionSets.shared(edit self, first: SetId, second: SetId) -> SetId? {
   if first == second { return first }
   @intern(@sets[first].filter(action => @sets[second].has(action)))
 }
+
+// Returns the set of its other actions, or none if there aren't any.
+pub fn ActionSets.without(edit self, id: SetId, action: Action) -> SetId? {
+  claim (old @sets).is_prefix_of(@sets)
+
+  @intern(@sets[id].filter(other => other != action))
+}

@@ -15,7 +15,7 @@ import ./declarations { Declarations, InvalidDeclaration }
 import ./layout { Layout, State }
 import ./row_text { ends_when_closed, has_column_names, is_closed, is_counted, rows_in }
 import ./rows { Row }
-import ./schema { Input, InvalidSchema, Schema }
+import ./schema { Input, InvalidSchema, Level, Schema }
 
 pub type ActionTable {
   pub readonly schema: Schema,
@@ -79,6 +79,7 @@ pub type Problem =
   | unknown_action(Text)
   | no_action(state: Text)
   | no_shared_action(state: Text)
+  | no_allowed_action(state: Text, ban_lines: List<Int>)
   | no_rows
   | cut_short
   | wrong_row_count(stated: Text, found: Int)
@@ -102,6 +103,10 @@ pub Problem is Shown {
       :unknown_action(name) => "'{name}' isn't a declared action"
       :no_action(state) => "no action is acceptable for {state}"
       :no_shared_action(state) => "the rows for {state} have no acceptable action in common"
+      :no_allowed_action(state, ban_lines) => {
+        lines = ban_lines.map(number => "line {number}").join(", ")
+        "no action is left for {state} by the bans that cover it: {lines}"
+      }
       :no_rows => "the table lists no states"
       :cut_short => "the table is cut short: it says 'rows counted', but doesn't end with 'rows N'"
       :wrong_row_count(stated, found) =>
@@ -337,7 +342,7 @@ fn Body.add_row(edit self, line: [u8]) {
 
   (state, cell) = row_text.read_state(@schema, @layout, line)
   acceptable = @cell_ids.get(cell) else @add_actions_cell(cell, state)
-  @rows.push(Row { state, acceptable })
+  @rows.push(Row { state, acceptable, allowed: acceptable })
   @written = proof_only(@written + [line])
 }
 
@@ -352,6 +357,11 @@ fn Body.add_actions_cell(edit self, cell: [u8], state: State) -> SetId {
 
 fn state_text(schema: Schema, layout: Layout, state: State) -> Text {
   schema.state_text(layout.levels(state))
+}
+
+fn no_allowed_action(schema: Schema, bans: [Ban], levels: [Level]) -> Problem {
+  covering = bans.filter(ban => ban.region.holds(levels))
+  :no_allowed_action(schema.state_text(levels), covering.map(ban => ban.line_number))
 }
 
 fn take_table(take stage: Stage, lines: ProofOnly<List<List<u8>>>) -> ActionTable {
@@ -387,6 +397,14 @@ fn take_table(take stage: Stage, lines: ProofOnly<List<List<u8>>>) -> ActionTabl
         stands_for(before.schema, before.layout, known.sets, row, before.written[i])
       }
     }
+  }
+
+  rows.apply_bans(edit merged, edit known, body.layout, body.bans) catch e {
+    fail no_allowed_action(body.schema, body.bans, body.layout.levels(e.state))
+  }
+
+  if bans.find_dead_end(body.schema, body.bans) is some(levels) {
+    fail no_allowed_action(body.schema, body.bans, levels)
   }
 
   ActionTable {

@@ -1,4 +1,4 @@
-import ./samples { read_table, small_head }
+import ./samples { Sketch, SketchBan, read_table, small_head }
 
 // Returns each row as text, such as "temperature=17.0 equipment=idle: low high".
 fn rows_of(text: Str) -> List<Text> {
@@ -259,4 +259,43 @@ test "a form feed or a Unicode separator doesn't end a line" {
   separator = each("\u{c}", "\u{b}", "\u{85}", "\u{2028}", "\u{2029}")
   expect rows_of("# old:{separator}never off\n{small_head}18,idle,off # old:{separator}19,idle,low")
     == ["temperature=18.0 equipment=idle: off"]
+}
+
+test "bans that leave a state no action are refused, whether it's listed or not" {
+  expect problem_with("never off\nnever high\n" + small_head + "17,idle,low\n18,idle,off")
+    == "no action is left for temperature=18.0 equipment=idle by the bans that cover it: line 1, line 2"
+
+  bans = """
+    never off if temperature >= 19 and equipment is heating
+    never low if temperature < 18
+    never high if temperature >= 18
+    never low if temperature >= 20
+
+    """
+  expect problem_with(bans + small_head + "18,idle,off")
+    == "no action is left for temperature=20.0 equipment=heating by the bans that cover it: line 1, line 3, line 4"
+}
+
+test "bans that overlap two at a time needn't leave a state no action" {
+  bans = "never a if x is p or q\nnever b if x is q or r\nnever c if x is r or p\n"
+  expect problem_with(bans + "input x p q r\nactions a b c\nfallback a\nx,actions\np,b") == "none"
+}
+
+test "a table is refused just if its bans leave a state no action, and it names one" (
+  sketch: Sketch,
+  drawn: List<SketchBan>,
+  last: SketchBan,
+) {
+  // With just one row, it's nearly always a state that's left out.
+  shape =
+    each(sketch, Sketch { ..sketch, runs: List.filled(24, samples.Run { length: 9, actions: 0 }) })
+  bans = shape.compatible(drawn) + [last]
+  messages = shape.states().filter(state => shape.allowed(bans, state).is_empty()).map(state => {
+    covering = List.filled_by(bans.size, i => i).filter(i => bans[i].covers(shape, state))
+    lines = covering.map(i => "line {i + 1}").join(", ")
+    "no action is left for {state.text()} by the bans that cover it: {lines}"
+  })
+
+  found = problem_with(shape.text_with(bans))
+  expect if messages.is_empty() { found == "none" } else { messages.has(found) }
 }

@@ -1,4 +1,4 @@
-import ./samples { Sketch, read_table, small_head, small_policy }
+import ./samples { Sketch, SketchBan, read_table, small_head, small_policy }
 
 fn mismatch_with(head: Str, row: Str = "19,idle,off") -> Text {
   _ = offenses(read_table(head + row), small_policy()) catch e { return "{e}" }
@@ -39,25 +39,41 @@ test "the fallback and the actions are matched by name" {
     == [Offense { line_number: none, levels: [0, 1], action: "high" }]
 }
 
-test "the offense is the first that trying every state finds" (
+test "each offense is the first that trying every state finds" (
   sketch: Sketch,
   picks: List<[u8; 4]>,
+  drawn: List<SketchBan>,
 ) {
   policy = sketch.random_policy(picks)
+  bans = sketch.compatible(drawn)
   var expected = List<Offense>()
-  for state in sketch.states() {
-    levels = state.levels.map(level => Level(level))
-    action = policy.action(levels)
-    if state.actions != 0 and not state.accepts(action) and expected.is_empty() {
-      expected.push(Offense { line_number: none, levels, action: samples.sketch_actions[action] })
+  for line_number in [none] + List.filled_by(bans.size, i => some(i + 1)) {
+    for state in sketch.states() {
+      levels = state.levels.map(level => Level(level))
+      action = policy.action(levels)
+      is_broken = if line_number is some(number) {
+        bans[number - 1].action == action and bans[number - 1].covers(sketch, state)
+      } else {
+        state.actions != 0 and not state.accepts(action)
+      }
+
+      if is_broken {
+        expected.push(Offense { line_number, levels, action: samples.sketch_actions[action] })
+        break
+      }
     }
   }
 
-  expect offenses(read_table(sketch.table_text()), policy) == expected
+  expect offenses(read_table(sketch.text_with(bans)), policy) == expected
 }
 
 test "a ban's action is matched by name, and the image may not have it at all" {
   head = "never boost\nnever high\n" + small_head.replace("off low high", "high boost low off")
   expect offenses(read_table(head + "19,idle,off"), small_policy())
     == [Offense { line_number: 2, levels: [0, 1], action: "high" }]
+}
+
+test "a row is judged with the bans aside" {
+  expect offenses(read_table("never low\n" + small_head + "17,idle,low high"), small_policy())
+    == [Offense { line_number: 1, levels: [0, 0], action: "low" }]
 }

@@ -498,3 +498,50 @@ test "check gives the first state that breaks the rows, and then each ban" with 
       == CommandResult { exit_code: 1, stdout: verdict }
   })
 }
+
+// This is examples/small.table, with the bans from line 5 on.
+fn small_table(bans: Str) -> Text {
+  """
+    input temperature 17..19 step 0.5
+    input equipment idle heating
+    actions off low high
+    fallback off
+    {bans}
+    temperature,equipment,actions
+    17,idle,low
+    17,heating,high
+    17.5,idle,low
+    17.5,heating,low high
+    18,idle,off low
+    18,heating,low
+    18.5,idle,off
+    18.5,heating,off low
+    19,idle,off
+
+    """
+}
+
+test "a bad ban, or bans that leave a state no action, stop a build and a check" with scenarios {
+  (bans, message) = each(
+    (
+      "never high if temperature < 17.5",
+      "no action is left for temperature=17.0 equipment=heating by the bans that cover it: line 5",
+    ),
+    (
+      "never off if temperature >= 19 and equipment is heating\nnever high if temperature >= 18\n"
+        + "never low if temperature >= 19",
+      "no action is left for temperature=19.0 equipment=heating by the bans that cover it: "
+        + "line 5, line 6, line 7",
+    ),
+    (
+      "never high if temperature >= 18.2",
+      "line 5: '18.2' isn't one of the declared values of temperature",
+    ),
+  )
+
+  command = each("build - -o image", "build - -o new", "check - image")
+  with_tool(() => {
+    expect run_command(command, input: small_table(bans)) == refusal(1, message)
+    expect read_file_bytes("image") == image.encode(small_policy()) and read_file("new") is none
+  })
+}

@@ -40,6 +40,15 @@ pub fn Region.narrowed(self, input: Size, spans: [Span]) -> Region? {
   region
 }
 
+// Returns the states that are in both, or none if there aren't any.
+pub fn Region.overlap(self, other: Region) -> Region? {
+  var spans = List<Spans>()
+  for i, ours in @spans { spans.push(try common(ours, other.spans[i])) }
+  Region { spans }
+}
+
+pub fn Region.example(self) -> List<Level> { @spans.map(spans => spans[0].first) }
+
 // Returns one of its states whose levels are in the spans, with one for each input, if it has any.
 pub fn Region.example_in(self, spans: [Span]) -> List<Level>? {
   var levels = List<Level>()

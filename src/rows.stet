@@ -1,12 +1,16 @@
-// A table's rows once they've been read, and the merging of those that are for one state.
+// A table's rows once they've been read, the merging of those that are for one state, and what the
+// bans leave of them.
 
 import ./action_sets { ActionSet, ActionSets, SetId }
-import ./layout { State, max_state_bits }
+import ./bans { Ban }
+import ./layout { Layout, State, max_state_bits }
 import ./schema { Action }
 
-pub data Row { state: State, acceptable: SetId }
+// `allowed` is what the bans leave of its acceptable actions, once they've been applied.
+pub data Row { state: State, acceptable: SetId, allowed: SetId }
 
 pub data NoSharedAction { state: State }
+pub data NoAllowedAction { state: State }
 
 pub spec fn Row.accepts(self, sets: [ActionSet], action: Action) -> Bool {
   @acceptable < sets.size and sets[@acceptable].has(action)
@@ -90,4 +94,17 @@ pub fn merge_repeated_states(edit rows: List<Row>, edit known: ActionSets) fails
   }
 
   rows.truncate(last + 1)
+}
+
+pub fn apply_bans(edit rows: [Row], edit known: ActionSets, layout: Layout, bans: [Ban])
+    fails NoAllowedAction {
+  for edit row in rows {
+    row.allowed = row.acceptable
+    for ban in bans {
+      if known.sets[row.allowed].has(ban.action) and ban.covers(layout, row.state) {
+        row.allowed = known.without(row.allowed, ban.action)
+          else fail NoAllowedAction { state: row.state }
+      }
+    }
+  }
 }

@@ -169,3 +169,27 @@ pub fn SketchBan.line(self, sketch: Sketch) -> Text {
 pub fn Sketch.text_with(self, bans: [SketchBan]) -> Text {
   bans.map(ban => ban.line(self) + "\n").join("") + @table_text()
 }
+
+// Returns the actions that the state may get, whether it's listed or not.
+pub fn Sketch.allowed(self, bans: [SketchBan], state: SketchState) -> List<Int> {
+  [0, 1, 2, 3].filter(action => {
+    (state.actions == 0 or state.accepts(action))
+      and not bans.any(ban => ban.action == action and ban.covers(self, state))
+  })
+}
+
+// Most long lists of bans leave some state no action. This skips each ban that would.
+pub fn Sketch.compatible(self, bans: [SketchBan]) -> List<SketchBan> {
+  states = @states()
+  var kept = List<SketchBan>()
+  for ban in bans {
+    kept.push(ban)
+    if states.any(state => @allowed(kept, state).is_empty()) { _ = kept.pop() }
+  }
+
+  kept
+}
+
+pub fn SketchState.text(self) -> Text {
+  "trend={(F64(@levels[0]) / 2.0 - 1.0).to_fixed(1)} hour={@readings()[1]} mode={@readings()[2]}"
+}
