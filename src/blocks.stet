@@ -38,7 +38,7 @@ pub fn Cut.split(self, blocks: [Block]) -> (List<Block>, List<Block>) {
   (below, at_least)
 }
 
-inline fn lowest_bit(mask: u64) -> u64 { mask & (u64(0) -% mask) }
+pub inline fn lowest_bit(mask: u64) -> u64 { mask & (u64(0) -% mask) }
 
 // Returns blocks that hold each listed state once, and no other state.
 pub fn of_table(source: ActionTable) -> List<Block> {

@@ -5,6 +5,7 @@ import ./action_sets { ActionSet }
 import ./action_table { ActionTable }
 import ./blocks { Block, Cut }
 import ./policy { Node, Policy, Target }
+import ./zones { Bounds, Zone }
 
 // A position in a graph's `vertices`.
 pub type Id = u32
@@ -88,6 +89,20 @@ pub fn Graph.serves(self, from: Id, block: Block, acceptable: ActionSet) -> Bool
   }
 
   acceptable.has(Int(at))
+}
+
+// Whether lookups from this vertex are sure to keep the zone's action out of that part of it. A
+// zone can take more paths than there's time to follow, so it gives up when it has no steps left.
+pub fn Graph.avoids(self, from: Id, zone: Zone, part: Bounds, edit steps_left: Int) -> Bool {
+  if from < @action_count { return Int(from) != zone.action }
+  if steps_left == 0 { return false }
+
+  steps_left -= 1
+  vertex = @vertices[from]
+  (below, at_least) = zone.sides(part, vertex.cut)
+  if below is some(side) and not @avoids(vertex.below, zone, side, edit steps_left) { return false }
+  side = at_least else return true
+  @avoids(vertex.at_least, zone, side, edit steps_left)
 }
 
 // Returns the part of the graph that's reached from the root, with each key of `replaced` swapped

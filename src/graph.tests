@@ -1,3 +1,5 @@
+import ./zones { Gap }
+
 fn cut_at(bound: u64) -> Cut { Cut { mask: 0xf, bound } }
 
 fn span(low: u64, high: u64) -> Block { Block { low, high, acceptable: 0 } }
@@ -49,4 +51,23 @@ test "a shared branch counts once, and stays live until its last user is release
   expect graph.live_count == 2 and graph.is_live(common) and not graph.is_live(left)
   graph.release(right)
   expect graph.live_count == 0
+}
+
+test "a vertex avoids a zone only if it's shown to give none of its states the action" {
+  // It gives action 1 at 3, and action 0 elsewhere.
+  var graph = Graph(2)
+  lower = graph.add_branch(cut_at(3), 0, 1)
+  root = graph.add_branch(cut_at(4), lower, 0)
+  skip_3 = Gap { mask: 0xf, before: 2, after: 4 }
+  (low, high, gaps, steps, expected): (u64, u64, List<Gap>, Int, Bool) = each(
+    (0, 2, [], 2, true),
+    (0, 3, [], 2, false),
+    (0, 9, [], 2, false),
+    (0, 9, [skip_3], 2, true),
+    (0, 9, [skip_3], 1, false),
+  )
+
+  zone = Zone { number: 0, action: 1, bounds: Bounds { low, high }, gaps }
+  var steps_left = steps
+  expect graph.avoids(root, zone, zone.bounds, edit steps_left) == expected
 }
