@@ -286,9 +286,7 @@ test "a table is refused just if its bans leave a state no action, and it names 
   drawn: List<SketchBan>,
   last: SketchBan,
 ) {
-  // With just one row, it's nearly always a state that's left out.
-  shape =
-    each(sketch, Sketch { ..sketch, runs: List.filled(24, samples.Run { length: 9, actions: 0 }) })
+  shape = each(sketch, sketch.thinned())
   bans = shape.compatible(drawn) + [last]
   messages = shape.states().filter(state => shape.allowed(bans, state).is_empty()).map(state => {
     covering = List.filled_by(bans.size, i => i).filter(i => bans[i].covers(shape, state))

@@ -6,7 +6,7 @@ import ./action_table { ActionTable }
 import ./layout { Field, State }
 
 // Every state whose levels are all between `low`'s and `high`'s, inclusive. The table lists each of
-// them, with the same acceptable actions.
+// them, with the same acceptable actions once the banned ones are taken out.
 pub data Block { low: State, high: State, acceptable: SetId }
 
 // A threshold test on a packed state. `bound` is the threshold, in its field's place.
@@ -50,7 +50,7 @@ pub fn of_table(source: ActionTable) -> List<Block> {
   for row in source.rows {
     add_along(
       edit blocks,
-      Block { low: row.state, high: row.state, acceptable: row.acceptable },
+      Block { low: row.state, high: row.state, acceptable: row.allowed },
       lowest,
     )
   }

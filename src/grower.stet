@@ -1,10 +1,14 @@
-// Grows a tree of tests for a set of blocks. Before it adds a test, it looks for a branch that's
-// already there and suits the blocks. That's how a choice of actions turns into sharing.
+// Grows a tree of tests for a set of blocks and zones. Before it adds a test, it looks for a branch
+// that's already there and suits them. That's how a choice of actions turns into sharing.
 
+import ./action_sets { ActionSet }
 import ./action_table { ActionTable }
 import ./blocks { Block, Cut }
 import ./cuts
 import ./graph { Draft, Graph, Id }
+import ./schema { Action }
+import ./zone_cuts
+import ./zones { Zone, split }
 
 // Trying every branch for every new one would be quadratic, so a table with little structure only
 // tries the latest ones. This is about how many tries a whole tree may take.
@@ -14,12 +18,20 @@ const reuse_tries = 1 << 27
 // are halved instead, which keeps both the build and the lookups short.
 const max_greedy_depth = 24
 
+// A branch isn't reused if it takes more steps than this to show that it keeps out of a zone.
+const max_zone_steps = 1 << 12
+
 // Rounding can make a useless cut's gain a little negative, and its logarithm is needed.
 const least_gain = 1e-9
 
 // `work` counts steps of about ten nanoseconds. A search is limited by it and not by the clock, so
 // that the same table always gives the same image.
-pub type Grower { source: read ActionTable, window: Int, pub readonly work: Int = 0 }
+pub type Grower {
+  source: read ActionTable,
+  every_action: ActionSet,
+  window: Int,
+  pub readonly work: Int = 0,
+}
 
 // An input's bias is added to the logarithm of its cuts' gains, so a high one gets it tested early.
 pub type Biases = List<F64>
@@ -28,26 +40,41 @@ pub type Biases = List<F64>
 // the graph is sure to have more than `max_live` live branches.
 data Attempt { biases: [F64], old_end: Id, first_new: Id, max_live: Int }
 
-pub fn Grower.new(source: ActionTable, block_count: Size) -> Grower {
-  Grower { source, window: reuse_tries / block_count }
+// `part_count` is the number of blocks and zones.
+pub fn Grower.new(source: ActionTable, part_count: Size) -> Grower {
+  every_action = List.filled_by(source.schema.actions.size, action => Action(action))
+  Grower { source, every_action, window: reuse_tries / part_count }
 }
 
 // Grows a graph from nothing. Returns none if it gave up because of `max_live`.
-pub fn Grower.draft(edit self, blocks: [Block], biases: Biases, max_live: Int) -> Draft? {
+pub fn Grower.draft(
+  edit self,
+  blocks: [Block],
+  zones: [Zone],
+  biases: Biases,
+  max_live: Int,
+) -> Draft? {
   var graph = Graph(@source.schema.actions.size)
   attempt = Attempt { biases, old_end: graph.size(), first_new: graph.size(), max_live }
-  root = try @grow(edit graph, blocks, attempt)
+  root = try @grow(edit graph, blocks, zones, attempt)
   graph.merged(root)
 }
 
-// Tries to find another way to serve the blocks that reach a live branch. If that leaves the graph
+// Tries to find another way to serve what reaches a live branch. If that leaves the graph
 // no larger, it's returned, and is held in place of the branch. Only earlier vertices are reused,
 // so the caller can swap it in without making a circle.
-pub fn Grower.regrow(edit self, edit graph: Graph, id: Id, blocks: [Block], biases: Biases) -> Id? {
+pub fn Grower.regrow(
+  edit self,
+  edit graph: Graph,
+  id: Id,
+  blocks: [Block],
+  zones: [Zone],
+  biases: Biases,
+) -> Id? {
   attempt = Attempt { biases, old_end: id, first_new: graph.size(), max_live: graph.live_count }
   while graph.is_live(id) { graph.release(id) }
 
-  if @grow(edit graph, blocks, attempt) is some(found) {
+  if @grow(edit graph, blocks, zones, attempt) is some(found) {
     // A tie is accepted too, since the new shape may let a later attempt share more.
     new_cost = (graph.live_count, graph.vertices[found].height)
     if new_cost <= (attempt.max_live, graph.vertices[id].height) { return found }
@@ -59,15 +86,17 @@ pub fn Grower.regrow(edit self, edit graph: Graph, id: Id, blocks: [Block], bias
   none
 }
 
-// Returns a vertex that gives each state in the blocks an acceptable action, and holds it.
+// Returns a vertex that gives each state in the blocks an acceptable action and none in a zone its
+// banned one, and holds it.
 fn Grower.grow(
   edit self,
   edit graph: Graph,
   blocks: [Block],
+  zones: [Zone],
   attempt: Attempt,
   depth: Int = 0,
 ) -> Id? {
-  if @find_reusable(graph, blocks, attempt) is some(id) {
+  if @find_reusable(graph, blocks, zones, attempt) is some(id) {
     graph.hold(id)
     return id
   }
@@ -75,10 +104,12 @@ fn Grower.grow(
   // This call will add a branch, and so will each of its callers.
   if graph.live_count + depth + 1 > attempt.max_live { return none }
 
-  cut = @choose_cut(blocks, attempt.biases, depth)
+  cut = @choose_zone_cut(blocks, zones, attempt.biases)
+    else @choose_cut(blocks, attempt.biases, depth)
   (below, at_least) = cut.split(blocks)
-  below_id = try @grow(edit graph, below, attempt, depth + 1)
-  at_least_id = @grow(edit graph, at_least, attempt, depth + 1) else {
+  (zones_below, zones_at_least) = split(zones, cut)
+  below_id = try @grow(edit graph, below, zones_below, attempt, depth + 1)
+  at_least_id = @grow(edit graph, at_least, zones_at_least, attempt, depth + 1) else {
     graph.release(below_id)
     return none
   }
@@ -88,6 +119,21 @@ fn Grower.grow(
   graph.release(below_id)
   graph.release(at_least_id)
   id
+}
+
+// Returns none if the blocks have no action in common, since they're cut apart first.
+fn Grower.choose_zone_cut(edit self, blocks: [Block], zones: [Zone], biases: [F64]) -> Cut? {
+  if zones.is_empty() { return none }
+
+  @work += 3 * zones.size
+  agreed =
+    @every_action.filter(action => blocks.all(block => @source.sets[block.acceptable].has(action)))
+  if agreed.is_empty() { return none }
+
+  @work += (blocks.size + 5 * zones.size + 2 * @source.schema.actions.size) * biases.size
+  choices = zone_cuts.best_for_each_input(@source, blocks, zones, agreed)
+  best = choices.min_by(choice => (choice.cost, -biases[choice.input]))
+  best?.cut else panic("the bans leave every state an action")
 }
 
 fn Grower.choose_cut(edit self, blocks: [Block], biases: [F64], depth: Int) -> Cut {
@@ -100,10 +146,23 @@ fn Grower.choose_cut(edit self, blocks: [Block], biases: [F64], depth: Int) -> C
 }
 
 // A leaf or a live branch is free. One that isn't live is a last resort, as it has to be paid for.
-fn Grower.find_reusable(edit self, graph: Graph, blocks: [Block], attempt: Attempt) -> Id? {
+fn Grower.find_reusable(
+  edit self,
+  graph: Graph,
+  blocks: [Block],
+  zones: [Zone],
+  attempt: Attempt,
+) -> Id? {
   var hardest = 0
-  for action in @source.sets[blocks[0].acceptable] {
-    if @serves_all(graph, Id(action), blocks, edit hardest) { return Id(action) }
+  actions = if blocks.first() is some(first) {
+    @source.sets[first.acceptable]
+  } else {
+    @every_action
+  }
+
+  for action in actions {
+    id = Id(action)
+    if @serves_all(graph, id, blocks, edit hardest) and @avoids_all(graph, id, zones) { return id }
   }
 
   var last_resort: Id? = none
@@ -111,6 +170,7 @@ fn Grower.find_reusable(edit self, graph: Graph, blocks: [Block], attempt: Attem
     for id in Id(max(Int(start), Int(end) - @window - blocks.size))..end {
       if not graph.is_live(id) and last_resort is not none { continue }
       if not @serves_all(graph, id, blocks, edit hardest) { continue }
+      if not @avoids_all(graph, id, zones) { continue }
       if graph.is_live(id) { return id }
       last_resort = id
     }
@@ -122,6 +182,7 @@ fn Grower.find_reusable(edit self, graph: Graph, blocks: [Block], attempt: Attem
 // `hardest` is the block that ruled out the last candidate. It's tried first, since it often rules
 // out the next one too.
 fn Grower.serves_all(edit self, graph: Graph, id: Id, blocks: [Block], edit hardest: Int) -> Bool {
+  if blocks.is_empty() { return true }
   if not @serves(graph, id, blocks[hardest]) { return false }
   hardest = blocks.find_where(block => not @serves(graph, id, block)) else return true
   false
@@ -130,4 +191,15 @@ fn Grower.serves_all(edit self, graph: Graph, id: Id, blocks: [Block], edit hard
 fn Grower.serves(edit self, graph: Graph, id: Id, block: Block) -> Bool {
   @work += 1
   graph.serves(id, block, @source.sets[block.acceptable])
+}
+
+fn Grower.avoids_all(edit self, graph: Graph, id: Id, zones: [Zone]) -> Bool {
+  for zone in zones {
+    var steps_left = max_zone_steps
+    avoids = graph.avoids(id, zone, zone.bounds, edit steps_left)
+    @work += 1 + max_zone_steps - steps_left
+    if not avoids { return false }
+  }
+
+  true
 }

@@ -12,11 +12,11 @@ test "a choice of actions is used to share a branch" {
 
   var grower = Grower(source, all.size), alone = Graph(3), together = Graph(3)
   attempt = Attempt { biases: [0.0, 0.0], old_end: 3, first_new: 3, max_live: 9 }
-  heating_id = grower.grow(edit alone, heating, attempt) else panic("there's room")
+  heating_id = grower.grow(edit alone, heating, [], attempt) else panic("there's room")
   expect alone.vertices[heating_id].cut.bound == 1
-  idle_id = grower.grow(edit together, idle, attempt) else panic("there's room")
+  idle_id = grower.grow(edit together, idle, [], attempt) else panic("there's room")
   expect together.vertices[idle_id].cut.bound == 2
-  expect grower.grow(edit together, heating, attempt) == idle_id
+  expect grower.grow(edit together, heating, [], attempt) == idle_id
 }
 
 test "a branch is replaced only by one that's no worse" {
@@ -28,7 +28,7 @@ test "a branch is replaced only by one that's no worse" {
   upper = graph.add_branch(Cut { mask: 7, bound: 3 }, 1, 0)
   root = graph.add_branch(Cut { mask: 7, bound: 1 }, 2, upper)
   graph.hold(root)
-  better = grower.regrow(edit graph, root, all, [0.0, 0.0]) else panic("one test will do")
+  better = grower.regrow(edit graph, root, all, [], [0.0, 0.0]) else panic("one test will do")
   expect graph.live_count == 1 and graph.is_live(better) and not graph.is_live(root)
 
   // A bias toward a useless input gives a larger tree, so the graph stays as it was.
@@ -37,6 +37,6 @@ test "a branch is replaced only by one that's no worse" {
   )
   var other = Grower(wider, 5)
   size = graph.size()
-  expect other.regrow(edit graph, better, blocks.of_table(wider), [0.0, 99.0]) is none
+  expect other.regrow(edit graph, better, blocks.of_table(wider), [], [0.0, 99.0]) is none
   expect graph.live_count == 1 and graph.is_live(better) and graph.size() == size
 }

@@ -170,6 +170,12 @@ pub fn Sketch.text_with(self, bans: [SketchBan]) -> Text {
   bans.map(ban => ban.line(self) + "\n").join("") + @table_text()
 }
 
+// Returns the sketch with most of its states left out.
+pub fn Sketch.thinned(self) -> Sketch {
+  gap = List.filled(4, Run { length: 9, actions: 0 })
+  Sketch { ..self, runs: gap + @runs.flat_map(run => [Run { ..run, length: 1 }] + gap) }
+}
+
 // Returns the actions that the state may get, whether it's listed or not.
 pub fn Sketch.allowed(self, bans: [SketchBan], state: SketchState) -> List<Int> {
   [0, 1, 2, 3].filter(action => {

@@ -1,4 +1,5 @@
-// Searches for a small decision graph that gives every listed state an acceptable action.
+// Searches for a small decision graph that gives every listed state an acceptable action, and
+// no state a banned one.
 //
 // The order in which the inputs are tested decides how much can be shared, and no rule predicts it.
 // So a search first grows whole graphs with different biases among the inputs. Then it goes over
@@ -10,7 +11,9 @@ import ./action_table { ActionTable }
 import ./blocks { Block }
 import ./graph { Draft, Graph, Id }
 import ./grower { Biases, Grower }
+import ./layout { Field }
 import ./policy { Policy }
+import ./zones { Zone }
 
 // With 0, each search keeps the first graph that it grows.
 pub type Effort = u16
@@ -28,13 +31,17 @@ const max_spread = 6.0
 
 pub fn find_policy(source: ActionTable, effort: Effort) -> Policy {
   all = blocks.of_table(source)
-  drafts = parallel.filled_by(search_count, number => Search(source, all, effort, number).run())
+  banned = zones.of_table(source)
+  drafts =
+    parallel.filled_by(search_count, number => Search(source, all, banned, effort, number).run())
   best = drafts.min_by(draft => draft.cost()) else panic("there's more than one search")
   best.to_policy(source)
 }
 
 type Search {
   blocks: [Block],
+  zones: [Zone],
+  fields: [Field],
   grower: Grower,
   rng: Rng,
   biases: Biases,  // These gave the best whole graph so far.
@@ -43,10 +50,18 @@ type Search {
 }
 
 // Search 0 starts with no bias. Each later one leans further toward testing coarse inputs first.
-fn Search.new(source: ActionTable, blocks: [Block], effort: Effort, number: Int) -> Search {
+fn Search.new(
+  source: ActionTable,
+  blocks: [Block],
+  zones: [Zone],
+  effort: Effort,
+  number: Int,
+) -> Search {
   Search {
     blocks,
-    grower: Grower(source, blocks.size),
+    zones,
+    fields: source.layout.fields,
+    grower: Grower(source, blocks.size + zones.size),
     rng: random.new(number),
     biases: source.schema.inputs.map(input => -F64(number) * F64(input.level_count()).ln()),
     work_limit: Int(effort) * work_per_effort,
@@ -67,12 +82,12 @@ fn Search.run(take self) -> Draft {
 }
 
 fn Search.best_whole_graph(edit self) -> Draft {
-  var best = @grower.draft(@blocks, @biases, Int.max_value()) else panic("it has no limit")
+  var best = @grower.draft(@blocks, @zones, @biases, Int.max_value()) else panic("it has no limit")
   var idle_rounds = 0
   while idle_rounds < @patience and @grower.work < @work_limit / 3 {
     idle_rounds += 1
     biases = @random_biases()
-    draft = @grower.draft(@blocks, biases, best.graph.live_count - 1) else continue
+    draft = @grower.draft(@blocks, @zones, biases, best.graph.live_count - 1) else continue
     if draft.graph.live_count < best.graph.live_count {
       (best, @biases, idle_rounds) = (draft, biases, 0)
     }
@@ -90,22 +105,40 @@ fn Search.random_biases(edit self) -> Biases {
   biases
 }
 
-// It goes from the root down, so by a branch's turn, every block that will reach it has been found.
+// It goes from the root down, so by a branch's turn, every block and zone that will reach it has
+// been found.
 fn Search.regrow_each_branch(edit self, take draft: Draft) -> Draft {
   var graph = take draft.graph, replaced = Map<Id, Id>()
   var arrivals = List.filled(graph.size(), List<Block>())
+  var zone_arrivals = List.filled(graph.size(), List<Zone>())
   arrivals[draft.root] = copy @blocks
+  zone_arrivals[draft.root] = copy @zones
   for id in reverse graph.action_count..draft.root + 1 {
     if @grower.work >= @work_limit { break }
     reaching = replace(edit arrivals[id], [])
-    if reaching.is_empty() { continue }
+    banned = zones.joined(replace(edit zone_arrivals[id], []), @fields)
+    if reaching.is_empty() and banned.is_empty() { continue }
 
-    other = @grower.regrow(edit graph, id, reaching, @random_biases())
+    first_new = graph.size()
+    other = @grower.regrow(edit graph, id, reaching, banned, @random_biases())
     if other is some(found) { replaced[id] = found }
     pass_down(graph, other else id, id, reaching, edit arrivals)
+
+    zone_arrivals.grow_to(graph.size(), [])
+    zone_arrivals[other else id].append(banned)
+    for at in reverse first_new..graph.size() { @pass_zones_on(graph, at, edit zone_arrivals) }
+    @pass_zones_on(graph, id, edit zone_arrivals)
   }
 
   graph.merged(draft.root, replaced)
+}
+
+// A zone may take every path through the graph, so its parts are joined at each branch.
+fn Search.pass_zones_on(self, graph: Graph, at: Id, edit arrivals: [List<Zone>]) {
+  vertex = graph.vertices[at]
+  (below, at_least) = zones.split(zones.joined(replace(edit arrivals[at], []), @fields), vertex.cut)
+  arrivals[vertex.below].append(below)
+  arrivals[vertex.at_least].append(at_least)
 }
 
 // Sends blocks from `at` to the branches before `turn`, which are those whose turn is still to

@@ -1,5 +1,5 @@
 import ./routes
-import ./samples { Sketch, read_table, small_head }
+import ./samples { Sketch, SketchBan, read_table, small_head }
 import ./schema { Level }
 
 test "every listed state gets an acceptable action" (sketch: Sketch) {
@@ -57,4 +57,44 @@ test "actions that alternate don't make a long chain" {
   var text = "input x 1..1000\nactions a b\nfallback a\nx,actions\n"
   for x in 1..=1000 { text.add("{x},{if x % 2 == 0 { "a" } else { "b" }}\n") }
   expect routes.longest_lookup(find_policy(read_table(text), 0)).test_count <= 24 + 10
+}
+
+test "no state gets a banned action, and the order of the bans doesn't matter" (
+  sketch: Sketch,
+  drawn: List<SketchBan>,
+  is_sparse: Bool,
+) {
+  shape = if is_sparse { sketch.thinned() } else { sketch }
+  bans = shape.compatible(drawn)
+  effort: Effort = each(0, 1)
+  policy = find_policy(read_table(shape.text_with(bans)), effort)
+  for state in shape.states() {
+    expect shape.allowed(bans, state).has(policy.action(state.levels.map(level => Level(level))))
+  }
+
+  reordered = find_policy(read_table(shape.text_with(bans.reversed())), effort)
+  expect reordered.nodes == policy.nodes and reordered.root == policy.root
+}
+
+test "a ban needs no test if an action that it doesn't name will do" {
+  policy =
+    find_policy(read_table("never off if temperature >= 19\n" + small_head + "17,idle,off low"), 1)
+  expect policy.nodes.is_empty() and policy.root == :action(1)
+}
+
+test "bans that only overlap two at a time are cut apart" {
+  bans = "never a if x is p or q\nnever b if x is q or r\nnever c if x is r or p\n"
+  rest = "input x p q r\ninput y 0..1\nactions a b c\nfallback a\nx,y,actions\np,0,b"
+  policy = find_policy(read_table(bans + rest), 0)
+  expect [0, 1, 2].map(x => policy.action([Level(x), 1])) == [1, 2, 0]
+}
+
+test "bans that alternate don't make a long chain" {
+  var text = ""
+  for x in 1..1000 {
+    text.add("never {if x % 2 == 0 { "a" } else { "b" }} if {x} <= x < {x + 1}\n")
+  }
+
+  text.add("input x 1..1000\nactions a b\nfallback a\nx,actions\n1,a")
+  expect routes.longest_lookup(find_policy(read_table(text), 0)).test_count <= 12
 }
