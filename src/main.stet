@@ -121,6 +121,9 @@ fn build(table_path: Path?, out: Path, effort: Effort) {
   is_stdout_taken = io.is_same_file(out, "/dev/stdout")
   io.save(out, packed)
   print_report(report, is_stdout_taken)
+  for warning in wording.fallback_warnings(source) {
+    io.print_error("safetable: warning: {warning}")
+  }
 }
 
 // On standard output after the image, it would become part of the image.

@@ -545,3 +545,81 @@ test "a bad ban, or bans that leave a state no action, stop a build and a check"
     expect read_file_bytes("image") == image.encode(small_policy()) and read_file("new") is none
   })
 }
+
+fn fallback_warning(line_number: Int) -> Text {
+  "safetable: warning: line {line_number}: off is the fallback, "
+    + "so a reading outside the ranges still gets it\n"
+}
+
+test "an image that's built with bans keeps them, and passes its check" with scenarios {
+  text = "never off if equipment is heating # no sudden stop\n"
+    + small_table("rows counted\nnever high if temperature >= 18")
+    + "rows 9\n"
+  report = """
+    States:          9 listed, 1 left out
+    Graph:           3 nodes
+    Image:           75 bytes
+    Longest lookup:  2 tests, as for temperature=17.0 equipment=idle
+
+    """
+  log = "temperature,equipment\n18.5,heating\n18.7,heating\n19,heating\n19,idle\n19.1,heating\n"
+  other = """
+    input temperature 17..19 step 0.5
+    input equipment idle heating
+    actions boost high low off
+    fallback off
+    never low if equipment is heating and temperature >= 19
+    never boost
+    never high if 17 <= temperature < 18 and equipment is heating or idle
+    temperature,equipment,actions
+    19,idle,low
+    18.5,idle,low
+    18,heating,low
+    17,idle,boost low
+    """
+  verdict = """
+    rows: temperature=18.5 equipment=idle gets off
+    line 5: temperature=19.0 equipment=heating gets low
+    line 7: temperature=17.0 equipment=heating gets high
+
+    """
+  with_tool(() => {
+    write_file("table", text)
+    expect run_command("build table -o image")
+      == CommandResult { stdout: report, stderr: fallback_warning(1) }
+    expect run_command("lookup image", input: log)
+      == CommandResult { stdout: "low\nlow\nlow\noff\noff\n" }
+    expect run_command("check table image") == CommandResult { stdout: "safe\n" }
+    expect run_command("check - image", input: other)
+      == CommandResult { exit_code: 1, stdout: verdict }
+  })
+}
+
+test "a build warns of each ban on the fallback, but only if it succeeds" with scenarios {
+  ban = "never off if temperature < 18"
+  text = small_table("{ban}\nnever high if temperature >= 18\n{ban}")
+  with_tool(() => {
+    expect run_command("build - -o image", input: text).stderr
+      == fallback_warning(5) + fallback_warning(7)
+    expect run_command("build - -o lost/new", input: text)
+      == refusal(2, "\"lost/new\": no such file or folder")
+  })
+}
+
+test "a ban on one of 40 inputs takes one test" with scenarios {
+  names = List.filled_by(40, i => "s{i + 1}")
+  text = names.map(name => "input {name} 0..1\n").join("")
+    + "actions off heat\nfallback off\nnever heat if s40 >= 1\n"
+    + "{names.join(",")},actions\n{"0,".repeat(40)}heat\n"
+  report = """
+    States:          1 listed, 1,099,511,627,775 left out
+    Graph:           1 node
+    Image:           376 bytes
+    Longest lookup:  1 test, as for {names.map(name => "{name}=0").join(" ")}
+
+    """
+  with_tool(() => {
+    expect run_command("build - -o image", input: text) == CommandResult { stdout: report }
+    expect run_command("check - image", input: text) == CommandResult { stdout: "safe\n" }
+  })
+}

@@ -27,6 +27,14 @@ pub fn build_report(source: ActionTable, policy: Policy, image_size: Size) -> Te
     """
 }
 
+// Returns a warning for each ban on the fallback, since no ban reaches outside the ranges.
+pub fn fallback_warnings(source: ActionTable) -> List<Text> {
+  fallback = source.schema.actions[source.schema.fallback]
+  source.bans.filter(ban => ban.action == source.schema.fallback).map(ban => {
+    "line {ban.line_number}: {fallback} is the fallback, so a reading outside the ranges still gets it"
+  })
+}
+
 // Says `safe`, or has a line for each offense.
 pub fn verdict(schema: Schema, offenses: [Offense]) -> Text {
   if offenses.is_empty() { return "safe\n" }
