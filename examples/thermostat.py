@@ -9,7 +9,7 @@ import sys
 # How many hundredths of a degree each action adds in the next hour.
 ACTIONS = {"off": 0, "low": 60, "medium": 130, "high": 210, "boost": 330}
 
-# What each state of the equipment may do next.
+# What each state of the equipment may do next. The table bans the rest.
 EQUIPMENT = {
     "idle": ["off", "low", "medium", "high"],
     "starting": ["low", "medium"],
@@ -51,6 +51,10 @@ def main():
     print("input equipment", *EQUIPMENT)
     print("actions", *ACTIONS)
     print("fallback off")
+    for equipment, allowed in EQUIPMENT.items():
+        for action in ACTIONS:
+            if action not in allowed:
+                print(f"never {action} if equipment is {equipment}")
     print("rows counted")
     print("temperature,trend,hour,equipment,actions")
     row_count = 0
@@ -68,4 +72,5 @@ def main():
     print("rows", row_count)
 
 
-main()
+if __name__ == "__main__":
+    main()

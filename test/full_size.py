@@ -6,8 +6,10 @@ The reader is written from FORMAT.md, as a thermostat's would be, and shares not
 import itertools
 import os
 import random
+import runpy
 import subprocess
 import sys
+import time
 import zlib
 from decimal import Decimal
 from pathlib import Path
@@ -99,11 +101,64 @@ def write_model(table, fineness):
         subprocess.run([sys.executable, MODEL, str(fineness)], check=True, stdout=out)
 
 
-def test_the_model_fits_in_a_kilobyte_and_a_half():
+def run_check(table):
+    result = subprocess.run([PROGRAM, "check", table, "image"], capture_output=True, text=True, timeout=60)
+    return result.returncode, result.stdout
+
+
+def broken_interlocks(data):
+    """Returns the first state for each action that the model's equipment gets and can't do."""
+    can_do = runpy.run_path(MODEL)["EQUIPMENT"]
+    image = Image(data)
+    first = {}
+    for levels in itertools.product(*(range(len(values)) for values in image.inputs)):
+        action, equipment = image.look_up(levels)[0], image.inputs[3][levels[3]]
+        if action not in can_do[equipment] and (action, equipment) not in first:
+            first[action, equipment] = [values[level] for values, level in zip(image.inputs, levels)]
+    return first
+
+
+def test_the_model_keeps_its_interlocks_in_under_1400_bytes():
     write_model("model", 10)
     data, report = build("model")
     check("model", data, report)
-    assert len(data) <= 1500, report
+    assert len(data) < 1400, report
+    assert broken_interlocks(data) == {}
+    assert run_check("model") == (0, "safe\n")
+
+
+def test_check_finds_the_interlock_that_a_model_without_bans_breaks():
+    lines = Path("model").read_text().splitlines(keepends=True)
+    Path("unbanned").write_text("".join(line for line in lines if not line.startswith("never ")))
+    broken = broken_interlocks(build("unbanned", "--effort", "2")[0])
+    assert ("off", "high") in broken, broken
+
+    expected = {}
+    for (action, equipment), (temperature, trend, hour, _) in broken.items():
+        number = lines.index(f"never {action} if equipment is {equipment}\n") + 1
+        state = f"temperature={Decimal(temperature):.1f} trend={Decimal(trend):.1f} hour={hour}"
+        expected[number] = f"line {number}: {state} equipment={equipment} gets {action}\n"
+    assert run_check("model") == (1, "".join(expected[number] for number in sorted(expected)))
+
+
+def test_a_dozen_bans_on_40_inputs_take_seconds_at_most():
+    def conditions(inputs, test):
+        return " and ".join(f"s{i} {test}" for i in inputs)
+
+    # In the first, no two bans share an input. In the second, every ban on one action clashes with
+    # every ban on the other, each on an input of its own, and no action is safe everywhere.
+    apart = [f"never heat if {conditions(range(3 * i, 3 * i + 3), '>= 1')}" for i in range(12)]
+    clashing = [f"never heat if {conditions(range(6 * i, 6 * i + 6), '>= 1')}" for i in range(6)]
+    clashing += [f"never off if {conditions(range(i, 36, 6), '< 1')}" for i in range(6)]
+    names = [f"s{i}" for i in range(40)]
+    rows = ["0," * 40 + "heat", "1," * 40 + "off", "0,1," * 20 + "heat", "0,1,1,0," * 10 + "heat"]
+    for bans in [apart, clashing]:
+        head = [f"input {name} 0..1" for name in names] + ["actions off heat", "fallback off"]
+        Path("wide").write_text("\n".join(head + bans + [",".join(names + ["actions"])] + rows))
+        start = time.monotonic()
+        build("wide", timeout=60)
+        assert run_check("wide") == (0, "safe\n")
+        assert time.monotonic() - start < 10
 
 
 def test_the_model_is_refused_if_its_generator_dies():
@@ -124,15 +179,19 @@ def test_a_table_with_no_structure_still_builds():
     check("noise", *build("noise", "--effort", "0"))
 
 
-def test_the_image_depends_on_neither_the_cores_nor_the_order_of_the_rows():
+def test_the_image_depends_on_neither_the_cores_nor_the_order_of_the_rows_and_bans():
     write_model("coarse", 1)
     lines = Path("coarse").read_text().splitlines(keepends=True)
-    Path("reversed").write_text("".join(lines[:8] + lines[-2:7:-1] + lines[-1:]))
+    counted = lines.index("rows counted\n")
+    head = lines[:6] + lines[6:counted][::-1] + lines[counted : counted + 2]
+    Path("reversed").write_text("".join(head + lines[counted + 2 : -1][::-1] + lines[-1:]))
     one_core = {min(os.sched_getaffinity(0))}
     assert build("coarse") == build("reversed", preexec_fn=lambda: os.sched_setaffinity(0, one_core))
 
 
-test_the_model_fits_in_a_kilobyte_and_a_half()
+test_the_model_keeps_its_interlocks_in_under_1400_bytes()
+test_check_finds_the_interlock_that_a_model_without_bans_breaks()
+test_a_dozen_bans_on_40_inputs_take_seconds_at_most()
 test_the_model_is_refused_if_its_generator_dies()
 test_a_table_with_no_structure_still_builds()
-test_the_image_depends_on_neither_the_cores_nor_the_order_of_the_rows()
+test_the_image_depends_on_neither_the_cores_nor_the_order_of_the_rows_and_bans()
