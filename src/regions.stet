@@ -20,11 +20,20 @@ pub fn Span.overlap(self, other: Span) -> Span? {
   if first < end { Span { first, end } } else { none }
 }
 
+pub spec fn is_among(level: Level, spans: [Span]) -> Bool {
+  any span in spans { span.first <= level < span.end }
+}
+
 pub fn Region.whole(schema: Schema) -> Region {
+  claim result.spans.size == schema.inputs.size
+  claim every levels: List<Level> { result.holds(levels) == schema.is_state(levels) }
+
   Region { spans: schema.inputs.map(input => Spans([Span { first: 0, end: input.level_count() }])) }
 }
 
 pub fn Region.allows(self, input: Size, level: Level) -> Bool {
+  claim result == is_among(level, @spans[input])
+
   @spans[input].any(span => span.has(level))
 }
 
@@ -34,6 +43,13 @@ pub fn Region.holds(self, levels: [Level]) -> Bool {
 
 // Returns the states whose level for the input is in one of the spans, or none if there aren't any.
 pub fn Region.narrowed(self, input: Size, spans: [Span]) -> Region? {
+  require input < @spans.size
+  claim if result is some(region) { region.spans.size == @spans.size }
+  claim every levels: List<Level> {
+    (result is some(region) and region.holds(levels))
+      == (@holds(levels) and is_among(levels[input], spans))
+  }
+
   kept = try common(@spans[input], spans)
   var region = copy self
   region.spans[input] = kept
@@ -42,15 +58,35 @@ pub fn Region.narrowed(self, input: Size, spans: [Span]) -> Region? {
 
 // Returns the states that are in both, or none if there aren't any.
 pub fn Region.overlap(self, other: Region) -> Region? {
+  require other.spans.size == @spans.size
+  claim every levels: List<Level> {
+    (result is some(region) and region.holds(levels)) == (@holds(levels) and other.holds(levels))
+  }
+
   var spans = List<Spans>()
   for i, ours in @spans { spans.push(try common(ours, other.spans[i])) }
   Region { spans }
 }
 
-pub fn Region.example(self) -> List<Level> { @spans.map(spans => spans[0].first) }
+pub fn Region.example(self) -> List<Level> {
+  claim @holds(result)
+
+  @spans.map(spans => spans[0].first)
+}
 
 // Returns one of its states whose levels are in the spans, with one for each input, if it has any.
 pub fn Region.example_in(self, spans: [Span]) -> List<Level>? {
+  require spans.size == @spans.size
+  claim if result is some(levels) {
+    @holds(levels) and every i, span in spans { span.has(levels[i]) }
+  }
+
+  claim if result is none {
+    every levels: List<Level> {
+      not (@holds(levels) and every i, span in spans { span.has(levels[i]) })
+    }
+  }
+
   var levels = List<Level>()
   for i, span in spans {
     ours = try @spans[i].first_where(other => other.overlap(span) is not none)
@@ -61,5 +97,10 @@ pub fn Region.example_in(self, spans: [Span]) -> List<Level>? {
 }
 
 fn common(ours: [Span], theirs: [Span]) -> Spans? {
+  claim every level: Level {
+    (result is some(spans) and is_among(level, spans))
+      == (is_among(level, ours) and is_among(level, theirs))
+  }
+
   Spans.of(ours.flat_map(span => theirs.filter_map(other => span.overlap(other))))
 }

@@ -1,7 +1,7 @@
 // Follows the routes that lookups can take through a policy. Since branches are shared, a graph can
 // have paths that no lookup takes, such as one that needs both `hour < 6` and `hour >= 9`.
 
-import ./policy { Policy, Target, is_valid_target, tests_made }
+import ./policy { Policy, Target, answer, is_valid_target, tests_made }
 import ./regions { Region, Span }
 import ./schema { Action, Level }
 
@@ -20,7 +20,8 @@ spec fn Route.is_in(self, policy: Policy) -> Bool {
     and every levels: List<Level> {
       if @holds(levels) {
         tests_made(policy.nodes, policy.root, levels)
-          == @test_count + tests_made(policy.nodes, @at, levels)
+            == @test_count + tests_made(policy.nodes, @at, levels)
+          and answer(policy.nodes, policy.root, levels) == answer(policy.nodes, @at, levels)
       }
     }
 }
@@ -95,11 +96,41 @@ pub fn each_route_to<E>(policy: Policy, action: Action, visit: fn([Span]) fails 
   }
 }
 
+// Whether it's a state within the ranges and in the region, and the graph gives it the action.
+pub spec fn gets(policy: Policy, action: Action, region: Region, levels: [Level]) -> Bool {
+  policy.schema.is_state(levels)
+    and region.holds(levels)
+    and answer(policy.nodes, policy.root, levels) == action
+}
+
+// Whether it's the same state or an earlier one, by the first input's level, then the second's, and
+// so on.
+pub spec fn is_no_later(a: [Level], b: [Level]) -> Bool {
+  a.size == b.size and every i in 0..a.size {
+    if a[..i] == b[..i] { a[i] <= b[i] }
+  }
+}
+
 // Returns a state in the region that gets the action, or none if there isn't one.
 pub fn find_state(policy: Policy, action: Action, region: Region) -> List<Level>? {
+  require region.spans.size == policy.schema.inputs.size
+  claim if result is some(levels) { gets(policy, action, region, levels) }
+  claim if result is none {
+    every levels: List<Level> { not gets(policy, action, region, levels) }
+  }
+
   leads = node_leads(policy, action, region)
   var pending: List<Route> = [start(policy)]
   while pending.pop() is some(route) {
+    invariant every other in pending { other.is_in(policy) }
+
+    // Any such state is on a route that's still to be tried.
+    invariant every levels: List<Level> {
+      if gets(policy, action, region, levels) {
+        any other in pending { other.holds(levels) }
+      }
+    }
+
     if not may_lead(leads, route.at, action) { continue }
     example = region.example_in(route.spans) else continue
     :node(index) = route.at else return example
@@ -109,14 +140,39 @@ pub fn find_state(policy: Policy, action: Action, region: Region) -> List<Level>
   none
 }
 
-// Returns the first such state, by the first input's level, then the second's, and so on.
+// Returns the first such state.
 pub fn first_state(policy: Policy, action: Action, region: Region) -> List<Level>? {
+  require region.spans.size == policy.schema.inputs.size
+  claim if result is some(first) { gets(policy, action, region, first) }
+  claim every levels: List<Level> {
+    if gets(policy, action, region, levels) { result is some(first) and is_no_later(first, levels) }
+  }
+
   var found = try find_state(policy, action, region)
   var rest = copy region
   for input in 0..policy.schema.inputs.size {
+    // The levels before this input are settled, and `rest` has the states that start with them.
+    invariant rest.spans.size == region.spans.size and gets(policy, action, region, found)
+    invariant every levels: List<Level> {
+      rest.holds(levels) == (region.holds(levels) and levels[..input] == found[..input])
+    }
+
+    invariant every levels: List<Level> {
+      if gets(policy, action, region, levels) { is_no_later(found[..input], levels[..input]) }
+    }
+
+    spec settled = found[..input]
+
     // This is a binary search for the lowest level that the input can have.
     var low: Level = 0
     while low < found[input] {
+      invariant gets(policy, action, region, found)
+        and found[..input] == settled
+        and low <= found[input]
+      invariant every levels: List<Level> {
+        if gets(policy, action, rest, levels) { low <= levels[input] }
+      }
+
       half = Span { first: low, end: (low + found[input] + 1) / 2 }
       if rest.narrowed(input, [half]) is some(lower)
           and find_state(policy, action, lower) is some(earlier) {
@@ -126,7 +182,7 @@ pub fn first_state(policy: Policy, action: Action, region: Region) -> List<Level
       }
     }
 
-    rest.spans[input] = [Span { first: low, end: low + 1 }]
+    rest = rest.narrowed(input, [Span { first: low, end: low + 1 }]) else panic("it has `found`")
   }
 
   found
@@ -135,6 +191,14 @@ pub fn first_state(policy: Policy, action: Action, region: Region) -> List<Level
 // Returns whether each node has a path to the action on which every test, taken alone, goes as it
 // does for some state in the region. A graph can have 2^40 paths, and this rules most of them out.
 fn node_leads(policy: Policy, action: Action, region: Region) -> List<Bool> {
+  require region.spans.size == policy.schema.inputs.size
+  claim result.size == policy.nodes.size
+  claim every i, may in result {
+    every levels: List<Level> {
+      if region.holds(levels) and answer(policy.nodes, :node(i), levels) == action { may }
+    }
+  }
+
   var leads = List<Bool>()
   for node in policy.nodes {
     spans = region.spans[node.input]
