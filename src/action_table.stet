@@ -9,7 +9,7 @@
 // A # starts a comment, and blank lines are ignored. After a declaration, the # has to stand apart.
 
 import ./action_sets { ActionSet, ActionSets, SetId }
-import ./ban_text { BanLine, InvalidBan }
+import ./ban_text { BanLine, InvalidBan, bans_in }
 import ./bans { Ban }
 import ./declarations { Declarations, InvalidDeclaration }
 import ./layout { Layout, State }
@@ -47,6 +47,13 @@ pub type ActionTable {
   claim every written in rows_in(@lines) {
     any row in @rows { stands_for(@schema, @layout, @sets, row, written) }
   }
+
+  // Every ban that's written is kept as it's written, and there are no others.
+  claim are_read_from(@schema, @bans, bans_in(@lines))
+
+spec fn are_read_from(schema: Schema, bans: [Ban], written: [[u8]]) -> Bool {
+  bans.size == written.size and every i, ban in bans { ban_text.means(schema, written[i], ban) }
+}
 
 // Whether the row is for the written one's state, and has no action that the written one lacks.
 pub spec fn stands_for(
@@ -130,7 +137,7 @@ pub type Reader {
 }
   claim every line in @lines { row_text.is_one_line(line) }
   claim has_column_names(@lines) == (@stage is :body(_))
-  claim rows_in(@lines) == @stage.written()
+  claim rows_in(@lines) == @stage.written() and bans_in(@lines) == @stage.written_bans()
   claim is_counted(@lines) == (@stage.closing() is not :not_counted)
   claim is_closed(@lines) == (@stage.closing() is :read) and ends_when_closed(@lines)
   claim declarations.are_declared(@lines, @stage.inputs(), @stage.fallback())
@@ -139,6 +146,13 @@ type Stage = head(Declarations) | body(Body)
 
 spec fn Stage.written(self) -> List<List<u8>> {
   if self is :body(body) { body.written } else { [] }
+}
+
+spec fn Stage.written_bans(self) -> List<List<u8>> {
+  match self {
+    :head(head) => head.written_bans()
+    :body(body) => body.written_bans
+  }
 }
 
 spec fn Stage.inputs(self) -> [Input] {
@@ -167,8 +181,9 @@ type Body {
   known: ActionSets = ActionSets(),
   cell_ids: Map<List<u8>, SetId> = Map(),  // Each spelling of a set is only parsed once.
   written: ProofOnly<List<List<u8>>> = proof_only([]),  // The text of each row.
+  written_bans: ProofOnly<List<List<u8>>>,
 }
-  claim @layout.suits(@schema.inputs)
+  claim @layout.suits(@schema.inputs) and are_read_from(@schema, @bans, @written_bans)
   claim every row in @rows {
     row.acceptable < @known.sets.size and @layout.is_packed(row.state)
   }
@@ -238,6 +253,13 @@ fn Stage.add(edit self, content: [u8], line_number: Int) {
       (old self).written()
     }
 
+  claim @written_bans()
+    == if succeeds and self is :head(_) and ban_text.is_ban(content) {
+      (old self).written_bans() + [content]
+    } else {
+      (old self).written_bans()
+    }
+
   claim @closing()
     == if succeeds and closes {
       :read
@@ -303,7 +325,10 @@ fn start_body(
   column_names: Str,
 ) -> Body {
   claim if succeeds {
-    result.written.is_empty() and result.schema == old schema and result.closing == closing
+    result.written.is_empty()
+      and result.schema == old schema
+      and result.closing == closing
+      and result.written_bans == ban_lines.map(line => line.content)
   }
 
   expected = schema.inputs.map(input => input.name).join(",") + ",actions"
@@ -312,15 +337,32 @@ fn start_body(
   }
 
   layout = Layout.of(schema.inputs) else fail Problem.too_many_states
-  bans = ban_lines.map(line => read_ban(schema, line))
-  Body { schema, layout, bans, closing }
+  bans = read_bans(schema, ban_lines)
+  Body {
+    schema,
+    layout,
+    bans,
+    closing,
+    written_bans: proof_only(ban_lines.map(line => line.content)),
+  }
 }
 
 // A mistake is reported with the ban's own line, and not the one that's being read.
-fn read_ban(schema: Schema, line: BanLine) -> Ban {
-  ban_text.read(schema, line) catch invalid {
-    fail InvalidTable { line_number: line.line_number, problem: :ban(invalid) }
+fn read_bans(schema: Schema, lines: [BanLine]) -> List<Ban> {
+  claim if succeeds {
+    are_read_from(schema, result, lines.map(line => line.content))
   }
+
+  var found = List<Ban>()
+  for line in lines {
+    ban = ban_text.read(schema, line) catch invalid {
+      fail InvalidTable { line_number: line.line_number, problem: :ban(invalid) }
+    }
+
+    found.push(ban)
+  }
+
+  found
 }
 
 fn Body.add(edit self, content: [u8]) {
@@ -368,6 +410,7 @@ fn take_table(take stage: Stage, lines: ProofOnly<List<List<u8>>>) -> ActionTabl
   proved require every line in lines { row_text.is_one_line(line) }
   proved require is_counted(lines) == (stage.closing() is not :not_counted)
   proved require is_closed(lines) == (stage.closing() is :read) and ends_when_closed(lines)
+  proved require bans_in(lines) == stage.written_bans()
   proved require rows_in(lines) == stage.written()
     and declarations.are_declared(lines, stage.inputs(), stage.fallback())
   claim if succeeds { result.lines == lines }

@@ -8,11 +8,15 @@ import ./policy { Policy, answer }
 import ./routes
 import ./rows { Row }
 import ./safety
+import ./schema { Level }
 import ./search { Effort }
 
 pub fn compile(source: ActionTable, effort: Effort) -> List<u8> {
   claim if succeeds { is_safe(image.decode(result), source) }
   claim if succeeds { safety.obeys(image.decode(result), source.lines) }
+  claim if succeeds {
+    safety.keeps_bans(image.decode(result), source.schema, source.lines)
+  }
 
   packed = image.encode(search.find_policy(source, effort))
   read_back = image.decode(packed) catch _ { panic("a new image can be read") }
@@ -20,13 +24,18 @@ pub fn compile(source: ActionTable, effort: Effort) -> List<u8> {
   packed
 }
 
-// Whether the policy has the table's ranges and fallback, and gives each row an acceptable action.
+// Whether the policy has the table's ranges and fallback, gives each row an acceptable action, and
+// gives no state a banned one.
 spec fn is_safe(policy: Policy, source: ActionTable) -> Bool {
-  policy.schema == source.schema and every row in source.rows {
-    any action in source.sets[row.acceptable] {
-      action == answer(policy.nodes, policy.root, source.layout.levels(row.state))
+  policy.schema == source.schema
+    and (every row in source.rows {
+      any action in source.sets[row.acceptable] {
+        action == answer(policy.nodes, policy.root, source.layout.levels(row.state))
+      }
+    })
+    and every ban in source.bans {
+      every levels: List<Level> { not routes.gets(policy, ban.action, ban.region, levels) }
     }
-  }
 }
 
 fn passes_check(policy: Policy, source: ActionTable) -> Bool {

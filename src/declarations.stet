@@ -82,6 +82,8 @@ pub spec fn declare(lines: [[u8]], schema: Schema) -> Bool {
   are_declared(lines, schema.inputs, schema.actions[schema.fallback])
 }
 
+pub spec fn Declarations.written_bans(self) -> List<List<u8>> { @bans.map(ban => ban.content) }
+
 pub fn is_keyword(word: [u8]) -> Bool {
   word.utf8() is some("input" | "actions" | "fallback" | "never" | "rows")
 }
@@ -97,6 +99,12 @@ pub fn Declarations.add(edit self, line: Str, line_number: Int) {
   claim @fallback == old @fallback
     or (succeeds and @fallback is some(name) and declares_fallback(line, name))
   claim @is_counted == (old @is_counted or (succeeds and declares_counting(line)))
+  claim @written_bans()
+    == if succeeds and ban_text.is_ban(line) {
+      (old self).written_bans() + [line.bytes]
+    } else {
+      (old self).written_bans()
+    }
 
   words = line.words().map(word => Text(word))
   prove words.map(word => word.bytes) == line.word_list()

@@ -31,6 +31,7 @@ claim before io.save(out, saved, _) {
           and image.decode(saved).schema == source.schema
           and declarations.declare(source.lines, source.schema)
           and safety.obeys(image.decode(saved), source.lines)
+          and safety.keeps_bans(image.decode(saved), source.schema, source.lines)
       }
   }
 }

@@ -98,6 +98,11 @@ pub fn merge_repeated_states(edit rows: List<Row>, edit known: ActionSets) fails
 
 pub fn apply_bans(edit rows: [Row], edit known: ActionSets, layout: Layout, bans: [Ban])
     fails NoAllowedAction {
+  claim (old known.sets).is_prefix_of(known.sets)
+  claim every i, row in rows {
+    row.state == (old rows)[i].state and row.acceptable == (old rows)[i].acceptable
+  }
+
   for edit row in rows {
     row.allowed = row.acceptable
     for ban in bans {

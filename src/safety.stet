@@ -1,13 +1,15 @@
-// The spec's rules about listed states, stated on a table's text and not on what's stored of it.
+// The spec's rules about listed states and bans, stated on a table's text and not on what's stored
+// of it.
 
 import ./action_table { ActionTable, stands_for }
+import ./ban_text { bans_in, covers, is_on }
 import ./layout
 import ./policy { Policy, answer }
 import ./row_text {
   content_of, ends_when_closed, has_column_names, is_acceptable, is_closed, is_closing_line,
   is_counted, is_for_state, last_cell, names, rows_in,
 }
-import ./schema { Level }
+import ./schema { Level, Schema }
 
 // Whether each of a table's rows is for a state in which the graph gives an action that it names.
 pub spec fn obeys(policy: Policy, lines: [[u8]]) -> Bool {
@@ -16,6 +18,41 @@ pub spec fn obeys(policy: Policy, lines: [[u8]]) -> Bool {
       is_for_state(policy.schema, written, levels)
         and names(policy.schema, last_cell(written), answer(policy.nodes, policy.root, levels))
     }
+  }
+}
+
+// The name of the action that the graph gives a state.
+pub spec fn given(policy: Policy, levels: [Level]) -> [u8] {
+  if policy.schema.actions.get(answer(policy.nodes, policy.root, levels)) is some(name) {
+    name.bytes
+  } else {
+    []
+  }
+}
+
+// Whether the graph gives no state an action that one of the table's bans names for it. `schema` is
+// the table's.
+pub spec fn keeps_bans(policy: Policy, schema: Schema, lines: [[u8]]) -> Bool {
+  every written in bans_in(lines) {
+    every levels: List<Level> {
+      if covers(schema, written, levels) { not is_on(written, given(policy, levels)) }
+    }
+  }
+}
+
+// No readings within the ranges get an action that's banned for the state that they fall in.
+pub proof fn lookup_gives_no_banned_action(
+  policy: Policy,
+  lines: [[u8]],
+  written: [u8],
+  readings: [Str],
+) {
+  require keeps_bans(policy, policy.schema, lines), bans_in(lines).has(written)
+  require readings.size == policy.schema.inputs.size
+
+  claim if policy.schema.levels(readings) returns :inside(levels)
+      and covers(policy.schema, written, levels) {
+    not is_on(written, policy.schema.actions[policy.decide(readings).action])
   }
 }
 

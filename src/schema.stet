@@ -22,6 +22,7 @@ pub type Schema {
   pub readonly actions: List<Text>,
   pub readonly fallback: Action,
 } where fallback < actions.size
+  claim are_distinct(@actions)
 
 // Either the level of each reading, or the first input whose reading is out of range.
 pub type Placement = inside(List<Level>) | outside(input: Size)
@@ -255,7 +256,15 @@ pub fn Schema.is_state(self, levels: [Level]) -> Bool {
   levels.size == @inputs.size and every i, level in levels { level < @inputs[i].level_count() }
 }
 
+spec fn are_distinct(names: [Text]) -> Bool {
+  every i, name in names {
+    every j in 0..i { names[j] != name }
+  }
+}
+
 fn check_names(names: [Text]) {
+  claim if succeeds { are_distinct(names) }
+
   var seen = Set<Text>()
   for name in names {
     if not is_name(name) { fail InvalidSchema.bad_name(name) }
