@@ -15,7 +15,7 @@ import ./declarations { Declarations, InvalidDeclaration }
 import ./layout { Layout, State }
 import ./row_text { ends_when_closed, has_column_names, is_closed, is_counted, rows_in }
 import ./rows { Row }
-import ./schema { Input, InvalidSchema, Level, Schema }
+import ./schema { Action, Input, InvalidSchema, Level, Schema }
 
 pub type ActionTable {
   pub readonly schema: Schema,
@@ -48,6 +48,11 @@ pub type ActionTable {
     any row in @rows { stands_for(@schema, @layout, @sets, row, written) }
   }
 
+  // Each row is for a state that's written, and has every action that all its written rows name.
+  claim every row in @rows {
+    has_all_shared(@schema, @layout, @sets, row, rows_in(@lines))
+  }
+
   // Every ban that's written is kept as it's written, and there are no others.
   claim are_read_from(@schema, @bans, bans_in(@lines))
 
@@ -68,6 +73,29 @@ pub spec fn stands_for(
     and every action in sets[row.acceptable] {
       row_text.names(schema, row_text.last_cell(written), action)
     }
+}
+
+// Whether each name is that of one of the row's actions, or is missing from a written row for its
+// state.
+spec fn has_all_shared(
+  schema: Schema,
+  layout: Layout,
+  sets: [ActionSet],
+  row: Row,
+  all_written: [[u8]],
+) -> Bool {
+  row.acceptable < sets.size and every name: List<u8> {
+    has_named(schema, sets[row.acceptable], name) or any written in all_written {
+      row_text.is_for_state(schema, written, layout.levels(row.state))
+        and not row_text.last_cell(written).word_list().has(name)
+    }
+  }
+}
+
+pub spec fn has_named(schema: Schema, actions: [Action], name: [u8]) -> Bool {
+  any action in actions {
+    action < schema.actions.size and schema.actions[action].bytes == name
+  }
 }
 
 pub data InvalidTable { line_number: Int?, problem: Problem }
@@ -189,6 +217,9 @@ type Body {
   }
   claim @written.size == @rows.size
     and every i, row in @rows { stands_for(@schema, @layout, @known.sets, row, @written[i]) }
+  claim every i, row in @rows {
+    row_text.names_just(@schema, row_text.last_cell(@written[i]), @known.sets[row.acceptable])
+  }
   claim every cell, id in @cell_ids {
     id < @known.sets.size
       and not cell.has(',')
@@ -442,6 +473,12 @@ fn take_table(take stage: Stage, lines: ProofOnly<List<List<u8>>>) -> ActionTabl
     }
   }
 
+  prove every row in merged {
+    has_all_shared(before.schema, before.layout, known.sets, row, before.written)
+  } by {
+    merged_row_has_all_shared(before, known.sets, row)
+  }
+
   rows.apply_bans(edit merged, edit known, body.layout, body.bans) catch e {
     fail no_allowed_action(body.schema, body.bans, body.layout.levels(e.state))
   }
@@ -457,5 +494,28 @@ fn take_table(take stage: Stage, lines: ProofOnly<List<List<u8>>>) -> ActionTabl
     sets: known.sets,
     rows: merged,
     lines,
+  }
+}
+
+proof fn merged_row_has_all_shared(body: Body, sets: [ActionSet], row: Row) {
+  require rows.lists(body.rows, row.state), row.acceptable < sets.size
+  require every action: Action {
+    row.accepts(sets, action) == rows.all_accept(body.rows, body.known.sets, row.state, action)
+  }
+
+  claim has_all_shared(body.schema, body.layout, sets, row, body.written)
+
+  // No two actions have one name, so a name that's in every written row is one action of them all.
+  prove every name: List<u8> {
+    has_named(body.schema, sets[row.acceptable], name) or any read in body.rows {
+      read.state == row.state and not has_named(body.schema, body.known.sets[read.acceptable], name)
+    }
+  } by {
+    if body.schema.actions.find_where(other => other.bytes == name) is some(action) {
+      prove every read in body.rows {
+        has_named(body.schema, body.known.sets[read.acceptable], name)
+          == read.accepts(body.known.sets, action)
+      }
+    }
   }
 }

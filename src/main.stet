@@ -137,6 +137,21 @@ fn print_report(report: Str, is_stdout_taken: Bool) {
 
 // Returns the exit code.
 fn check(table_path: Path?, image_path: Path) -> u8 {
+  // It says `safe`, and exits with 0, just if that file's image is safe for that table.
+  claim if succeeds {
+    any read_table(path) returned source {
+      any io.read(opened, _) returned packed {
+        is_safe = audit.is_safe(source, image.decode(packed))
+        path == table_path
+          and opened == image_path
+          and (io.printed() == "safe\n".bytes) == is_safe
+          and (result == 0) == is_safe
+      }
+    }
+  }
+
+  claim never uses files except [files.read]
+
   source = read_table(table_path)
   offenses = audit.offenses(source, image.decode(io.read(image_path)))
   io.write_stdout(wording.verdict(source.schema, offenses))

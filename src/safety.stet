@@ -30,6 +30,17 @@ pub spec fn given(policy: Policy, levels: [Level]) -> [u8] {
   }
 }
 
+// Whether the graph gives each row's state an action that the row names. `schema` is the table's.
+pub spec fn keeps_rows(policy: Policy, schema: Schema, lines: [[u8]]) -> Bool {
+  every written in rows_in(lines) {
+    every levels: List<Level> {
+      if is_for_state(schema, written, levels) {
+        last_cell(written).word_list().has(given(policy, levels))
+      }
+    }
+  }
+}
+
 // Whether the graph gives no state an action that one of the table's bans names for it. `schema` is
 // the table's.
 pub spec fn keeps_bans(policy: Policy, schema: Schema, lines: [[u8]]) -> Bool {

@@ -173,11 +173,33 @@ pub fn Input.level_count(self) -> Level {
 }
 
 // Whether each level has the same value in both, however many places its number is written with.
+pub spec fn are_same_values(a: Input, b: Input) -> Bool {
+  match (a.scale, b.scale) {
+    (:numbers(x), :numbers(y)) => {
+      a.level_count() == b.level_count()
+        and every level in 0..a.level_count() { agree_at(x, y, level) }
+    }
+    (:labels(x), :labels(y)) => x == y
+    else => false
+  }
+}
+
+spec fn agree_at(a: Range, b: Range, level: Int) -> Bool {
+  (a.low + level * a.step) * 10.power(b.places) == (b.low + level * b.step) * 10.power(a.places)
+}
+
 pub fn Input.has_values_of(self, other: Input) -> Bool {
+  claim result == are_same_values(self, other)
+
   match (@scale, other.scale) {
-    (:numbers(ours), :numbers(theirs)) => @level_count() == other.level_count()
-      and decimal.are_equal(ours.low, ours.places, theirs.low, theirs.places)
-      and decimal.are_equal(ours.high, ours.places, theirs.high, theirs.places)
+    (:numbers(ours), :numbers(theirs)) => {
+      same_start = decimal.are_equal(ours.low, ours.places, theirs.low, theirs.places)
+      same_step = decimal.are_equal(ours.step, ours.places, theirs.step, theirs.places)
+      prove same_start == agree_at(ours, theirs, 0)
+      prove if same_start { same_step == agree_at(ours, theirs, 1) }
+
+      @level_count() == other.level_count() and same_start and (same_step or @level_count() == 1)
+    }
     else => @scale == other.scale
   }
 }

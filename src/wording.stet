@@ -37,6 +37,8 @@ pub fn fallback_warnings(source: ActionTable) -> List<Text> {
 
 // Says `safe`, or has a line for each offense.
 pub fn verdict(schema: Schema, offenses: [Offense]) -> Text {
+  claim (result == "safe\n") == offenses.is_empty()
+
   if offenses.is_empty() { return "safe\n" }
 
   var text = ""
