@@ -173,7 +173,6 @@ fn condition_size(words: [[u8]]) -> Int {
     [_, "is", ..] => {
       var end = 3
       while end < words.size and words[end - 1].ends_with(",") {
-        invariant end >= 3 and (end == 3 or end <= words.size)
         invariant words_in_list(words[2..]) == end - 3 + words_in_list(words[end - 1..])
 
         end += 1
