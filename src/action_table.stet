@@ -23,6 +23,7 @@ pub type ActionTable {
   pub readonly bans: List<Ban>,  // They're in the order of their lines.
   pub readonly sets: List<ActionSet>,
   pub readonly rows: List<Row>,
+  pub readonly allowed: List<SetId>,  // What the bans leave of each row's acceptable actions.
   pub readonly lines: ProofOnly<List<List<u8>>>,  // The text that it was read from.
 }
   where rows.size > 0
@@ -415,7 +416,7 @@ fn Body.add_row(edit self, line: [u8]) {
 
   (state, cell) = row_text.read_state(@schema, @layout, line)
   acceptable = @cell_ids.get(cell) else @add_actions_cell(cell, state)
-  @rows.push(Row { state, acceptable, allowed: acceptable })
+  @rows.push(Row { state, acceptable })
   @written = proof_only(@written + [line])
 }
 
@@ -479,7 +480,7 @@ fn take_table(take stage: Stage, lines: ProofOnly<List<List<u8>>>) -> ActionTabl
     merged_row_has_all_shared(before, known.sets, row)
   }
 
-  rows.apply_bans(edit merged, edit known, body.layout, body.bans) catch e {
+  allowed = rows.allowed_actions(merged, edit known, body.layout, body.bans) catch e {
     fail no_allowed_action(body.schema, body.bans, body.layout.levels(e.state))
   }
 
@@ -493,6 +494,7 @@ fn take_table(take stage: Stage, lines: ProofOnly<List<List<u8>>>) -> ActionTabl
     bans: body.bans,
     sets: known.sets,
     rows: merged,
+    allowed,
     lines,
   }
 }

@@ -47,10 +47,10 @@ pub fn of_table(source: ActionTable) -> List<Block> {
   // The rows are already in order along the lowest field.
   lowest = fields.first() else source.layout.fields[0]
   var blocks = List<Block>()
-  for row in source.rows {
+  for i, row in source.rows {
     add_along(
       edit blocks,
-      Block { low: row.state, high: row.state, acceptable: row.allowed },
+      Block { low: row.state, high: row.state, acceptable: source.allowed[i] },
       lowest,
     )
   }

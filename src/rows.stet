@@ -6,8 +6,7 @@ import ./bans { Ban }
 import ./layout { Layout, State, max_state_bits }
 import ./schema { Action }
 
-// `allowed` is what the bans leave of its acceptable actions, once they've been applied.
-pub data Row { state: State, acceptable: SetId, allowed: SetId }
+pub data Row { state: State, acceptable: SetId }
 
 pub data NoSharedAction { state: State }
 pub data NoAllowedAction { state: State }
@@ -96,20 +95,24 @@ pub fn merge_repeated_states(edit rows: List<Row>, edit known: ActionSets) fails
   rows.truncate(last + 1)
 }
 
-pub fn apply_bans(edit rows: [Row], edit known: ActionSets, layout: Layout, bans: [Ban])
-    fails NoAllowedAction {
+// Returns what the bans leave of each row's acceptable actions.
+pub fn allowed_actions(
+  rows: [Row],
+  edit known: ActionSets,
+  layout: Layout,
+  bans: [Ban],
+) -> List<SetId> fails NoAllowedAction {
   claim (old known.sets).is_prefix_of(known.sets)
-  claim every i, row in rows {
-    row.state == (old rows)[i].state and row.acceptable == (old rows)[i].acceptable
-  }
 
-  for edit row in rows {
-    row.allowed = row.acceptable
+  var allowed = rows.map(row => row.acceptable)
+  for i, edit left in allowed {
+    state = rows[i].state
     for ban in bans {
-      if known.sets[row.allowed].has(ban.action) and ban.covers(layout, row.state) {
-        row.allowed = known.without(row.allowed, ban.action)
-          else fail NoAllowedAction { state: row.state }
+      if known.sets[left].has(ban.action) and ban.covers(layout, state) {
+        left = known.without(left, ban.action) else fail NoAllowedAction { state }
       }
     }
   }
+
+  allowed
 }
