@@ -23,7 +23,23 @@ then has a row for each state that can occur, in any order.
     18.5,heating,off low
     19,idle,off                         # 19,heating can never occur, so it's left out
 
-A state that's left out gets whichever action compresses best, so list every one that can occur.
+A state that's left out gets whichever action compresses best, so list every one that can occur, and
+ban what must never happen anywhere.
+
+### Bans
+A ban keeps an action out of every state that it covers, whether that's listed or left out, so one bad
+sensor can't get round it. A table may have any number, anywhere among its declarations.
+
+    never off if equipment is starting or high
+    never boost if 18 <= temperature < 20 and trend >= 0.5
+    never test_mode                     # without `if`, it covers every state
+
+Conditions are written as `rules` prints them: `x < B`, `x >= A` and `A <= x < B` for numbers, and
+`x is a`, `x is a or b` or `x is a, b or c` for labels. Each number has to be one of its input's values.
+The build stops if a ban is malformed, names anything undeclared or covers no state. It also stops if
+the bans leave some state no action, and then names such a state and the bans that cover it.
+
+A reading outside the ranges still gets the fallback, so a build warns of each ban on that action.
 
 ### A generated table
 Have any program that writes a table put `rows counted` among the declarations, and end with a closing
@@ -32,8 +48,9 @@ listed twice counts twice, and blank lines and comments don't count. The build t
 is cut short or the count is wrong, and leaves the old image alone.
 
 Without those two lines, a table that has lost rows still builds, since the lost states look like ones
-that can never occur, and they may get any action. Cut off after 300,000 lines, as if its generator had
-died, the heat pump's table below would give `high` at 29 degrees, where the whole one says `off`.
+that can never occur, and they may get any action that isn't banned. Cut off after 300,000 lines, as
+if its generator had died, the heat pump's table below would give `high` at 29 degrees, where the
+whole one says `off`.
 
 ## Commands
     $ safetable build examples/small.table -o small.image
@@ -58,12 +75,25 @@ died, the heat pump's table below would give `high` at 29 degrees, where the who
     low
     off
 
-The exit code is 1 for a bad table, image, reading or action, and 2 for a wrong command line or a file
-that can't be read or written. If standard output can't be written, it's 2 or 101. FORMAT.md says how
-a thermostat reads the image.
+    $ safetable check examples/small.table small.image
+    safe
+
+    $ (echo 'never high if equipment is heating'; sed /17,heating/d examples/small.table) > new.table
+    $ safetable check new.table small.image
+    line 1: temperature=17.0 equipment=heating gets high
+
+`check` tries an image that you've shipped against a table, and writes no file. The two need the same
+inputs in the same order, with the same values, and the same fallback. Actions are matched by name. If
+the image isn't safe, `check` prints the first state that breaks the rows, after `rows:`, and then the
+first for each broken ban.
+
+The exit code is 1 for a bad table, image, reading or action, or an image that `check` doesn't find
+safe, and 2 for a wrong command line or a file that can't be read or written. If standard output can't
+be written, it's 2 or 101. FORMAT.md says how a thermostat reads the image.
 
 ## At full size
-examples/thermostat.py makes a heat pump's table from a model of a room, and counts its rows.
+examples/thermostat.py makes a heat pump's table from a model of a room. It counts its rows, and bans
+what each state of the equipment can't do. Two of those bans are on the fallback, so the build warns.
 
     $ python3 examples/thermostat.py | safetable build - -o thermostat.image
     States:          1,337,760 listed, 144,144 left out
@@ -73,26 +103,33 @@ examples/thermostat.py makes a heat pump's table from a model of a room, and cou
 
 That build takes about 5 seconds on four cores, nearly all of it searching. With `--effort 0` it takes
 0.2 seconds and gives 1,985 bytes, and with `--effort 5`, 17 seconds and 1,192 bytes. A finer table of
-8.2 million rows (205 MB) takes 7 seconds and 200 MB of memory, and gives 1,675 bytes. The search is a
-heuristic, so a smaller graph may exist.
+8.2 million rows (205 MB) takes 7 seconds and 200 MB of memory, and gives 1,658 bytes. The search is a
+heuristic, so a smaller graph may exist. `check` takes 0.2 seconds, or 1 for the finer table.
 
 The longest lookup is exact, and `--effort` doesn't limit the time that it takes to find. With 60
 on-or-off inputs and 200,000 scattered rows, a build takes 3.5 minutes even at `--effort 0`, most of it
 for that number. `rules` can print gigabytes for such a table.
 
+With 40 on-or-off inputs, a few rows and a dozen bans, a build or a check takes under a second. Each
+ban is tried on each row, so 4,000 bans on the heat pump's table add 4 to 7 seconds. Whether bans
+leave a state no action, and whether an image keeps one, are also answered exactly, however long that
+takes. Scores of overlapping bans on many actions, or an image that's made to be hard, could take hours.
+
 ## How sure it is
 **Checked on every build.** The image is read back from its bytes. It has to have the table's ranges
-and fallback, and give every row an acceptable action. The search and the packer aren't proved, so
-it's only tested that they always give an image that passes. If one didn't, the build would crash and
-save nothing.
+and fallback, give every row an acceptable action, and give no state a banned one. The search and the
+packer aren't proved, so it's only tested that they always give an image that passes. If one didn't,
+the build would crash and save nothing.
 
 **Proved of a build:**
 - Nothing is saved but an image that has passed that check, for the table that the command line
   names, and at the path that it names.
 - The check covers the rows as they're written. So if a row's own values are given to the saved image
   as readings, they get one of the actions that the row names.
-- A state that's listed twice keeps no action that one of its rows lacks. If a listed state has no
-  acceptable action, the table is refused before the search starts.
+- The check covers the bans as they're written. So no readings within the ranges get an action from
+  the saved image that's banned for the state that they fall in, listed or not.
+- A state that's listed twice keeps just the actions that all of its rows name. If a listed state has
+  no acceptable action, the table is refused before the search starts.
 - A table that says `rows counted` is refused unless it has a closing line with its number of rows, and
   only blank lines and comments after that. So if a good one is cut off, it has every row or is refused,
   provided that no part of a row reads as a closing line.
@@ -100,6 +137,11 @@ save nothing.
 - The image's fallback, and each of its inputs with its range or labels, is what a line of the table
   declares.
 - No readings take more tests than the report's longest lookup, and some take just that many.
+
+**Proved of `check`:**
+- Whenever it gives a verdict, that's `safe` exactly when the image has the table's inputs, values and
+  fallback, and keeps every row and ban as they're written.
+- It writes no file.
 
 **Proved** for every image that loads:
 - A reading is compared as the exact number that's written, whatever its sign and length.
@@ -117,8 +159,9 @@ It's also proved that no file can crash or hang the code that loads an image.
 
 **Where the proofs stop.** They start from the arguments and the lines that Stet's library hands over,
 and take it that those are all of the input. What a table's text means is stated in src/row_text.stet,
-src/declarations.stet and src/decimal.stet, and src/safety.stet has the rules about listed states. The
-proofs are about this command's lookups, and say nothing of a thermostat's own reader.
+src/ban_text.stet, src/declarations.stet and src/decimal.stet, and src/safety.stet has the rules about
+listed states and bans. The proofs are about this command's lookups, and say nothing of a thermostat's
+own reader.
 
 **Only tested:**
 - That a good table gets an image and a report, that a good log is accepted, and that a table with
@@ -128,12 +171,15 @@ proofs are about this command's lookups, and say nothing of a thermostat's own r
 - That the check on names passes just the labels that a table can declare.
 - That no declared input is lost, and that no part of a declared name is taken for a comment.
 - That a table at the image's path is recognized. It's proved that a build looks before it saves.
-- That a state keeps every action that its rows share, against a plain model. It's proved of reading
-  a row and of merging rows, but not of the code between them.
-- That `lookup` and `explain` are handed the right parts of the command line.
+- That a good ban is accepted and a bad one refused, and that `check` gives a verdict on a good table
+  and an image that matches it.
+- That bans stop a build just if they leave a state no action, against trying every state.
+- The states and line numbers that `check` prints, against trying every state. It's proved that the
+  search for a ban's first offending state finds it, but not that it's the one printed.
+- That `check`, `lookup` and `explain` are handed the right parts of the command line.
 - The list of rules, against trying every state.
 - The rest of the output: how an explanation words its steps, the report's other numbers, how its
-  example is written, and the error messages and exit codes.
+  example is written, and the warnings, error messages and exit codes.
 - That a damaged image is refused, and that a crash leaves the old image or the new one.
 - That the bytes follow FORMAT.md, by a separate reader that tries all 1.3 million rows.
-- That the image doesn't depend on the number of cores or the order of the rows.
+- That the image doesn't depend on the number of cores or the order of the rows and bans.

@@ -499,6 +499,7 @@ fn take_table(take stage: Stage, lines: ProofOnly<List<List<u8>>>) -> ActionTabl
   }
 }
 
+// Merging loses no action that all of a state's written rows name.
 proof fn merged_row_has_all_shared(body: Body, sets: [ActionSet], row: Row) {
   require rows.lists(body.rows, row.state), row.acceptable < sets.size
   require every action: Action {

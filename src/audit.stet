@@ -25,8 +25,7 @@ pub Mismatch is Shown {
   }
 }
 
-// A state that gets an action that it mustn't. The line is the ban's, or none if it breaks the
-// rows.
+// A state that gets an action that it mustn't. It has its ban's line, or none if it breaks a row.
 pub data Offense { line_number: Int?, levels: List<Level>, action: Text }
 
 // Whether they have the same inputs, with the same values in the same order, and the same fallback.
@@ -44,8 +43,7 @@ pub spec fn is_safe(source: ActionTable, policy: Policy) -> Bool {
     and safety.keeps_bans(policy, source.schema, source.lines)
 }
 
-// Returns the first state that breaks the rows, if any does, and then the first for each broken
-// ban.
+// Returns the first state that breaks a row, if any does, and then the first for each broken ban.
 pub fn offenses(source: ActionTable, policy: Policy) -> List<Offense> fails Mismatch {
   claim fails == not are_alike(source.schema, policy.schema)
   claim (succeeds and result.is_empty()) == is_safe(source, policy)

@@ -60,9 +60,9 @@ pub fn Grower.draft(
   graph.merged(root)
 }
 
-// Tries to find another way to serve what reaches a live branch. If that leaves the graph
-// no larger, it's returned, and is held in place of the branch. Only earlier vertices are reused,
-// so the caller can swap it in without making a circle.
+// Tries to find another way to serve what reaches a live branch. If that leaves the graph no
+// larger, it's returned, and is held in place of the branch. Only earlier vertices are reused, so
+// the caller can swap it in without making a circle.
 pub fn Grower.regrow(
   edit self,
   edit graph: Graph,

@@ -1,5 +1,5 @@
-// Searches for a small decision graph that gives every listed state an acceptable action, and
-// no state a banned one.
+// Searches for a small decision graph that gives every listed state an acceptable action, and no
+// state a banned one.
 //
 // The order in which the inputs are tested decides how much can be shared, and no rule predicts it.
 // So a search first grows whole graphs with different biases among the inputs. Then it goes over
