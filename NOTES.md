@@ -1,8 +1,10 @@
 # Notes
 
 ## Open questions about the spec
-- **May `check` match a table's inputs with an image's in another order?** We take it not, since a
-  thermostat's own reader may take its readings by position. So it reports that the inputs differ.
+- **Should a well-formed reading that's out of range be ignored too, if its input is untested?** The
+  owner asked for untested inputs to be ignored, but SPEC.md and rule 3 give such a reading the fallback,
+  as a thermostat that follows FORMAT.md does. We keep that. So `humidity=99` gets the fallback on
+  `40..60`, and so does `fan=nan` if `fan` has labels, since `nan` could be one.
 
 ## Rules that must always hold
 1. In every state that my table lists, the image gives one of that state's acceptable actions.
@@ -18,6 +20,9 @@
    table is refused.
 10. No readings within my ranges ever get an action that I've banned for them, listed or not.
 11. `check` says `safe` exactly when the image has my inputs and fallback, and keeps every row and ban.
+12. The report names exactly the inputs that no node tests.
+13. A reading that the graph tests anywhere is never guessed: if it's missing or garbled, I get an error
+    and no action.
 
 ## Other rules
 - A state that's left out may get any action that isn't banned for it. If its readings are within the
@@ -43,12 +48,17 @@
 - Bans aren't rows, and their order doesn't change the image.
 - For `check`, two ranges are the same if they have the same numbers, so `5..5` is `5.0..5.0 step 2`.
   Labels are never the same as a range, even `0 1` and `0..1`. It writes a state with the table's
-  decimal places, and reads the table before the image.
+  decimal places, and reads the table before the image. It refuses inputs that are in another order.
 - A label that could be declared but isn't, such as `Idle` or `1.0`, is a reading outside the ranges,
   and gets the fallback.
-- A garbled reading is an error and gets no action, even if another is out of range. That's a number
-  that isn't a plain decimal, such as `nan` or `1e3`, or a label that no table could declare, such as an
-  empty one or `"idle"` in quotes.
+- A reading is garbled if it's a number that isn't a plain decimal, such as `nan` or `1e3`, or a label
+  that no table could declare, such as an empty one or `"idle"` in quotes. So is one that isn't UTF-8.
+- An input is untested if no node of the image tests it. A node counts even if no lookup can reach it.
+- A missing or garbled reading for a tested input is an error that names that input, even if another
+  is out of range or this lookup wouldn't test it. For an untested input, the output is what any reading
+  within its range would give, with no warning.
+- It's an error to name an unknown input, or any input twice. A log's first line has to name at least
+  one input, and each later line needs as many cells as the first.
 - `lookup` ignores spaces around a cell, and stops at the first line that it can't read. `explain` takes
   a reading just as it's given.
 - A line ends at a line feed, with any number of carriage returns before it. A table is refused if a
