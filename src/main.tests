@@ -4,7 +4,7 @@ import server/scenarios {
   CommandResult, check_all_or_nothing, check_concurrent, read_file, read_file_bytes, run_command,
   write_file,
 }
-import ./samples { Sketch, sketch_actions, small_head, small_policy }
+import ./samples { Sketch, sketch_actions, sketch_inputs, small_head, small_policy }
 
 const rows = "17,idle,high\n17.5,idle,low high\n18,idle,off low\n18.5,idle,off\n"
 
@@ -26,6 +26,7 @@ test "build writes the image, and reports on it" with scenarios {
     Graph:           1 node
     Image:           72 bytes
     Longest lookup:  1 test, as for temperature=17.0 equipment=idle
+    Untested inputs: equipment
 
     """
   with_tool(() => {
@@ -616,10 +617,80 @@ test "a ban on one of 40 inputs takes one test" with scenarios {
     Graph:           1 node
     Image:           376 bytes
     Longest lookup:  1 test, as for {names.map(name => "{name}=0").join(" ")}
+    Untested inputs: {names[..39].join(", ")}
 
     """
   with_tool(() => {
     expect run_command("build - -o image", input: text) == CommandResult { stdout: report }
     expect run_command("check - image", input: text) == CommandResult { stdout: "safe\n" }
+  })
+}
+
+// Neither the humidity nor the fan makes a difference.
+fn humid_table() -> Text {
+  var text = """
+    input humidity 40..60 step 20
+    input temperature 17..18
+    input fan slow fast
+    input equipment idle heating
+    actions off low high
+    fallback off
+    humidity,temperature,fan,equipment,actions
+
+    """
+  for humidity in [40, 60] {
+    for (temperature, idle, heating) in [(17, "low", "high"), (18, "off", "off")] {
+      for fan in ["slow", "fast"] {
+        text.add("{humidity},{temperature},{fan},idle,{idle}\n")
+        text.add("{humidity},{temperature},{fan},heating,{heating}\n")
+      }
+    }
+  }
+
+  text
+}
+
+const constant_table = """
+  input temperature 17..18
+  input mode heat
+  actions off low
+  fallback off
+  temperature,mode,actions
+  17,heat,low
+  18,heat,off low
+
+  """
+
+test "the report ends with the inputs that no node tests" with scenarios {
+  humid_report = """
+    States:          16 listed, 0 left out
+    Graph:           2 nodes
+    Image:           101 bytes
+    Longest lookup:  2 tests, as for humidity=40 temperature=17 fan=slow equipment=idle
+    Untested inputs: humidity, fan
+
+    """
+  constant_report = """
+    States:          2 listed, 0 left out
+    Graph:           0 nodes
+    Image:           51 bytes
+    Longest lookup:  0 tests, as for temperature=17 mode=heat
+    Untested inputs: temperature, mode
+
+    """
+  (text, report) = each((humid_table(), humid_report), (constant_table, constant_report))
+  with_tool(() => {
+    expect run_command("build - -o image", input: text) == CommandResult { stdout: report }
+  })
+}
+
+test "any table's report names just the inputs that its saved image never tests" (sketch: Sketch)
+    with scenarios {
+  with_tool(() => {
+    report = run_command("build - -o image", input: sketch.table_text()).stdout
+    nodes = image.decode(read_file_bytes("image") else panic("it was built")).nodes
+    names = [0, 1, 2].filter(i => nodes.all(node => node.input != i)).map(i => sketch_inputs[i])
+    expect report.lines()[4..].join("\n")
+      == if names.is_empty() { "" } else { "Untested inputs: {names.join(", ")}" }
   })
 }

@@ -13,10 +13,13 @@ pub type Policy {
   pub readonly schema: Schema,
   pub readonly nodes: List<Node>,
   pub readonly root: Target,
+  pub readonly is_tested: List<Bool>,  // For each input, whether any node tests it.
 }
   // A node only leads to earlier nodes, so no lookup can go round in a circle.
   claim every i, node in @nodes { is_valid_node(@schema, node, i) }
   claim is_valid_target(@schema, @root, @nodes.size)
+  claim @is_tested.size == @schema.inputs.size
+  claim every i in 0..@is_tested.size { @is_tested[i] == has_test_of(@nodes, i) }
 
 // A test that a lookup made, and how it came out.
 pub data Step { node: Size, is_below: Bool }
@@ -26,6 +29,10 @@ pub data Decision { action: Action, reason: Reason }
 pub type Reason =
   | out_of_range(input: Size)  // This is the first input whose reading is out of range.
   | tests(List<Step>)
+
+pub spec fn has_test_of(nodes: [Node], input: Int) -> Bool {
+  any node in nodes { node.input == input }
+}
 
 pub fn is_valid_target(schema: Schema, target: Target, node_count: Size) -> Bool {
   match target {
@@ -48,7 +55,18 @@ pub fn Policy.of(take schema: Schema, take nodes: List<Node>, root: Target) -> P
   }
 
   if not is_valid_target(schema, root, nodes.size) { return none }
-  Policy { schema, nodes, root }
+
+  var is_tested = List.filled(schema.inputs.size, false)
+  for node in nodes { is_tested[node.input] = true }
+  Policy { schema, nodes, root, is_tested }
+}
+
+// Returns the names of the inputs that no node tests, in their declared order.
+pub fn Policy.untested_names(self) -> List<Text> {
+  List
+    .filled_by(@is_tested.size, i => i)
+    .filter(i => not @is_tested[i])
+    .map(i => @schema.inputs[i].name)
 }
 
 // Says what a graph means. The 0 is for graphs that no Policy can hold.

@@ -39,3 +39,11 @@ test "a graph with a circle, or a number that's out of range, isn't a policy" {
   expect Policy.of(schema, [invalid], :node(0)) is none
   expect Policy.of(schema, [valid], each(:node(1), :action(3))) is none
 }
+
+test "an input is tested if any node tests it, even one that no lookup reaches" {
+  schema = small_policy().schema
+  node = Node { input: 1, threshold: 1, below: :action(0), at_least: :action(2) }
+  expect small_policy().untested_names() == []
+  expect Policy.of(schema, [node], each(:node(0), :action(1)))?.untested_names() == ["temperature"]
+  expect Policy.of(schema, [], :action(1))?.untested_names() == ["temperature", "equipment"]
+}

@@ -44,6 +44,7 @@ pub type SketchSize = Int where 1 <= it <= 6
 
 pub data SketchState { levels: List<Int>, actions: Int }
 
+pub const sketch_inputs: List<Text> = ["trend", "hour", "mode"]
 pub const sketch_actions: List<Text> = ["off", "low", "high", "boost"]
 
 // Returns every state, listed or not. The first is always listed, since a table can't be empty.

@@ -25,6 +25,13 @@ pub fn build_report(source: ActionTable, policy: Policy, image_size: Size) -> Te
     Image:           {counted(image_size, "byte")}
     Longest lookup:  {counted(longest.test_count, "test")}, as for {example}
     """
+    + untested_line(policy)
+}
+
+// It starts with the line end that comes before it, or is empty if every input is tested.
+fn untested_line(policy: Policy) -> Text {
+  names = policy.untested_names()
+  if names.is_empty() { "" } else { "\nUntested inputs: {names.join(", ")}" }
 }
 
 // Returns a warning for each ban on the fallback, since no ban reaches outside the ranges.
