@@ -694,3 +694,48 @@ test "any table's report names just the inputs that its saved image never tests"
       == if names.is_empty() { "" } else { "Untested inputs: {names.join(", ")}" }
   })
 }
+
+// The image tests the temperature and the equipment, but not the humidity or the fan.
+fn with_humid_image(scene: fn()) {
+  with_tool(() => {
+    expect run_command("build - -o image", input: humid_table()).exit_code == 0
+    scene()
+  })
+}
+
+const humid_explanation = """
+  high, after 2 tests
+    temperature < 18?   yes, it's 17.5
+    equipment is idle?  no, it's heating
+
+  """
+
+test "a garbled reading for an untested input gives just what a good one would" with scenarios {
+  untested = "humidity={each("50", "", "nan", "1e3")} fan={each("fast", "", "a=b")}"
+  with_humid_image(() => {
+    expect run_command("explain image {untested} equipment=heating temperature=17.5")
+      == CommandResult { stdout: humid_explanation }
+    expect run_command("explain image {untested} equipment=heating temperature=19")
+      == CommandResult { stdout: "off, the fallback, since temperature isn't from 17 to 18\n" }
+  })
+}
+
+test "a garbled reading for a tested input is an error, even off the lookup's path" with scenarios {
+  log = "humidity,temperature,fan,equipment\n,17,\"slow\",heating\nnan,nan,,idle\n40,17,slow,idle\n"
+  message = "line 3: temperature has to be a number, but is 'nan'"
+  with_humid_image(() => {
+    expect run_command("lookup image", input: log)
+      == CommandResult { ..refusal(1, message), stdout: "high\n" }
+    expect run_command("explain image humidity={each("nan", "99")} temperature=18 fan= equipment=")
+      == refusal(1, "equipment has to be a label, but is ''")
+  })
+}
+
+test "a reading that's out of range gets the fallback, even for an untested input" with scenarios {
+  log = "humidity,fan,temperature,equipment\n60.1,slow,17,idle\nnan,nan,17,idle\n60,,17,idle\n"
+  with_humid_image(() => {
+    expect run_command("lookup image", input: log) == CommandResult { stdout: "off\noff\nlow\n" }
+    expect run_command("explain image humidity=99 fan= temperature=17 equipment=idle")
+      == CommandResult { stdout: "off, the fallback, since humidity isn't from 40 to 60\n" }
+  })
+}

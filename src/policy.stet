@@ -164,32 +164,33 @@ spec fn Policy.leads_to(self, step: Step) -> Target {
   if step.is_below { node.below } else { node.at_least }
 }
 
-// Takes a reading for each input, in the schema's order.
+// Takes a reading for each input, in the schema's order. One that no node tests may be garbled.
 pub fn Policy.decide(self, readings: [Str]) -> Decision fails NotANumber | NotALabel {
   require readings.size == @schema.inputs.size
   claim terminates
-  claim fails == (any i, input in @schema.inputs { input.is_garbled(readings[i]) })
+  claim fails
+    == (any i, input in @schema.inputs { has_test_of(@nodes, i) and input.is_garbled(readings[i]) })
   claim if succeeds { result.action < @schema.actions.size }
 
   // A reading that's out of range gets the fallback, whatever the graph and the other readings are.
-  claim if succeeds and (any i, input in @schema.inputs { not input.covers(readings[i]) }) {
+  claim if succeeds and (any i, input in @schema.inputs { input.is_outside(readings[i]) }) {
     result.action == @schema.fallback and result.reason is :out_of_range(_)
   }
 
   claim if succeeds and result.reason is :out_of_range(i) {
-    i < readings.size and not @schema.inputs[i].covers(readings[i])
+    i < readings.size and @schema.inputs[i].is_outside(readings[i])
   }
 
   // Otherwise the graph decides, and the steps are the path that it takes.
   claim if succeeds and result.reason is :tests(steps) {
-    @schema.levels(readings) is :inside(levels)
+    @schema.levels(readings, @is_tested) is :inside(levels)
       and result.action == answer(@nodes, @root, levels)
       and @is_path(steps, levels)
       and @after(steps) == :action(result.action)
       and steps.size == tests_made(@nodes, @root, levels)
   }
 
-  match @schema.levels(readings) {
+  match @schema.levels(readings, @is_tested) {
     :outside(input) => Decision { action: @schema.fallback, reason: :out_of_range(input) }
     :inside(levels) => Decision { action: @action(levels), reason: :tests(@steps(levels)) }
   }

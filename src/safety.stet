@@ -61,7 +61,7 @@ pub proof fn lookup_gives_no_banned_action(
   require keeps_bans(policy, policy.schema, lines), bans_in(lines).has(written)
   require readings.size == policy.schema.inputs.size
 
-  claim if policy.schema.levels(readings) returns :inside(levels)
+  claim if policy.schema.levels(readings, policy.is_tested) returns :inside(levels)
       and covers(policy.schema, written, levels) {
     not is_on(written, policy.schema.actions[policy.decide(readings).action])
   }
@@ -83,11 +83,11 @@ pub proof fn lookup_gives_a_listed_action(
 
   prove every levels: List<Level> {
     if is_for_state(policy.schema, written, levels) {
-      policy.schema.levels(readings) is :inside(found) and found == levels
+      policy.schema.levels(readings, policy.is_tested) is :inside(found) and found == levels
     }
   } by {
     // A value that's written in a row is never garbled or out of range.
-    schema.values_are_read_as_their_levels(policy.schema, levels, readings)
+    schema.values_are_read_as_their_levels(policy.schema, levels, readings, policy.is_tested)
   }
 }
 

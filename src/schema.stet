@@ -234,36 +234,52 @@ pub fn Schema.new(take inputs: List<Input>, take actions: List<Text>, fallback: 
   Schema { inputs, actions, fallback }
 }
 
-// Takes a reading for each input. They all have to be well formed, even if one is out of range.
-pub fn Schema.levels(self, readings: [Str]) -> Placement fails NotANumber | NotALabel {
-  require readings.size == @inputs.size
-  claim fails == (any i, input in @inputs { input.is_garbled(readings[i]) })
+// Whether the reading is well formed, but not within the input's range.
+pub spec fn Input.is_outside(self, reading: Str) -> Bool {
+  not @is_garbled(reading) and not @covers(reading)
+}
+
+// Takes a reading for each input. Those that are tested have to be well formed, even if one is out
+// of range. Any other that's garbled is put at level 0, which no test will look at.
+pub fn Schema.levels(self, readings: [Str], is_tested: [Bool]) -> Placement
+    fails NotANumber | NotALabel {
+  require readings.size == @inputs.size, is_tested.size == @inputs.size
+  claim fails == (any i, input in @inputs { is_tested[i] and input.is_garbled(readings[i]) })
   claim if succeeds and result is :outside(i) {
-    i < readings.size and not @inputs[i].covers(readings[i])
+    i < readings.size and @inputs[i].is_outside(readings[i])
   }
 
   claim if succeeds and result is :inside(levels) {
     @is_state(levels) and every i, input in @inputs {
-      input.covers(readings[i]) and input.is_level_of(levels[i], readings[i])
+      input.is_garbled(readings[i])
+        or (input.covers(readings[i]) and input.is_level_of(levels[i], readings[i]))
     }
   }
 
   var levels = List<Level>(), outside: Size? = none
   for i, input in @inputs {
-    if input.level(readings[i]) is some(level) {
-      levels.push(level)
-    } else {
-      outside = outside else i
+    found = input.level(readings[i]) catch e {
+      if is_tested[i] { fail e }
+      0
     }
+
+    if found is some(level) { levels.push(level) } else { outside = outside else i }
   }
 
   if outside is some(input) { :outside(input) } else { :inside(levels) }
 }
 
-pub proof fn values_are_read_as_their_levels(schema: Schema, levels: [Level], readings: [Str]) {
-  require levels.size == schema.inputs.size, readings.size == levels.size
+pub proof fn values_are_read_as_their_levels(
+  schema: Schema,
+  levels: [Level],
+  readings: [Str],
+  is_tested: [Bool],
+) {
+  require levels.size == schema.inputs.size,
+    readings.size == levels.size,
+    is_tested.size == levels.size
   require every i, input in schema.inputs { input.is_value_of(levels[i], readings[i]) }
-  claim schema.levels(readings) is :inside(found) and found == levels
+  claim schema.levels(readings, is_tested) is :inside(found) and found == levels
 }
 
 // Writes a state as the command line takes it, as in `temperature=18.5 equipment=idle`.
