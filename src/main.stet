@@ -163,7 +163,7 @@ fn explain(image_path: Path, arguments: [Text]) {
   claim before io.write_stdout(text) {
     any io.read(path, _) returned packed {
       policy = image.decode(packed)
-      values = readings.from_arguments(policy.schema, arguments)
+      values = readings.from_arguments(policy, arguments)
       path == image_path
         and text == wording.explanation(policy, values, policy.decide(values)).bytes
     }
@@ -173,7 +173,7 @@ fn explain(image_path: Path, arguments: [Text]) {
   claim Console.print never called
 
   policy = image.decode(io.read(image_path))
-  values = readings.from_arguments(policy.schema, arguments)
+  values = readings.from_arguments(policy, arguments)
   io.write_stdout(wording.explanation(policy, values, policy.decide(values)))
 }
 
@@ -199,7 +199,7 @@ fn look_up_lines(image_path: Path) {
           and io.printed()
             == policy.schema.actions[policy.decide(columns.readings(line)).action].bytes + ['\n']
       } else {
-        header == Columns(policy.schema, line) and Console.print never called
+        header == Columns(policy, line) and Console.print never called
       }
     }
 
@@ -208,7 +208,7 @@ fn look_up_lines(image_path: Path) {
       if header is some(columns) {
         Console.print(policy.schema.actions[policy.decide(columns.readings(line)).action])
       } else {
-        header = Columns(policy.schema, line)
+        header = Columns(policy, line)
       }
     } catch e {
       fail InvalidLine { line_number, problem: "{e}" }

@@ -136,7 +136,7 @@ test "explain works on an image that needs no tests" with scenarios {
   })
 }
 
-test "explain needs an image, and one well-formed reading for each input" with scenarios {
+test "explain needs an image, and one well-formed reading for each tested input" with scenarios {
   with_tool(() => {
     expect run_command("explain table") == refusal(1, "can't use the image: it isn't an image")
     expect run_command("explain image temperature=17")
@@ -737,5 +737,103 @@ test "a reading that's out of range gets the fallback, even for an untested inpu
     expect run_command("lookup image", input: log) == CommandResult { stdout: "off\noff\nlow\n" }
     expect run_command("explain image humidity=99 fan= temperature=17 equipment=idle")
       == CommandResult { stdout: "off, the fallback, since humidity isn't from 40 to 60\n" }
+  })
+}
+
+test "explain needs readings only for the tested inputs" with scenarios {
+  with_humid_image(() => {
+    expect run_command("explain image equipment=heating {each("", "fan=")} temperature=17.5")
+      == CommandResult { stdout: humid_explanation }
+    expect run_command("explain image temperature=18")
+      == refusal(1, "there's no reading for equipment")
+    expect run_command("explain image") == refusal(1, "there's no reading for temperature")
+
+    expect run_command("build - -o image", input: constant_table).exit_code == 0
+    expect run_command("explain image") == CommandResult { stdout: "low, after 0 tests\n" }
+  })
+}
+
+test "a log needs columns only for the tested inputs" with scenarios {
+  log = "equipment,humidity,temperature\nidle,nan,17\nheating,,17.9\nheating,50,17\nidle,1e3,18\n"
+  with_humid_image(() => {
+    expect run_command("lookup image", input: log)
+      == CommandResult { stdout: "low\nhigh\nhigh\noff\n" }
+    expect run_command("lookup image", input: "fan,temperature\nslow,18\n")
+      == refusal(1, "line 1: there's no reading for equipment")
+  })
+}
+
+test "each line of a log needs as many cells as the first" with scenarios {
+  log = "temperature,equipment,humidity\n17,idle,\n{each("17,idle", "17,idle,40,slow")}\n"
+  with_humid_image(() => {
+    expect run_command("lookup image", input: log)
+      == CommandResult { ..refusal(1, "line 3: expected 3 cells"), stdout: "low\n" }
+  })
+}
+
+test "a log names at least one input, and none twice, even if no node tests any" with scenarios {
+  with_tool(() => {
+    expect run_command("build - -o image", input: constant_table).exit_code == 0
+    expect run_command("lookup image", input: "mode\nheat\n\n")
+      == CommandResult { stdout: "low\nlow\n" }
+    expect run_command("lookup image", input: "\n\n")
+      == refusal(1, "line 1: the image has no input named ''")
+    expect run_command("lookup image", input: "mode,mode\n,\n")
+      == refusal(1, "line 1: there are two readings for mode")
+    expect run_command("explain image mode= mode=") == refusal(1, "there are two readings for mode")
+    expect run_command("explain image fan=") == refusal(1, "the image has no input named 'fan'")
+  })
+}
+
+type Sensor = working | absent | empty | garbled | out_of_range
+
+// Returns none if it's left out.
+fn Sensor.reading(self, good: Str) -> Text? {
+  match self {
+    :working => good
+    :absent => none
+    :empty => ""
+    :garbled => "{good}#"
+    :out_of_range => "99"
+  }
+}
+
+fn explain_and_look_up(values: [Text?]) -> [CommandResult; 2] {
+  given = [2, 0, 1].filter_map(i => values[i].map(value => (sketch_inputs[i], value)))
+  arguments = given.map(((name, value)) => "'{name}={value}'").join(" ")
+  log = "{given.map(pair => pair.0).join(",")}\n{given.map(pair => pair.1).join(",")}\n"
+  [run_command("explain image {arguments}"), run_command("lookup image", input: log)]
+}
+
+test "on any image, a lost reading is an error if it's tested, and otherwise changes nothing" (
+  sketch: Sketch,
+  picks: [[u8; 4]?; 4],
+  sensors: [Sensor; 3],
+  state_pick: u8,
+) with scenarios {
+  policy = sketch.random_policy(picks.filter_map(pick => pick))
+  states = sketch.states()
+  good = states[Int(state_pick) % states.size].readings()
+  lost = [0, 1, 2].filter(i => sensors[i] is :absent | :empty | :garbled)
+  needed = lost.filter(i => policy.nodes.any(node => node.input == i))
+  with_tool(() => {
+    write_file("image", image.encode(policy))
+    results = explain_and_look_up([0, 1, 2].map(i => sensors[i].reading(good[i])))
+    mended = explain_and_look_up(
+      [0, 1, 2].map(i => (if lost.has(i) { Sensor.working } else { sensors[i] }).reading(good[i]))
+    )
+
+    for command, result in results {
+      if command == 1 and sensors.all(sensor => sensor is :absent) {
+        expect result == refusal(1, "line 1: the image has no input named ''")
+      } else if needed.is_empty() {
+        expect result == mended[command] and result.exit_code == 0
+        if sensors.has(:out_of_range) { expect result.stdout.starts_with("low") }
+      } else {
+        named = [0, 1, 2].filter(i => result.stderr.contains(sketch_inputs[i]))
+        expect result.exit_code == 1 and result.stdout == ""
+        expect named is [input] and needed.has(input)
+      }
+    }
   })
 }

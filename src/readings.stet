@@ -1,6 +1,7 @@
-// Collects the readings for a lookup, and puts them in the schema's order.
+// Collects the readings for a lookup, and puts them in the schema's order. One that no node tests
+// may be left out, and is then empty.
 
-import ./schema { Schema }
+import ./policy { Policy, has_test_of }
 
 pub type InvalidReadings =
   | not_a_pair(Text)
@@ -24,10 +25,15 @@ pub InvalidReadings is Shown {
 }
 
 // Takes arguments such as `hour=7`, in any order.
-pub fn from_arguments(schema: Schema, arguments: [Text]) -> List<Str> {
+pub fn from_arguments(policy: Policy, arguments: [Text]) -> List<Str> {
   claim if succeeds {
-    result.size == schema.inputs.size and every i, input in schema.inputs {
-      any argument in arguments { is_pair(argument, input.name, result[i]) }
+    result.size == policy.schema.inputs.size and every i, input in policy.schema.inputs {
+      if has_test_of(policy.nodes, i)
+          or (any argument in arguments { argument.cut('=').0 == input.name }) {
+        any argument in arguments { is_pair(argument, input.name, result[i]) }
+      } else {
+        result[i] == ""
+      }
     }
   }
 
@@ -41,7 +47,7 @@ pub fn from_arguments(schema: Schema, arguments: [Text]) -> List<Str> {
     values.push(value)
   }
 
-  positions(schema, names).map(position => values[position])
+  positions(policy, names).map(position => if position is some(at) { values[at] } else { "" })
 }
 
 spec fn is_pair(argument: [u8], name: [u8], value: [u8]) -> Bool {
@@ -49,7 +55,7 @@ spec fn is_pair(argument: [u8], name: [u8], value: [u8]) -> Bool {
 }
 
 // The order of the columns in a log of readings.
-pub type Columns { pub readonly positions: List<Int> }
+pub type Columns { pub readonly positions: List<Int?>, pub readonly cell_count: Size }
 
 // Whether the line has a cell at that position, and it holds the text.
 spec fn has_cell(line: [u8], position: Int, text: [u8]) -> Bool {
@@ -57,51 +63,72 @@ spec fn has_cell(line: [u8], position: Int, text: [u8]) -> Bool {
 }
 
 // Takes a line of the inputs' names, in any order, with commas between them.
-pub fn Columns.new(schema: Schema, line: [u8]) -> Columns {
+pub fn Columns.new(policy: Policy, line: [u8]) -> Columns {
   claim if succeeds {
-    result.positions.size == schema.inputs.size
-      and every i, input in schema.inputs { has_cell(line, result.positions[i], input.name) }
+    result.cell_count == line.parts(',').size
+      and result.positions.size == policy.schema.inputs.size
+      and every i, input in policy.schema.inputs {
+        if result.positions[i] is some(at) {
+          has_cell(line, at, input.name)
+        } else {
+          not has_test_of(policy.nodes, i)
+            and every at in 0..result.cell_count { not has_cell(line, at, input.name) }
+        }
+      }
   }
 
-  Columns { positions: positions(schema, cells(line)) }
+  names = cells(line)
+  Columns { positions: positions(policy, names), cell_count: names.size }
 }
 
 pub fn Columns.readings(self, line: [u8]) -> List<Str> {
   from line
   claim if succeeds {
-    result.size == @positions.size
-      and every i, position in @positions { has_cell(line, position, result[i]) }
+    line.parts(',').size == @cell_count
+      and result.size == @positions.size
+      and every i, position in @positions {
+        if position is some(at) { has_cell(line, at, result[i]) } else { result[i] == "" }
+      }
   }
 
   values = cells(line)
-  if values.size != @positions.size { fail InvalidReadings.wrong_cell_count(@positions.size) }
-  @positions.map(position => values[position])
+  if values.size != @cell_count { fail InvalidReadings.wrong_cell_count(@cell_count) }
+  @positions.map(position => if position is some(at) { values[at] } else { "" })
 }
 
 fn cells(line: [u8]) -> List<Str> {
   claim if succeeds {
-    every i, cell in result { has_cell(line, i, cell) }
+    result.size == line.parts(',').size and every i, cell in result { has_cell(line, i, cell) }
   }
 
   text = line.utf8() else fail InvalidReadings.not_utf8
   text.split(',').map(cell => cell.trim())
 }
 
-// Returns where each input is among the names.
-fn positions(schema: Schema, names: [Str]) -> List<Int> {
+// Returns where each input is among the names, or none for an untested one that's left out.
+fn positions(policy: Policy, names: [Str]) -> List<Int?> {
   claim if succeeds {
-    result.size == schema.inputs.size and every i, input in schema.inputs {
-      0 <= result[i] < names.size and names[result[i]] == input.name
+    result.size == policy.schema.inputs.size and every i, input in policy.schema.inputs {
+      if result[i] is some(at) {
+        0 <= at < names.size and names[at] == input.name
+      } else {
+        not has_test_of(policy.nodes, i) and not names.has(input.name)
+      }
     }
   }
 
+  inputs = policy.schema.inputs
   for i, name in names {
-    if not schema.inputs.any(input => input.name == name) {
-      fail InvalidReadings.unknown_input(name)
-    }
+    if not inputs.any(input => input.name == name) { fail InvalidReadings.unknown_input(name) }
 
     if names[..i].has(name) { fail InvalidReadings.repeated(name) }
   }
 
-  schema.inputs.map(input => names.find(input.name) else fail InvalidReadings.missing(input.name))
+  for i, input in inputs {
+    if policy.is_tested[i] and not names.has(input.name) {
+      fail InvalidReadings.missing(input.name)
+    }
+  }
+
+  inputs.map(input => names.find(input.name))
 }
