@@ -197,7 +197,8 @@ fn look_up_lines(image_path: Path) {
       if old header is some(columns) {
         header == old header
           and io.printed()
-            == policy.schema.actions[policy.decide(columns.readings(line)).action].bytes + ['\n']
+            == policy.schema.actions[policy.decide(columns.readings(policy, line)).action].bytes
+              + ['\n']
       } else {
         header == Columns(policy, line) and Console.print never called
       }
@@ -206,7 +207,7 @@ fn look_up_lines(image_path: Path) {
     line_number += 1
     {
       if header is some(columns) {
-        Console.print(policy.schema.actions[policy.decide(columns.readings(line)).action])
+        Console.print(policy.schema.actions[policy.decide(columns.readings(policy, line)).action])
       } else {
         header = Columns(policy, line)
       }

@@ -785,6 +785,18 @@ test "a log names at least one input, and none twice, even if no node tests any"
   })
 }
 
+test "bytes that aren't UTF-8 in a log are an error just if a node tests their input"
+    with scenarios {
+  noise: List<u8> = each([0xff], [0xe2, 0x82])
+  head = "humidity,temperature,fan,equipment\n"
+  log = concat([head, noise, ",17,", noise, ",idle\n", noise, ",18,slow,", noise])
+  message = "line 3: the line isn't UTF-8 in its reading for equipment"
+  with_humid_image(() => {
+    expect run_command("lookup image", input: log)
+      == CommandResult { ..refusal(1, message), stdout: "low\n" }
+  })
+}
+
 type Sensor = working | absent | empty | garbled | out_of_range
 
 // Returns none if it's left out.

@@ -9,6 +9,7 @@ pub type InvalidReadings =
   | repeated(Text)
   | missing(Text)
   | not_utf8
+  | reading_not_utf8(Text)
   | wrong_cell_count(expected: Int)
 
 pub InvalidReadings is Shown {
@@ -19,6 +20,7 @@ pub InvalidReadings is Shown {
       :repeated(name) => "there are two readings for {name}"
       :missing(name) => "there's no reading for {name}"
       :not_utf8 => "the line isn't UTF-8"
+      :reading_not_utf8(name) => "the line isn't UTF-8 in its reading for {name}"
       :wrong_cell_count(expected) => "expected {expected} cells"
     }
   }
@@ -81,19 +83,38 @@ pub fn Columns.new(policy: Policy, line: [u8]) -> Columns {
   Columns { positions: positions(policy, names), cell_count: names.size }
 }
 
-pub fn Columns.readings(self, line: [u8]) -> List<Str> {
+// An untested input's cell may hold any bytes at all. If they aren't text, its reading is empty.
+pub fn Columns.readings(self, policy: Policy, line: [u8]) -> List<Str> {
   from line
+  require @positions.size == policy.schema.inputs.size
   claim if succeeds {
     line.parts(',').size == @cell_count
       and result.size == @positions.size
       and every i, position in @positions {
-        if position is some(at) { has_cell(line, at, result[i]) } else { result[i] == "" }
+        if position is some(at)
+            and (has_test_of(policy.nodes, i) or line.parts(',')[at].trim().utf8() is not none) {
+          has_cell(line, at, result[i])
+        } else {
+          result[i] == ""
+        }
       }
   }
 
-  values = cells(line)
+  values = line.split(',').list()
   if values.size != @cell_count { fail InvalidReadings.wrong_cell_count(@cell_count) }
-  @positions.map(position => if position is some(at) { values[at] } else { "" })
+
+  var readings = List<Str>()
+  readings.reserve(@positions.size)
+  for i, position in @positions {
+    reading: Str? = if position is some(at) { values[at].trim().utf8() } else { "" }
+    if reading is none and policy.is_tested[i] {
+      fail InvalidReadings.reading_not_utf8(policy.schema.inputs[i].name)
+    }
+
+    readings.push(reading else "")
+  }
+
+  readings
 }
 
 fn cells(line: [u8]) -> List<Str> {
