@@ -58,6 +58,9 @@ spec fn is_pair(argument: [u8], name: [u8], value: [u8]) -> Bool {
 
 // The order of the columns in a log of readings.
 pub type Columns { pub readonly positions: List<Int?>, pub readonly cell_count: Size }
+  claim every position in @positions {
+    if position is some(at) { 0 <= at < @cell_count }
+  }
 
 // Whether the line has a cell at that position, and it holds the text.
 spec fn has_cell(line: [u8], position: Int, text: [u8]) -> Bool {

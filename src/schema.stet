@@ -23,6 +23,7 @@ pub type Schema {
   pub readonly fallback: Action,
 } where fallback < actions.size
   claim are_distinct(@actions)
+  claim every input in @inputs { input.level_count() > 0 }
 
 // Either the level of each reading, or the first input whose reading is out of range.
 pub type Placement = inside(List<Level>) | outside(input: Size)
@@ -258,6 +259,14 @@ pub fn Schema.levels(self, readings: [Str], is_tested: [Bool]) -> Placement
 
   var levels = List<Level>(), outside: Size? = none
   for i, input in @inputs {
+    invariant if outside is none {
+      levels.size == i and every j in 0..i {
+        levels[j] < @inputs[j].level_count()
+          and (@inputs[j].is_garbled(readings[j])
+            or (@inputs[j].covers(readings[j]) and @inputs[j].is_level_of(levels[j], readings[j])))
+      }
+    }
+
     found = input.level(readings[i]) catch e {
       if is_tested[i] { fail e }
       0
