@@ -61,12 +61,22 @@ pub fn Policy.of(take schema: Schema, take nodes: List<Node>, root: Target) -> P
   Policy { schema, nodes, root, is_tested }
 }
 
-// Returns the names of the inputs that no node tests, in their declared order.
+// The names of those of the first `count` inputs that no node tests, in their declared order.
+spec fn Policy.untested_among(self, count: Int) -> [Text] {
+  range_list(0, count).filter(i => not has_test_of(@nodes, i)).map(i => @schema.inputs[i].name)
+}
+
 pub fn Policy.untested_names(self) -> List<Text> {
-  List
-    .filled_by(@is_tested.size, i => i)
-    .filter(i => not @is_tested[i])
-    .map(i => @schema.inputs[i].name)
+  claim result == @untested_among(@schema.inputs.size)
+
+  var names = List<Text>()
+  for i, input in @schema.inputs {
+    invariant names == @untested_among(i)
+
+    if not @is_tested[i] { names.push(input.name) }
+  }
+
+  names
 }
 
 // Says what a graph means. The 0 is for graphs that no Policy can hold.

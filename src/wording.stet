@@ -3,7 +3,7 @@
 import unicode
 import ./action_table { ActionTable }
 import ./audit { Offense }
-import ./policy { Decision, Policy, Step }
+import ./policy { Decision, Policy, Step, has_test_of }
 import ./regions { Span }
 import ./routes
 import ./schema { Input, Schema }
@@ -11,6 +11,11 @@ import ./schema { Input, Schema }
 pub fn build_report(source: ActionTable, policy: Policy, image_size: Size) -> Text {
   claim result.contains(
     "Longest lookup:  {counted(routes.longest_lookup(policy).test_count, "test")}, "
+  )
+
+  // Nothing follows that line but the untested inputs.
+  claim result.ends_with(
+    "{policy.schema.state_text(routes.longest_lookup(policy).example)}{untested_line(policy)}"
   )
 
   var state_count = 1
@@ -30,6 +35,12 @@ pub fn build_report(source: ActionTable, policy: Policy, image_size: Size) -> Te
 
 // It starts with the line end that comes before it, or is empty if every input is tested.
 fn untested_line(policy: Policy) -> Text {
+  claim if every i in 0..policy.schema.inputs.size { has_test_of(policy.nodes, i) } {
+    result == ""
+  } else {
+    result == "\nUntested inputs: {policy.untested_names().join(", ")}"
+  }
+
   names = policy.untested_names()
   if names.is_empty() { "" } else { "\nUntested inputs: {names.join(", ")}" }
 }
