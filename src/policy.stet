@@ -180,6 +180,12 @@ pub fn Policy.decide(self, readings: [Str]) -> Decision fails NotANumber | NotAL
   claim terminates
   claim fails
     == (any i, input in @schema.inputs { has_test_of(@nodes, i) and input.is_garbled(readings[i]) })
+  claim if fails NotANumber { input: name, .. } | NotALabel { input: name, .. } {
+    any i, input in @schema.inputs {
+      input.name == name and has_test_of(@nodes, i) and input.is_garbled(readings[i])
+    }
+  }
+
   claim if succeeds { result.action < @schema.actions.size }
 
   // A reading that's out of range gets the fallback, whatever the graph and the other readings are.
@@ -204,4 +210,44 @@ pub fn Policy.decide(self, readings: [Str]) -> Decision fails NotANumber | NotAL
     :outside(input) => Decision { action: @schema.fallback, reason: :out_of_range(input) }
     :inside(levels) => Decision { action: @action(levels), reason: :tests(@steps(levels)) }
   }
+}
+
+// If untested inputs' readings are garbled or empty, the decision is just what any good ones give.
+pub proof fn lost_readings_change_nothing(policy: Policy, readings: [Str], good: [Str]) {
+  require readings.size == policy.schema.inputs.size, good.size == readings.size
+  require every i, input in policy.schema.inputs {
+    readings[i] == good[i]
+      or (not has_test_of(policy.nodes, i)
+        and input.is_garbled(readings[i])
+        and input.covers(good[i]))
+  }
+
+  claim if policy.decide(good) returns decision {
+    policy.decide(readings) returns same and same == decision
+  }
+
+  if policy.schema.levels(readings, policy.is_tested) returns :inside(ours)
+      and policy.schema.levels(good, policy.is_tested) returns :inside(theirs) {
+    prove every node in policy.nodes { ours[node.input] == theirs[node.input] }
+    a = policy.steps(ours)
+    b = policy.steps(theirs)
+    paths_start_alike(policy, a, b, ours, theirs, min(a.size, b.size))
+  }
+}
+
+// Two lookups take the same steps if their levels agree wherever a node looks.
+proof fn paths_start_alike(
+  policy: Policy,
+  a: [Step],
+  b: [Step],
+  ours: [Level],
+  theirs: [Level],
+  count: Size,
+) {
+  require policy.is_path(a, ours), policy.is_path(b, theirs), count <= min(a.size, b.size)
+  require ours.size == policy.schema.inputs.size, theirs.size == ours.size
+  require every node in policy.nodes { ours[node.input] == theirs[node.input] }
+  claim every i in 0..count { a[i] == b[i] }
+
+  if count > 0 { paths_start_alike(policy, a, b, ours, theirs, count - 1) }
 }

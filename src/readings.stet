@@ -141,6 +141,12 @@ fn positions(policy: Policy, names: [Str]) -> List<Int?> {
     }
   }
 
+  claim if fails InvalidReadings.missing(name) {
+    any i, input in policy.schema.inputs {
+      input.name == name and has_test_of(policy.nodes, i) and not names.has(name)
+    }
+  }
+
   inputs = policy.schema.inputs
   for i, name in names {
     if not inputs.any(input => input.name == name) { fail InvalidReadings.unknown_input(name) }

@@ -246,8 +246,16 @@ pub fn Schema.levels(self, readings: [Str], is_tested: [Bool]) -> Placement
     fails NotANumber | NotALabel {
   require readings.size == @inputs.size, is_tested.size == @inputs.size
   claim fails == (any i, input in @inputs { is_tested[i] and input.is_garbled(readings[i]) })
+  claim if fails NotANumber { input: name, .. } | NotALabel { input: name, .. } {
+    any i, input in @inputs {
+      input.name == name and is_tested[i] and input.is_garbled(readings[i])
+    }
+  }
+
   claim if succeeds and result is :outside(i) {
-    i < readings.size and @inputs[i].is_outside(readings[i])
+    i < readings.size
+      and @inputs[i].is_outside(readings[i])
+      and every j in 0..i { not @inputs[j].is_outside(readings[j]) }
   }
 
   claim if succeeds and result is :inside(levels) {
