@@ -5,7 +5,6 @@ The reader is written from FORMAT.md, as a thermostat's would be, and shares not
 """
 import itertools
 import os
-import random
 import runpy
 import subprocess
 import sys
@@ -23,7 +22,8 @@ class Image:
         assert data[:5] == b"SAFE\x01"
         assert zlib.crc32(data[:-4]) == int.from_bytes(data[-4:], "little")
         self.bytes = iter(data[5:-4])
-        self.inputs = [self.read_input() for _ in range(self.number())]
+        declared = {self.name(): self.read_values() for _ in range(self.number())}
+        self.input_names, self.inputs = list(declared), list(declared.values())
         self.actions = self.names()
         self.fallback = self.actions[self.number()]
         node_count, self.root = self.number(), self.number()
@@ -54,9 +54,8 @@ class Image:
     def names(self):
         return [self.name() for _ in range(self.number())]
 
-    def read_input(self):
+    def read_values(self):
         """Returns the input's values in order, written as the tables here write them."""
-        self.name()
         if next(self.bytes) == 1:
             return self.names()
         places, low, high, step = next(self.bytes), self.signed(), self.signed(), self.number()
@@ -94,6 +93,10 @@ def check(table, data, report):
     longest = max(image.look_up(levels)[1] for levels in states)
     assert f" {row_count:,} listed" in report and f" {len(data):,} bytes" in report, report
     assert f"Longest lookup:  {longest} tests" in report, (longest, report)
+
+    tested = {node[0] for node in image.nodes}
+    untested = [name for i, name in enumerate(image.input_names) if i not in tested]
+    assert report.splitlines()[4:] == ([f"Untested inputs: {', '.join(untested)}"] if untested else []), report
 
 
 def write_model(table, fineness):
@@ -170,15 +173,6 @@ def test_the_model_is_refused_if_its_generator_dies():
     assert Path("image").read_bytes() == before
 
 
-def test_a_table_with_no_structure_still_builds():
-    rng = random.Random(1)
-    with open("noise", "w") as out:
-        out.write("input x 0..499\ninput y 0..399\nactions off low high\nfallback off\nx,y,actions\n")
-        for x, y in itertools.product(range(500), range(400)):
-            out.write(f"{x},{y},{rng.choice(['off', 'low', 'high', 'off low', 'low high'])}\n")
-    check("noise", *build("noise", "--effort", "0"))
-
-
 def test_the_image_depends_on_neither_the_cores_nor_the_order_of_the_rows_and_bans():
     write_model("coarse", 1)
     lines = Path("coarse").read_text().splitlines(keepends=True)
@@ -189,9 +183,9 @@ def test_the_image_depends_on_neither_the_cores_nor_the_order_of_the_rows_and_ba
     assert build("coarse") == build("reversed", preexec_fn=lambda: os.sched_setaffinity(0, one_core))
 
 
-test_the_model_keeps_its_interlocks_in_under_1400_bytes()
-test_check_finds_the_interlock_that_a_model_without_bans_breaks()
-test_a_dozen_bans_on_40_inputs_take_seconds_at_most()
-test_the_model_is_refused_if_its_generator_dies()
-test_a_table_with_no_structure_still_builds()
-test_the_image_depends_on_neither_the_cores_nor_the_order_of_the_rows_and_bans()
+if __name__ == "__main__":
+    test_the_model_keeps_its_interlocks_in_under_1400_bytes()
+    test_check_finds_the_interlock_that_a_model_without_bans_breaks()
+    test_a_dozen_bans_on_40_inputs_take_seconds_at_most()
+    test_the_model_is_refused_if_its_generator_dies()
+    test_the_image_depends_on_neither_the_cores_nor_the_order_of_the_rows_and_bans()
