@@ -91,6 +91,20 @@ The exit code is 1 for a bad table, image, reading or action, or an image that `
 safe, and 2 for a wrong command line or a file that can't be read or written. If standard output can't
 be written, it's 2 or 101. FORMAT.md says how a thermostat reads the image.
 
+### Sensors that the graph doesn't need
+An input is *untested* if no node of the image tests it. If there are any, a build's report ends with
+a line that lists them.
+
+    Untested inputs: humidity, fan
+
+`explain` and `lookup` need no reading for such an input, whenever the image was built. You can leave
+out its argument or its column, or give it empty or garbled, as in `humidity=nan`, and the output is
+just what a good reading would give. A log's first line still has to name at least one input.
+
+A well-formed reading that's out of range gets the fallback, even for an untested input. Any word that
+could be a label counts as well formed, even `nan`, so leave a missing label empty. For an input that's
+tested anywhere in the graph, a missing or garbled reading is an error.
+
 ## At full size
 examples/thermostat.py makes a heat pump's table from a model of a room. It counts its rows, and bans
 what each state of the equipment can't do. Two of those bans are on the fallback, so the build warns.
@@ -137,6 +151,8 @@ the build would crash and save nothing.
 - The image's fallback, and each of its inputs with its range or labels, is what a line of the table
   declares.
 - No readings take more tests than the report's longest lookup, and some take just that many.
+- The report's last line names exactly the inputs that no node of the saved image tests, in their
+  declared order. If there are none, it ends with the longest lookup.
 
 **Proved of `check`:**
 - Whenever it gives a verdict, that's `safe` exactly when the image has the table's inputs, values and
@@ -145,10 +161,13 @@ the build would crash and save nothing.
 
 **Proved** for every image that loads:
 - A reading is compared as the exact number that's written, whatever its sign and length.
-- A reading is an error just when its input needs a number and it isn't a plain decimal one, or needs a
+- A reading is garbled just when its input needs a number and it isn't a plain decimal one, or needs a
   label and it's an undeclared one that fails the check on names.
-- If the readings are well formed and any is outside its range, they get the fallback. Otherwise the
-  graph decides, with each number taken as the step at or below it.
+- If a node tests an input, there's no action unless its reading is given and isn't garbled.
+- A garbled reading for an untested input is no error, and the action and its steps are those that any
+  reading within the range would give. One that's left out is taken as empty.
+- If there's no error and a well-formed reading is outside its range, they get the fallback, tested or
+  not. Otherwise the graph decides, with each number taken as the step at or below it.
 - A lookup ends, doesn't crash, and gives one of the declared actions.
 - `lookup` and `explain` give each reading to the input that it's named for, and the action that they
   print is the one that was decided.
@@ -166,6 +185,8 @@ own reader.
 **Only tested:**
 - That a good table gets an image and a report, that a good log is accepted, and that a table with
   wrong column names is refused.
+- That arguments and logs which leave out untested inputs are accepted, and that those which name an
+  unknown input, or one twice, are refused.
 - That no part of a row reads as a closing line, by cutting tables off at every byte.
 - That counting a table's rows changes neither its image nor its report.
 - That the check on names passes just the labels that a table can declare.
