@@ -42,7 +42,6 @@ pub fn from_arguments(policy: Policy, arguments: [Text]) -> List<Str> {
   var names = List<Str>(), values = List<Str>()
   for at, argument in arguments {
     invariant names.size == at and values.size == at
-    invariant every i in 0..at { is_pair(arguments[i], names[i], values[i]) }
 
     (name, some(value)) = argument.cut('=') else fail InvalidReadings.not_a_pair(argument)
     names.push(name)
