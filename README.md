@@ -136,20 +136,20 @@ packer aren't proved, so it's only tested that they always give an image that pa
 the build would crash and save nothing.
 
 **Proved of a build:**
-- Nothing is saved but an image that has passed that check, for the table that the command line
-  names, and at the path that it names.
-- The check covers the rows as they're written. So if a row's own values are given to the saved image
-  as readings, they get one of the actions that the row names.
-- The check covers the bans as they're written. So no readings within the ranges get an action from
-  the saved image that's banned for the state that they fall in, listed or not.
+- An image is saved only if it has passed that check against the table that you name, and only at the
+  path that you name.
+- If a row's own values are given to the saved image as readings, they get one of the actions that the
+  row names.
+- No readings within the ranges get an action from the saved image that's banned for the state that they
+  fall in, listed or not.
 - A state that's listed twice keeps just the actions that all of its rows name. If a listed state has
   no acceptable action, the table is refused before the search starts.
 - A table that says `rows counted` is refused unless it has a closing line with its number of rows, and
   only blank lines and comments after that. So if a good one is cut off, it has every row or is refused,
-  provided that no part of a row reads as a closing line.
+  provided that what's left of a cut row doesn't look like a closing line.
 - A table is refused if a carriage return has anything but white space after it on its line.
-- The image's fallback, and each of its inputs with its range or labels, is what a line of the table
-  declares.
+- The image's fallback is the one that the table declares, and each of its inputs has the declared range
+  or labels.
 - No readings take more tests than the report's longest lookup, and some take just that many.
 - The report's last line names exactly the inputs that no node of the saved image tests, in their
   declared order. If there are none, it ends with the longest lookup.
@@ -159,18 +159,18 @@ the build would crash and save nothing.
   fallback, and keeps every row and ban as they're written.
 - It writes no file.
 
-**Proved** for every image that loads:
-- A reading is compared as the exact number that's written, whatever its sign and length.
-- A reading is garbled just when its input needs a number and it isn't a plain decimal one, or needs a
-  label and it's an undeclared one that fails the check on names.
-- If a node tests an input, there's no action unless its reading is given and isn't garbled.
-- A garbled reading for an untested input is no error, and the action and its steps are those that any
-  reading within the range would give. One that's left out is taken as empty.
-- If there's no error and a well-formed reading is outside its range, they get the fallback, tested or
-  not. Otherwise the graph decides, with each number taken as the step at or below it.
-- A lookup ends, doesn't crash, and gives one of the declared actions.
-- `lookup` and `explain` give each reading to the input that it's named for, and the action that they
-  print is the one that was decided.
+**Proved of `lookup` and `explain`,** for every image that loads:
+- Each reading goes to the input that it's named for. A number is compared exactly as it's written,
+  whatever its sign and length.
+- A number is garbled just when it isn't a plain decimal. A label is garbled just when it's neither
+  declared nor a valid name. So `nan` is garbled as a number, but as a label it's only out of range.
+- No action is chosen if a tested input's reading is missing or garbled. It's only tested that `lookup`
+  prints nothing for such a line.
+- If an untested input's reading is missing or garbled, the action and its steps are those that any
+  reading within its range would give. It's only tested that such arguments and logs are accepted.
+- Unless there's an error, a well-formed reading that's out of range gets the fallback, even for an
+  untested input. If there's no such reading, the graph decides, with each number rounded down to a step.
+- Choosing an action never hangs or crashes. The action is a declared one, and is the one that's printed.
 - The steps behind an explanation are the lookup's own path, with their true outcomes, and end at the
   action that's given.
 
@@ -185,11 +185,10 @@ own reader.
 **Only tested:**
 - That a good table gets an image and a report, that a good log is accepted, and that a table with
   wrong column names is refused.
-- That arguments and logs which leave out untested inputs are accepted, and that those which name an
-  unknown input, or one twice, are refused.
-- That no part of a row reads as a closing line, by cutting tables off at every byte.
+- That arguments and logs which name an unknown input, or one twice, are refused.
+- That a cut row never looks like a closing line, by cutting tables off at every byte.
 - That counting a table's rows changes neither its image nor its report.
-- That the check on names passes just the labels that a table can declare.
+- That the valid names are just those that a table can declare, so an empty or quoted label is garbled.
 - That no declared input is lost, and that no part of a declared name is taken for a comment.
 - That a table at the image's path is recognized. It's proved that a build looks before it saves.
 - That a good ban is accepted and a bad one refused, and that `check` gives a verdict on a good table
