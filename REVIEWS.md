@@ -1,5 +1,74 @@
 # Reviews
 
+## 2027-01-09, second review, at c40360f
+**One bug,** which is one of speed. No wrong action, lost data or panic was found.
+
+### Bug 1: ramp limits on two devices make `build` and `check` take minutes on a table of 225 rows
+A compressor and a fan each have 15 speeds, and an action sets both. The bans say that neither may move
+by more than one speed at a time. Every state is listed, and keeps the speeds that it has. This is ramp.py:
+
+    import sys
+    n = int(sys.argv[1]); states = [(c, f) for c in range(n) for f in range(n)]
+    print(f"input compressor 0..{n-1}\ninput fan 0..{n-1}")
+    print("actions", *(f"c{c}_f{f}" for c, f in states)); print("fallback c0_f0")
+    for c, f in states:
+        for name, to in ("compressor", c), ("fan", f):
+            if to > 1: print(f"never c{c}_f{f} if {name} < {to-1}")
+            if to + 2 < n: print(f"never c{c}_f{f} if {name} >= {to+2}")
+    print("compressor,fan,actions")
+    for c, f in states: print(f"{c},{f},c{c}_f{f}")
+
+Run `python3 ramp.py 15 > ramp.table` and `safetable build ramp.table -o ramp.image --effort 0`.
+
+**The right answer** is an image in about a second, and `safe` from `check` as fast. There are only 225
+states and 780 bans of one condition each, so trying every ban on every state is 175,500 tries. No ban
+rules out any row, and without its `never` lines the table builds in 0.13 seconds.
+
+**What it did.** The build succeeded after 281 seconds, and printed nothing until then. `check` took
+281 seconds too, to say `safe` of the image that was built without the bans.
+
+| Speeds | States | Bans | Build at `--effort 0` |
+|-|-|-|-|
+| 11 | 121 | 396 | 0.5 seconds |
+| 13 | 169 | 572 | 12 seconds |
+| 15 | 225 | 780 | 281 seconds |
+| 16 | 256 | 896 | stopped after 15 minutes |
+| 21, as for 0 to 100% in fives | 441 | 1,596 | stopped after 15 minutes |
+
+README.md warns of "scores of overlapping bans on many actions", and the first review's third gap is a
+table that was made to be hard, with 2^43 states. This one counts as a bug because a ramp limit is an
+ordinary interlock, the owner asked for "any number of bans", and the whole table is tiny.
+
+### For the owner to decide
+The first review's three gaps are still open. README.md names these two as well. Neither is unsafe.
+1. **A dozen interlocks compress well, but twenty may not.** Take on-or-off inputs `window0`, `valve0`
+   and so on, with `never heat if window0 >= 1 and valve0 >= 1` for each zone, and random rows that keep
+   the bans and accept only `heat`. Two nodes for each zone are enough. With 100 rows, 12 zones got those
+   24 nodes, but 16 zones got 291, and 20 got 491. With 1,000 rows, 20 zones got 1,610 nodes and 6,197
+   bytes, where 40 nodes would do.
+2. **`rules` can be slow even when it has nothing to print.** Take 60 on-or-off inputs, the actions
+   `off heat test`, and 200,000 random rows that each accept `off` or `heat`. The build took 29 seconds at
+   `--effort 0`, and `rules IMAGE test` took 30 seconds to print no rules.
+
+### What was tried
+- Images that are already shipped: 500 random tables without bans, built by this version and by three
+  earlier ones (a41fd5c, a56699c, a5997ea). They had names in other scripts, keywords and signs as names,
+  and up to 15 decimal places. The bytes were always the same. `lookup` agreed with the oldest version,
+  and `rules` and `explain` with the last.
+- For each of those, its `rules` fed back as bans on all the other actions. `check` said `safe`, and
+  a build from those bans and one row gave the same action in every state.
+- Shapes of table: a million rows with 101 and 256 actions, up to 200,000 scattered rows on 8 to 40
+  inputs, and interlocks on up to 30 zones. Each built in under 20 seconds. Ramp limits on one to four
+  devices gave bug 1.
+- Two builds to one path at once, 100 times, with a reader beside them and a kill sent to one in half of
+  the rounds. The image was always whole, and kept its mode. Also an image replaced under a running `lookup`,
+  a hard link, a name of 255 bytes, and a full standard output.
+- `lookup` answering a line at a time through a pipe, and on 20 million lines (1.5 seconds, 3 MB).
+  Standard input closed, empty or a folder. NULs and stray carriage returns in a log. Arguments to
+  `explain` that aren't UTF-8, for tested and untested inputs.
+- With `-o /dev/stderr`, a warning lands in the image, which is then refused as damaged. That seems too
+  unlikely to count.
+
 ## 2027-01-09, at 7dcc61c
 **No bug found.** Three gaps that the project already names could hurt a user, and are below.
 
