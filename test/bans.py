@@ -1,0 +1,73 @@
+#!/usr/bin/env python3
+"""Tables whose bans are easy to state, but easy to be slow on."""
+import itertools
+import subprocess
+from pathlib import Path
+
+from full_size import PROGRAM
+
+# Each command takes under a second by itself. The limit leaves room for a busy machine.
+SECONDS = 20
+
+
+def run(*arguments, table=""):
+    command = [PROGRAM, *arguments]
+    result = subprocess.run(command, input=table, capture_output=True, text=True, timeout=SECONDS)
+    return result.returncode, result.stdout, result.stderr
+
+
+def build(table):
+    return run("build", "-", "-o", "image", "--effort", "0", table=table)
+
+
+def check(table):
+    return run("check", "-", "image", table=table)
+
+
+def ramp_table(speeds, has_bans=True):
+    """An action sets the speeds of a compressor and a fan, and neither may move by more than one."""
+    states = list(itertools.product(range(speeds), repeat=2))
+    lines = [f"input {name} 0..{speeds - 1}" for name in ("compressor", "fan")]
+    lines += ["actions " + " ".join(f"c{c}_f{f}" for c, f in states), "fallback c0_f0"]
+    for c, f in states if has_bans else []:
+        for name, to in ("compressor", c), ("fan", f):
+            if to > 1:
+                lines.append(f"never c{c}_f{f} if {name} < {to - 1}")
+            if to + 2 < speeds:
+                lines.append(f"never c{c}_f{f} if {name} >= {to + 2}")
+    return "\n".join(lines + ["compressor,fan,actions"] + [f"{c},{f},c{c}_f{f}" for c, f in states]) + "\n"
+
+
+def test_ramp_limits_give_the_same_image_as_their_rows_alone():
+    for speeds in 15, 21:
+        code, report, _ = build(ramp_table(speeds, has_bans=False))
+        image = Path("image").read_bytes()
+        assert code == 0 and build(ramp_table(speeds))[:2] == (0, report)
+        assert Path("image").read_bytes() == image
+        assert check(ramp_table(speeds)) == (0, "safe\n", "")
+
+
+def test_check_finds_a_broken_ban_among_ramp_limits():
+    assert build(ramp_table(15))[:2] == (
+        0,
+        "States:          225 listed, 0 left out\n"
+        "Graph:           224 nodes\n"
+        "Image:           2,186 bytes\n"
+        "Longest lookup:  8 tests, as for compressor=1 fan=1\n",
+    )
+    verdict = check("never c7_f9 if fan >= 9\n" + ramp_table(15).replace("7,9,c7_f9", "7,9,c7_f9 c7_f8"))
+    assert verdict == (1, "line 1: compressor=7 fan=9 gets c7_f9\n", ""), verdict
+
+
+def test_ramp_limits_that_leave_an_unlisted_state_no_action_are_refused():
+    there = "7 <= compressor < 8 and 9 <= fan < 10"
+    bans = "".join(f"never c{c}_f{f} if {there}\n" for c in (6, 7, 8) for f in (8, 9, 10))
+    for speeds in 15, 21:
+        table = bans + ramp_table(speeds).replace("\n7,9,c7_f9\n", "\n")
+        for code, output, error in build(table), check(table):
+            assert (code, output) == (1, "") and "no action is left for compressor=7 fan=9 " in error, error
+
+
+test_ramp_limits_give_the_same_image_as_their_rows_alone()
+test_check_finds_a_broken_ban_among_ramp_limits()
+test_ramp_limits_that_leave_an_unlisted_state_no_action_are_refused()
