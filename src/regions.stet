@@ -20,6 +20,17 @@ pub fn Span.overlap(self, other: Span) -> Span? {
   if first < end { Span { first, end } } else { none }
 }
 
+// Returns its levels that come before the other's, and those that come after.
+fn Span.without(self, other: Span) -> List<Span> {
+  var left = List<Span>()
+  if @first < other.first {
+    left.push(Span { first: @first, end: min(@end, other.first) })
+  }
+
+  if other.end < @end { left.push(Span { first: max(@first, other.end), end: @end }) }
+  left
+}
+
 pub spec fn is_among(level: Level, spans: [Span]) -> Bool {
   any span in spans { span.first <= level < span.end }
 }
@@ -68,6 +79,39 @@ pub fn Region.overlap(self, other: Region) -> Region? {
   Region { spans }
 }
 
+// Whether some state is in both.
+pub fn Region.meets(self, other: Region) -> Bool {
+  require other.spans.size == @spans.size
+
+  every i, ours in @spans {
+    ours.any(span => other.spans[i].any(theirs => span.overlap(theirs) is not none))
+  }
+}
+
+// Whether each of its spans is within one of the other's, as it is in their overlap.
+pub fn Region.is_plainly_within(self, other: Region) -> Bool {
+  require other.spans.size == @spans.size
+
+  every i, ours in @spans {
+    ours.all(span => other.spans[i].any(theirs => span.overlap(theirs) == span))
+  }
+}
+
+// Returns its states that the other lacks, or none if there aren't any. If it sticks out of the
+// other along several inputs, those states aren't a region, and it's returned whole.
+pub fn Region.trimmed(self, other: Region) -> Region? {
+  require other.spans.size == @spans.size
+
+  var rest: Region? = none
+  for input, ours in @spans {
+    outside = difference(ours, other.spans[input]) else continue
+    if rest is not none { return self }
+    rest = @narrowed(input, outside)
+  }
+
+  rest
+}
+
 pub fn Region.example(self) -> List<Level> {
   claim @holds(result)
 
@@ -103,4 +147,10 @@ fn common(ours: [Span], theirs: [Span]) -> Spans? {
   }
 
   Spans.of(ours.flat_map(span => theirs.filter_map(other => span.overlap(other))))
+}
+
+fn difference(ours: [Span], theirs: [Span]) -> Spans? {
+  var left = copy ours
+  for other in theirs { left = left.flat_map(span => span.without(other)) }
+  Spans.of(left)
 }
