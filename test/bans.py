@@ -68,6 +68,26 @@ def test_ramp_limits_that_leave_an_unlisted_state_no_action_are_refused():
             assert (code, output) == (1, "") and "no action is left for compressor=7 fan=9 " in error, error
 
 
+def test_bans_that_play_no_part_dont_slow_the_others():
+    names = [f"s{i}" for i in range(43)]
+    lines = [f"input {name} 0..1" for name in names]
+    lines += ["actions off backup " + " ".join(f"zone{i}" for i in range(20)), "fallback off"]
+    lines += [f"never zone{i // 2} if s{i} >= 1" for i in range(40)]
+    lines += [f"never off if s{i} >= 1" for i in (40, 41, 42)]
+    lines += [f"never backup if s40 < 1 and s41 < 1 and s42 < 1 and s{i} >= 1" for i in range(3)]
+    table = "\n".join(lines + [",".join(names + ["actions"]), "0," * 43 + "off"])
+    assert build(table)[:2] == (
+        0,
+        "States:          1 listed, 8,796,093,022,207 left out\n"
+        "Graph:           3 nodes\n"
+        "Image:           538 bytes\n"
+        f"Longest lookup:  3 tests, as for {' '.join(name + '=0' for name in names)}\n"
+        f"Untested inputs: {', '.join(names[:40])}\n",
+    )
+    assert check(table) == (0, "safe\n", "")
+
+
 test_ramp_limits_give_the_same_image_as_their_rows_alone()
 test_check_finds_a_broken_ban_among_ramp_limits()
 test_ramp_limits_that_leave_an_unlisted_state_no_action_are_refused()
+test_bans_that_play_no_part_dont_slow_the_others()
