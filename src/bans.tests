@@ -63,3 +63,63 @@ test "a table with few states is soon settled, however many actions its bans are
     expect places.all(place => not limits.is_near(place, levels.map(level => Int(level))))
   }
 }
+
+fn is_dead_end(bans: [Ban], action_count: Size, levels: [Level]) -> Bool {
+  every action in 0..action_count {
+    bans.any(ban => ban.action == action and ban.region.holds(levels))
+  }
+}
+
+// A few actions, with bans on the first six inputs, decide whether there's a dead end. Each of the
+// bystanders has two bans, one of which is on an input of its own, so it can always be banned too.
+data Crowd {
+  ban_count: Int where 3 <= it <= 8,  // on each of the few
+  is_linked: Bool,  // A bystander's second ban also has a condition on one of the first six inputs.
+  has_hole: Bool,
+  seed: u16,
+}
+
+fn either_level(edit rng: random.Rng, input: Int) -> (Int, Int, Int) {
+  level = rng.below(2)
+  (input, level, level + 1)
+}
+
+test "bans that play no part don't slow the search, wherever they are" (crowd: Crowd) {
+  (bystander_count, action_count) = (28, 40)
+  schema = schema_of(List.filled(6 + 2 * bystander_count, 2), action_count)
+  var rng = random.new(crowd.seed), actions = List.filled_by(action_count, i => Action(i))
+  rng.shuffle(edit actions)
+
+  var bans = List<Ban>()
+  for i, action in actions[..bystander_count] {
+    var second: List<(Int, Int, Int)> = [either_level(edit rng, 7 + 2 * i)]
+    if crowd.is_linked { second.push(either_level(edit rng, rng.below(6))) }
+    bans.push(ban_on(schema, action, [either_level(edit rng, 6 + 2 * i)]))
+    bans.push(ban_on(schema, action, second))
+  }
+
+  // These are the states of the first six inputs in which all of the few so far are banned.
+  var left = List.filled_by(64, at => {
+    List.filled_by(schema.inputs.size, i => Level((at >> i) & 1))
+  })
+
+  for action in actions[bystander_count..] {
+    var own = List<Ban>()
+    for _ in 0..crowd.ban_count {
+      inputs = rng.sample([0, 1, 2, 3, 4, 5], 3)
+      own.push(ban_on(schema, action, inputs.map(input => either_level(edit rng, input))))
+    }
+
+    still_left = left.filter(levels => own.any(ban => ban.region.holds(levels)))
+    if crowd.has_hole and still_left.is_empty() {
+      bans.push(ban_on(schema, action, []))
+    } else {
+      bans.append(own)
+      left = still_left
+    }
+  }
+
+  found = find_dead_end(schema, bans)
+  expect (found is none) == left.is_empty()
+  if found is some(levels) { expect is_dead_end(bans, action_count, levels) }
+}
