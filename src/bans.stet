@@ -13,35 +13,46 @@ pub fn Ban.covers(self, layout: Layout, state: State) -> Bool {
 
 // Returns a state in which every action is banned, or none if there isn't one.
 pub fn find_dead_end(schema: Schema, bans: [Ban]) -> List<Level>? {
-  Hunt { bans, action_count: schema.actions.size }.find_in(Region.whole(schema), [])
+  var hunt = Hunt { bans, clashes: List.filled(schema.actions.size, 0) }
+  hunt.find_in(Region.whole(schema), [], none)
 }
 
 // A search for a dead end. It takes a ban on each action in turn, for as long as those that it has
-// taken overlap.
-type Hunt { bans: [Ban], action_count: Size }
+// taken overlap. A clash is when taking a ban on one action leaves none on another, and `clashes`
+// counts those that each action has had a part in.
+type Hunt { bans: [Ban], clashes: List<Int> }
 
 // `searched` has regions that are known to have no dead end. An action's bans may overlap, so
-// without it the same states would be searched again for each way of choosing among them.
-fn Hunt.find_in(self, region: Region, searched: [Region]) -> List<Level>? {
+// without it the same states would be searched again for each way of choosing among them. `latest`
+// is the action whose ban was taken last.
+fn Hunt.find_in(edit self, region: Region, searched: [Region], latest: Action?) -> List<Level>? {
   var rest = copy region
   for other in searched { rest = try rest.trimmed(other) }
 
   action = @next_action(rest) else return rest.example()
+  parts =
+    @bans.filter_map(ban => if ban.action == action { rest.overlap(ban.region) } else { none })
+  if parts.is_empty() and latest is some(other) {
+    @clashes[action] += 1
+    @clashes[other] += 1
+  }
+
   var known = searched.filter(other => other.meets(rest))
-  for ban in @bans {
-    if ban.action != action { continue }
-    part = rest.overlap(ban.region) else continue
-    if @find_in(part, known) is some(levels) { return levels }
+  for part in take parts {
+    if @find_in(part, known, action) is some(levels) { return levels }
     known.push(part)
   }
 
   none
 }
 
-// Returns the action that has the fewest bans in the region. It skips each action that one ban
-// keeps out of all of it, and is none if that leaves no action.
+// Returns an action that no one ban keeps out of the whole region, or none if there isn't one.
+//
+// One that leaves no choice of bans comes first, and then one with few bans and many clashes. So
+// the search learns which actions decide the answer, and stops trying every mix of the others'
+// bans.
 fn Hunt.next_action(self, region: Region) -> Action? {
-  var counts = List.filled(@action_count, 0), is_out = List.filled(@action_count, false)
+  var counts = List.filled(@clashes.size, 0), is_out = List.filled(@clashes.size, false)
   for ban in @bans {
     if is_out[ban.action] or not ban.region.meets(region) { continue }
     counts[ban.action] += 1
@@ -49,6 +60,6 @@ fn Hunt.next_action(self, region: Region) -> Action? {
   }
 
   open =
-    List.filled_by(@action_count, action => Action(action)).filter(action => not is_out[action])
-  open.min_by(action => counts[action])
+    List.filled_by(@clashes.size, action => Action(action)).filter(action => not is_out[action])
+  open.min_by(action => F64(counts[action] - 1) / F64(@clashes[action] + 1))
 }
