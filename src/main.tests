@@ -849,3 +849,29 @@ test "on any image, a lost reading is an error if it's tested, and otherwise cha
     }
   })
 }
+
+fn range_warning(line_number: Int, input: Str, reading: Str) -> Text {
+  "safetable: warning: line {line_number}: {input}={reading} is out of range, "
+    + "so the fallback was given\n"
+}
+
+test "lookup warns the first time that an input's reading calls for the fallback" with scenarios {
+  (lines, actions, warnings) = each(
+    (
+      "17,nan,,idle\n18,40,slow,idle\n17,40,nan,idle\n17,40,nan,heating\n17,50,fast,heating\n",
+      "low\noff\noff\noff\nhigh\n",
+      range_warning(4, "fan", "nan"),
+    ),
+    (
+      "17,40,slow,idle\n17,-999,slow,heating\n17,-999,slow,hea",
+      "low\noff\noff\n",
+      range_warning(3, "humidity", "-999") + range_warning(4, "equipment", "hea"),
+    ),
+    ("17,40,slow,NULL\n", "off\n", range_warning(2, "equipment", "NULL")),
+  )
+
+  with_humid_image(() => {
+    expect run_command("lookup image", input: "temperature,humidity,fan,equipment\n" + lines)
+      == CommandResult { stdout: actions, stderr: warnings }
+  })
+}
