@@ -875,3 +875,41 @@ test "lookup warns the first time that an input's reading calls for the fallback
       == CommandResult { stdout: actions, stderr: warnings }
   })
 }
+
+test "on any image and log, each input is warned of at the first answered line that it's outside on" (
+  sketch: Sketch,
+  picks: [[u8; 4]?; 4],
+  log: [[Sensor; 3]?; 6],
+) with scenarios {
+  policy = sketch.random_policy(picks.filter_map(pick => pick))
+  states = sketch.states()
+  lines = log.filter_map(sensors => sensors)
+  var text = "mode,trend,hour\n", warnings = "", warned = Set<Int>()
+  var answered = 0
+  for at, sensors in lines {
+    good = states[at % states.size].readings()
+    text.add([2, 0, 1].map(i => sensors[i].reading(good[i]) else "").join(",") + "\n")
+    is_refused = policy.nodes.any(node => sensors[node.input] is :absent | :empty | :garbled)
+    if is_refused or answered < at { continue }
+
+    answered += 1
+    for i, sensor in sensors {
+      if sensor is :out_of_range and not warned.has(i) {
+        warned.add(i)
+        warnings.add(range_warning(at + 2, sketch_inputs[i], "99"))
+      }
+    }
+  }
+
+  with_tool(() => {
+    write_file("image", image.encode(policy))
+    result = run_command("lookup image", input: text)
+    expect result.stdout.lines().size == answered
+    if answered == lines.size {
+      expect result.stderr == warnings and result.exit_code == 0
+    } else {
+      expect result.stderr.starts_with("{warnings}safetable: line {answered + 2}: ")
+      expect result.stderr.lines().size == warned.size + 1 and result.exit_code == 1
+    }
+  })
+}
