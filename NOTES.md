@@ -1,10 +1,7 @@
 # Notes
 
 ## Open questions about the spec
-- **Should a well-formed reading that's out of range be ignored too, if its input is untested?** The
-  owner asked for untested inputs to be ignored, but SPEC.md and rule 3 give such a reading the fallback,
-  as a thermostat that follows FORMAT.md does. We keep that. So `humidity=99` gets the fallback on
-  `40..60`, and so does `fan=nan` if `fan` has labels, since `nan` could be one.
+None.
 
 ## Rules that must always hold
 1. In every state that my table lists, the image gives one of that state's acceptable actions.
@@ -23,6 +20,10 @@
 12. The report names exactly the inputs that no node tests.
 13. A reading that the graph tests anywhere is never guessed: if it's missing or garbled, I get an error
     and no action.
+14. If `lookup` gives the fallback because a reading is out of range, it has warned me of that input in
+    that run.
+15. Bans stop a build exactly when they leave some state no action. Neither that nor `check` guesses or
+    gives up to save time.
 
 ## Other rules
 - A state that's left out may get any action that isn't banned for it. If its readings are within the
@@ -57,6 +58,8 @@
 - A missing or garbled reading for a tested input is an error that names that input, even if another
   is out of range or this lookup wouldn't test it. For an untested input, the output is what any reading
   within its range would give, with no warning.
+- `lookup` prints a line's warnings before its action. If they can't be written, it carries on.
+  `explain` doesn't warn, and names just the first input that's out of range.
 - It's an error to name an unknown input, or any input twice. A log's first line has to name at least
   one input, and each later line needs as many cells as the first.
 - `lookup` ignores spaces around a cell, and stops at the first line that it can't read. `explain` takes

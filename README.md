@@ -105,6 +105,16 @@ A well-formed reading that's out of range gets the fallback, even for an unteste
 could be a label counts as well formed, even `nan`, so leave a missing label empty. For an input that's
 tested anywhere in the graph, a missing or garbled reading is an error.
 
+### Readings that are out of range
+The first time that an input is out of range on a line that gets an action, `lookup` warns of it on
+standard error. Later lines get the fallback with no more warnings about that input.
+
+    safetable: warning: line 4: fan=nan is out of range, so the fallback was given
+
+If several inputs are out of range on one line, each gets its warning, in their declared order. There's
+none for a line that's refused, or when the graph itself chooses the action that's also the fallback.
+A warning doesn't change the exit code.
+
 ## At full size
 examples/thermostat.py makes a heat pump's table from a model of a room. It counts its rows, and bans
 what each state of the equipment can't do. Two of those bans are on the fallback, so the build warns.
@@ -170,6 +180,9 @@ the build would crash and save nothing.
   reading within its range would give. It's only tested that such arguments and logs are accepted.
 - Unless there's an error, a well-formed reading that's out of range gets the fallback, even for an
   untested input. If there's no such reading, the graph decides, with each number rounded down to a step.
+- `lookup` prints no action for a line until each input that's out of range on it has had a warning that
+  names it, or is on the list of those that have. Only a warning puts an input on that list. It's only
+  tested that the list starts empty, that there are no other warnings, and what else a warning says.
 - Choosing an action never hangs or crashes. The action is a declared one, and is the one that's printed.
 - The steps behind an explanation are the lookup's own path, with their true outcomes, and end at the
   action that's given.

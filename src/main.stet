@@ -122,10 +122,10 @@ fn build(table_path: Path?, out: Path, effort: Effort) {
   is_stdout_taken = io.is_same_file(out, "/dev/stdout")
   io.save(out, packed)
   print_report(report, is_stdout_taken)
-  for warning in wording.fallback_warnings(source) {
-    io.print_error("safetable: warning: {warning}")
-  }
+  for warning in wording.fallback_warnings(source) { warn(warning) }
 }
+
+fn warn(warning: Str) { io.print_error("safetable: warning: {warning}") }
 
 // On standard output after the image, it would become part of the image.
 fn print_report(report: Str, is_stdout_taken: Bool) {
@@ -184,13 +184,17 @@ fn list_rules(image_path: Path, name: Str) {
   if action == policy.schema.fallback { Console.print("any reading outside its range") }
 }
 
+spec fn printed_warning_of(name: Str) -> Bool {
+  any io.print_error(text) returned _ { text.contains(": {name}=") }
+}
+
 fn look_up_lines(image_path: Path) {
   claim before Policy.decide(used, _) {
     any io.read(path, _) returned packed { path == image_path and used == image.decode(packed) }
   }
 
   policy = image.decode(io.read(image_path))
-  var header: Columns? = none, line_number = 0
+  var header: Columns? = none, line_number = 0, warned = Set<Text>()
   io.each_stdin_line(line => {
     // The first line names the columns. Each later one prints the action that's decided for it.
     claim if succeeds {
@@ -204,10 +208,31 @@ fn look_up_lines(image_path: Path) {
       }
     }
 
+    // No action is printed until each input that's out of range has been warned of.
+    claim before Console.print(_) {
+      every Policy.decide(used, values) returned _ {
+        every i, input in used.schema.inputs {
+          if i < values.size and input.is_outside(values[i]) {
+            (old warned).has(input.name) or printed_warning_of(input.name)
+          }
+        }
+      }
+    }
+
+    claim every name in warned { (old warned).has(name) or printed_warning_of(name) }
+
     line_number += 1
     {
       if header is some(columns) {
-        Console.print(policy.schema.actions[policy.decide(columns.readings(policy, line)).action])
+        values = columns.readings(policy, line)
+        decision = policy.decide(values)
+
+        // The warnings come first, since printing ends the run if its pipe is closed.
+        if decision.reason is :out_of_range(inputs) {
+          warn_once(policy, inputs, values, line_number, edit warned)
+        }
+
+        Console.print(policy.schema.actions[decision.action])
       } else {
         header = Columns(policy, line)
       }
@@ -215,6 +240,28 @@ fn look_up_lines(image_path: Path) {
       fail InvalidLine { line_number, problem: "{e}" }
     }
   })
+}
+
+fn warn_once(
+  policy: Policy,
+  inputs: [Size],
+  values: [Str],
+  line_number: Int,
+  edit warned: Set<Text>,
+) {
+  claim every i in inputs {
+    (old warned).has(policy.schema.inputs[i].name)
+      or printed_warning_of(policy.schema.inputs[i].name)
+  }
+
+  claim every name in warned { (old warned).has(name) or printed_warning_of(name) }
+
+  for i in inputs {
+    input = policy.schema.inputs[i]
+    if warned.has(input.name) { continue }
+    warn(wording.range_warning(line_number, input, values[i]))
+    warned.add(input.name)
+  }
 }
 
 // Returns the exit code.

@@ -171,8 +171,10 @@ test "rules lists the conditions that lead to an action" with scenarios {
 test "lookup prints an action for each line of readings" with scenarios {
   log = "equipment, temperature\r\nheating,17.2\nidle, 17.2\nheating,16\nidle,19"
   with_tool(() => {
-    expect run_command("lookup image", input: log)
-      == CommandResult { stdout: "high\nlow\noff\noff\n" }
+    expect run_command("lookup image", input: log) == CommandResult {
+      stdout: "high\nlow\noff\noff\n",
+      stderr: range_warning(4, "temperature", "16"),
+    }
   })
 }
 
@@ -310,8 +312,9 @@ test "a garbled label is an error, and a label that's only undeclared gets the f
   log = "temperature,equipment\n17, heating\n19,idle\n17,Idle\n17,1.0\n17,\"idle\"\n17,idle\n"
   with_tool(() => {
     message = "line 6: equipment has to be a label, but is '\"idle\"'"
+    stderr = range_warning(4, "equipment", "Idle") + refusal(1, message).stderr
     expect run_command("lookup image", input: log)
-      == CommandResult { ..refusal(1, message), stdout: "high\noff\noff\noff\n" }
+      == CommandResult { exit_code: 1, stdout: "high\noff\noff\noff\n", stderr }
     expect run_command("explain image temperature={each("17", "25")} equipment=")
       == refusal(1, "equipment has to be a label, but is ''")
   })
@@ -348,7 +351,9 @@ test "an unknown label gets the fallback just if a table could declare it" (pick
     log = "temperature,equipment\n{temperature},{label}\n17,idle\n"
     replayed = run_command("lookup image", input: log)
     if can_be_declared(label.trim()) {
-      expect replayed == CommandResult { stdout: "off\nlow\n" }
+      stderr = (if temperature == "25" { range_warning(2, "temperature", "25") } else { "" })
+        + range_warning(2, "equipment", label.trim())
+      expect replayed == CommandResult { stdout: "off\nlow\n", stderr }
     } else {
       expect replayed.exit_code == 1 and replayed.stdout == ""
       expect replayed.stderr.starts_with("safetable: line 2: equipment has to be a label")
@@ -588,8 +593,11 @@ test "an image that's built with bans keeps them, and passes its check" with sce
     write_file("table", text)
     expect run_command("build table -o image")
       == CommandResult { stdout: report, stderr: fallback_warning(1) }
-    expect run_command("lookup image", input: log)
-      == CommandResult { stdout: "low\nlow\nlow\noff\noff\n" }
+    expect run_command("lookup image", input: log) == CommandResult {
+      stdout: "low\nlow\nlow\noff\noff\n",
+      stderr: range_warning(6, "temperature", "19.1"),
+    }
+
     expect run_command("check table image") == CommandResult { stdout: "safe\n" }
     expect run_command("check - image", input: other)
       == CommandResult { exit_code: 1, stdout: verdict }
@@ -734,7 +742,9 @@ test "a garbled reading for a tested input is an error, even off the lookup's pa
 test "a reading that's out of range gets the fallback, even for an untested input" with scenarios {
   log = "humidity,fan,temperature,equipment\n60.1,slow,17,idle\nnan,nan,17,idle\n60,,17,idle\n"
   with_humid_image(() => {
-    expect run_command("lookup image", input: log) == CommandResult { stdout: "off\noff\nlow\n" }
+    stderr = range_warning(2, "humidity", "60.1") + range_warning(3, "fan", "nan")
+    expect run_command("lookup image", input: log)
+      == CommandResult { stdout: "off\noff\nlow\n", stderr }
     expect run_command("explain image humidity=99 fan= temperature=17 equipment=idle")
       == CommandResult { stdout: "off, the fallback, since humidity isn't from 40 to 60\n" }
   })

@@ -27,7 +27,7 @@ pub data Step { node: Size, is_below: Bool }
 pub data Decision { action: Action, reason: Reason }
 
 pub type Reason =
-  | out_of_range(input: Size)  // This is the first input whose reading is out of range.
+  | out_of_range(inputs: List<Size>)  // Those whose readings are, in their declared order.
   | tests(List<Step>)
 
 pub spec fn has_test_of(nodes: [Node], input: Int) -> Bool {
@@ -193,8 +193,12 @@ pub fn Policy.decide(self, readings: [Str]) -> Decision fails NotANumber | NotAL
     result.action == @schema.fallback and result.reason is :out_of_range(_)
   }
 
-  claim if succeeds and result.reason is :out_of_range(i) {
-    i < readings.size and @schema.inputs[i].is_outside(readings[i])
+  claim if succeeds and result.reason is :out_of_range(inputs) {
+    inputs.size > 0 and inputs == @schema.outside_among(readings, readings.size)
+  }
+
+  claim if succeeds and result.reason is :out_of_range(inputs) {
+    every i, input in @schema.inputs { inputs.has(i) == input.is_outside(readings[i]) }
   }
 
   // Otherwise the graph decides, and the steps are the path that it takes.
@@ -207,7 +211,7 @@ pub fn Policy.decide(self, readings: [Str]) -> Decision fails NotANumber | NotAL
   }
 
   match @schema.levels(readings, @is_tested) {
-    :outside(input) => Decision { action: @schema.fallback, reason: :out_of_range(input) }
+    :outside(inputs) => Decision { action: @schema.fallback, reason: :out_of_range(inputs) }
     :inside(levels) => Decision { action: @action(levels), reason: :tests(@steps(levels)) }
   }
 }
@@ -226,6 +230,7 @@ pub proof fn lost_readings_change_nothing(policy: Policy, readings: [Str], good:
     policy.decide(readings) returns same and same == decision
   }
 
+  same_inputs_are_outside(policy.schema, readings, good, good.size)
   if policy.schema.levels(readings, policy.is_tested) returns :inside(ours)
       and policy.schema.levels(good, policy.is_tested) returns :inside(theirs) {
     prove every node in policy.nodes { ours[node.input] == theirs[node.input] }
@@ -233,6 +238,17 @@ pub proof fn lost_readings_change_nothing(policy: Policy, readings: [Str], good:
     b = policy.steps(theirs)
     paths_start_alike(policy, a, b, ours, theirs, min(a.size, b.size))
   }
+}
+
+proof fn same_inputs_are_outside(schema: Schema, a: [Str], b: [Str], count: Size) {
+  require count <= schema.inputs.size, count <= a.size, count <= b.size
+  require every i in 0..count {
+    schema.inputs[i].is_outside(a[i]) == schema.inputs[i].is_outside(b[i])
+  }
+
+  claim schema.outside_among(a, count) == schema.outside_among(b, count)
+
+  if count > 0 { same_inputs_are_outside(schema, a, b, count - 1) }
 }
 
 // Two lookups take the same steps if their levels agree wherever a node looks.

@@ -18,9 +18,9 @@ test "a lookup follows the tests from the root" {
 
 test "a reading that's out of range gets the fallback, even if no test would look at it" {
   policy = small_policy()
-  expect policy.decide(["16.99", each("heating", "lost")])
-    == Decision { action: 0, reason: :out_of_range(0) }
-  expect policy.decide(["20", "lost"]) == Decision { action: 0, reason: :out_of_range(1) }
+  expect policy.decide(["16.99", "heating"]) == Decision { action: 0, reason: :out_of_range([0]) }
+  expect policy.decide(["16.99", "lost"]) == Decision { action: 0, reason: :out_of_range([0, 1]) }
+  expect policy.decide(["20", "lost"]) == Decision { action: 0, reason: :out_of_range([1]) }
   expect policy.decide(["cold", "lost"]) fails NotANumber { input: "temperature", .. }
 }
 

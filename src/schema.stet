@@ -25,8 +25,8 @@ pub type Schema {
   claim are_distinct(@actions)
   claim every input in @inputs { input.level_count() > 0 }
 
-// Either the level of each reading, or the first input whose reading is out of range.
-pub type Placement = inside(List<Level>) | outside(input: Size)
+// Either the level of each reading, or the inputs whose readings are out of range.
+pub type Placement = inside(List<Level>) | outside(inputs: List<Size>)
 
 pub type InvalidSchema =
   | bad_name(Text)
@@ -240,6 +240,11 @@ pub spec fn Input.is_outside(self, reading: Str) -> Bool {
   not @is_garbled(reading) and not @covers(reading)
 }
 
+// Those of the first `count` inputs whose readings are outside their ranges, in order.
+pub spec fn Schema.outside_among(self, readings: [Str], count: Int) -> [Int] {
+  range_list(0, count).filter(i => @inputs[i].is_outside(readings[i]))
+}
+
 // Takes a reading for each input. Those that are tested have to be well formed, even if one is out
 // of range. Any other that's garbled is put at level 0, which no test will look at.
 pub fn Schema.levels(self, readings: [Str], is_tested: [Bool]) -> Placement
@@ -252,10 +257,8 @@ pub fn Schema.levels(self, readings: [Str], is_tested: [Bool]) -> Placement
     }
   }
 
-  claim if succeeds and result is :outside(i) {
-    i < readings.size
-      and @inputs[i].is_outside(readings[i])
-      and every j in 0..i { not @inputs[j].is_outside(readings[j]) }
+  claim if succeeds and result is :outside(inputs) {
+    inputs.size > 0 and inputs == @outside_among(readings, readings.size)
   }
 
   claim if succeeds and result is :inside(levels) {
@@ -265,9 +268,10 @@ pub fn Schema.levels(self, readings: [Str], is_tested: [Bool]) -> Placement
     }
   }
 
-  var levels = List<Level>(), outside: Size? = none
+  var levels = List<Level>(), outside = List<Size>()
   for i, input in @inputs {
-    invariant if outside is none {
+    invariant outside == @outside_among(readings, i)
+    invariant if outside.is_empty() {
       levels.size == i and every j in 0..i {
         levels[j] < @inputs[j].level_count()
           and (@inputs[j].is_garbled(readings[j])
@@ -280,10 +284,10 @@ pub fn Schema.levels(self, readings: [Str], is_tested: [Bool]) -> Placement
       0
     }
 
-    if found is some(level) { levels.push(level) } else { outside = outside else i }
+    if found is some(level) { levels.push(level) } else { outside.push(i) }
   }
 
-  if outside is some(input) { :outside(input) } else { :inside(levels) }
+  if outside.is_empty() { :inside(levels) } else { :outside(outside) }
 }
 
 pub proof fn values_are_read_as_their_levels(

@@ -53,6 +53,12 @@ pub fn fallback_warnings(source: ActionTable) -> List<Text> {
   })
 }
 
+pub fn range_warning(line_number: Int, input: Input, reading: Str) -> Text {
+  claim result.contains(": {input.name}=")
+
+  "line {line_number}: {input.name}={reading} is out of range, so the fallback was given"
+}
+
 // Says `safe`, or has a line for each offense.
 pub fn verdict(schema: Schema, offenses: [Offense]) -> Text {
   claim (result == "safe\n") == offenses.is_empty()
@@ -74,8 +80,8 @@ pub fn explanation(policy: Policy, readings: [Str], decision: Decision) -> Text 
 
   action = policy.schema.actions[decision.action]
   match decision.reason {
-    :out_of_range(index) => {
-      input = policy.schema.inputs[index]
+    :out_of_range(indexes) => {
+      input = policy.schema.inputs[indexes[0]]
       "{action}, the fallback, since {input.name} isn't {allowed_values(input)}\n"
     }
     :tests(steps) => {
