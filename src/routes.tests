@@ -62,13 +62,13 @@ test "the first state that gets an action in a region is the first that trying t
   }
 }
 
-test "a graph with 2^40 paths is searched without following them all" {
+// It says whether an even or an odd number of its 40 inputs are on, so it has 2^40 paths.
+fn parity_policy() -> Policy {
   names = List.filled_by(40, i => "s{i}")
   head =
     names.map(name => "input {name} 0..1\n").join("") + "actions even odd unused\nfallback even"
   schema = read_table("{head}\n{names.join(",")},actions\n{"0,".repeat(40)}even").schema
 
-  // It says whether an even or an odd number of the inputs are on.
   var nodes = List<Node>(), even: Target = :action(0), odd: Target = :action(1)
   for input in 0..40 {
     nodes.push(Node { input, threshold: 1, below: even, at_least: odd })
@@ -76,7 +76,17 @@ test "a graph with 2^40 paths is searched without following them all" {
     (even, odd) = (:node(2 * input), :node(2 * input + 1))
   }
 
-  policy = Policy.of(schema, nodes, even) else panic("it's valid")
-  expect first_state(policy, 1, Region.whole(schema)) == List.filled(39, Level(0)) + [1]
-  expect first_state(policy, 2, Region.whole(schema)) is none
+  Policy.of(schema, nodes, even) else panic("it's valid")
+}
+
+test "a graph with 2^40 paths is searched without following them all" {
+  policy = parity_policy()
+  expect first_state(policy, 1, Region.whole(policy.schema)) == List.filled(39, Level(0)) + [1]
+  expect first_state(policy, 2, Region.whole(policy.schema)) is none
+}
+
+test "an unused action's routes are listed without following every path" {
+  var count = 0
+  each_route_to(parity_policy(), 2, _ => count += 1)
+  expect count == 0
 }
