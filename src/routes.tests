@@ -90,3 +90,33 @@ test "an unused action's routes are listed without following every path" {
   each_route_to(parity_policy(), 2, _ => count += 1)
   expect count == 0
 }
+
+// A test on one of the first inputs. One side of it goes on to the next, and the other goes either
+// to the rare action or into the parity graph. The last goes on into that graph too.
+data Exit { is_below: Bool, is_rare: Bool }
+
+test "a rare action's routes come in order, and take no longer for all the paths to other actions" (
+  exits: [Exit; 8],
+) {
+  parity = parity_policy()
+  var nodes = copy parity.nodes, root = parity.root
+  for input, exit in reverse exits {
+    side: Target = if exit.is_rare { :action(2) } else { parity.root }
+    (below, at_least) = if exit.is_below { (side, root) } else { (root, side) }
+    nodes.push(Node { input, threshold: 1, below, at_least })
+    root = :node(nodes.size - 1)
+  }
+
+  var expected = List<List<Span>>(), spans = List.filled(40, Span { first: 0, end: 2 })
+  for input, exit in exits {
+    level: Level = if exit.is_below { 0 } else { 1 }
+    spans[input] = Span { first: level, end: level + 1 }
+    if exit.is_rare { expected.push(spans) }
+    spans[input] = Span { first: 1 - level, end: 2 - level }
+  }
+
+  var found = List<List<Span>>()
+  policy = Policy.of(parity.schema, nodes, root) else panic("it's valid")
+  each_route_to(policy, 2, route => found.push(copy route))
+  expect found == expected.sorted_by(route => route.map(span => span.first))
+}
