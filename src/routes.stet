@@ -87,11 +87,13 @@ pub proof fn no_lookup_is_longer(policy: Policy, readings: [Str]) {
 // Calls `visit` for each route that ends in the action, with the levels of each input that take it.
 // Every state that gets the action is in exactly one of them.
 pub fn each_route_to<E>(policy: Policy, action: Action, visit: fn([Span]) fails E) {
+  leads = node_leads(policy, action, Region.whole(policy.schema))
   var pending: List<Route> = [start(policy)]
   while pending.pop() is some(route) {
+    if not may_lead(leads, route.at, action) { continue }
     match route.at {
       :node(index) => pending.append(branches(policy, route, index))
-      :action(found) => if found == action { visit(route.spans) }
+      :action(_) => visit(route.spans)
     }
   }
 }
