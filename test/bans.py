@@ -1,17 +1,18 @@
 #!/usr/bin/env python3
-"""Tables whose bans are easy to state, but easy to be slow on."""
+"""Tables whose bans are easy to state, but easy to be slow or wasteful on."""
 import itertools
+import random
 import subprocess
 from pathlib import Path
 
-from full_size import PROGRAM
+import full_size
 
-# Each command takes under a second by itself. The limit leaves room for a busy machine.
+# Each timed command takes under a second by itself. The limit leaves room for a busy machine.
 SECONDS = 20
 
 
 def run(*arguments, table=""):
-    command = [PROGRAM, *arguments]
+    command = [full_size.PROGRAM, *arguments]
     result = subprocess.run(command, input=table, capture_output=True, text=True, timeout=SECONDS)
     return result.returncode, result.stdout, result.stderr
 
@@ -87,7 +88,22 @@ def test_bans_that_play_no_part_dont_slow_the_others():
     assert check(table) == (0, "safe\n", "")
 
 
+def test_interlocks_take_two_nodes_for_each_zone():
+    rng = random.Random(1)
+    for zones, row_count in (12, 100), (16, 100), (20, 1000), (31, 1000):
+        names = [f"{name}{zone}" for zone in range(zones) for name in ("window", "valve")]
+        lines = [f"input {name} 0..1" for name in names] + ["actions off heat", "fallback off"]
+        lines += [f"never heat if window{zone} >= 1 and valve{zone} >= 1" for zone in range(zones)]
+        lines += [",".join(names + ["actions"])]
+        lines += ["".join(rng.choices(["0,0,", "0,1,", "1,0,"], k=zones)) + "heat" for _ in range(row_count)]
+        Path("table").write_text("\n".join(lines))
+        data, report = full_size.build("table")
+        assert len(full_size.Image(data).nodes) <= 2 * zones, report
+        assert check("\n".join(lines)) == (0, "safe\n", "")
+
+
 test_ramp_limits_give_the_same_image_as_their_rows_alone()
 test_check_finds_a_broken_ban_among_ramp_limits()
 test_ramp_limits_that_leave_an_unlisted_state_no_action_are_refused()
 test_bans_that_play_no_part_dont_slow_the_others()
+test_interlocks_take_two_nodes_for_each_zone()
