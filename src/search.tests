@@ -1,3 +1,5 @@
+import ./compile
+import ./image
 import ./routes
 import ./samples { Sketch, SketchBan, read_table, small_head }
 import ./schema { Level }
@@ -97,4 +99,50 @@ test "bans that alternate don't make a long chain" {
 
   text.add("input x 1..1000\nactions a b\nfallback a\nx,actions\n1,a")
   expect routes.longest_lookup(find_policy(read_table(text), 0)).test_count <= 12
+}
+
+// Each zone has inputs of its own, and heating is banned when they're all at their tripping levels.
+data Interlocks {
+  zone_count: Int where 1 <= it <= 19,
+  condition_count: Int where 2 <= it <= 3,
+  row_count: Int where 1 <= it <= 200,
+  has_demand: Bool,     // One more input says whether the rows want heat at all.
+  has_bystander: Bool,  // An action that no row wants has bans on the same inputs.
+  seed: u16,
+}
+
+fn Interlocks.table_text(self) -> Text {
+  var rng = random.new(@seed), bans = "", zones = List<List<(Int, Int)>>()
+  count = @zone_count * @condition_count
+  var order = List.filled_by(count, i => i)
+  rng.shuffle(edit order)
+  for inputs in order.chunks(@condition_count) {
+    trips = inputs.map(input => (input, rng.below(2)))
+    conditions = trips.map(((input, level)) => "s{input} {if level == 0 { "<" } else { ">=" }} 1")
+    bans.add("never heat if {conditions.join(" and ")}\n")
+    if @has_bystander { bans.add("never boost if {conditions[0]}\n") }
+    zones.push(trips)
+  }
+
+  names = List.filled_by(count, i => "s{i}") + ["demand"]
+  var text = names.map(name => "input {name} 0..1\n").join("")
+    + "actions boost heat off\nfallback off\n{bans}{names.join(",")},actions\n"
+  for _ in 0..@row_count {
+    var levels = List.filled_by(count + 1, _ => rng.below(2))
+    for trips in zones {
+      (input, level) = trips[rng.below(trips.size)]
+      levels[input] = 1 - level
+    }
+
+    action = if @has_demand and levels[count] == 0 { "off" } else { "heat" }
+    text.add("{levels.map(level => "{level}").join(",")},{action}\n")
+  }
+
+  text
+}
+
+test "bans on separate inputs take one test for each condition" (drawn: Interlocks) {
+  source = read_table(drawn.table_text())
+  policy = image.decode(compile.compile(source, 0))
+  expect policy.nodes.size <= drawn.zone_count * drawn.condition_count + Int(drawn.has_demand)
 }
