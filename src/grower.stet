@@ -7,6 +7,7 @@ import ./blocks { Block, Cut }
 import ./cuts
 import ./graph { Draft, Graph, Id }
 import ./schema { Action }
+import ./sieve { Sieves }
 import ./zone_cuts
 import ./zones { Zone, split }
 
@@ -30,7 +31,9 @@ pub type Grower {
   source: read ActionTable,
   every_action: ActionSet,
   window: Int,
+  sieves: Sieves? = none,
   pub readonly work: Int = 0,
+  pub readonly zone_cut_count: Int = 0,  // How many of its cuts were made only for the bans.
 }
 
 // An input's bias is added to the logarithm of its cuts' gains, so a high one gets it tested early.
@@ -58,6 +61,18 @@ pub fn Grower.draft(
   attempt = Attempt { biases, old_end: graph.size(), first_new: graph.size(), max_live }
   root = try @grow(edit graph, blocks, zones, attempt)
   graph.merged(root)
+}
+
+// The same, but it puts a sieve wherever only the bans still call for tests.
+pub fn Grower.draft_with_sieves(
+  self,
+  blocks: [Block],
+  zones: [Zone],
+  biases: Biases,
+  max_live: Int,
+) -> Draft? {
+  var grower = Grower { ..self, sieves: Sieves(@source.layout.fields) }
+  grower.draft(blocks, zones, biases, max_live)
 }
 
 // Tries to find another way to serve what reaches a live branch. If that leaves the graph no
@@ -104,8 +119,19 @@ fn Grower.grow(
   // This call will add a branch, and so will each of its callers.
   if graph.live_count + depth + 1 > attempt.max_live { return none }
 
-  cut = @choose_zone_cut(blocks, zones, attempt.biases)
-    else @choose_cut(blocks, attempt.biases, depth)
+  agreed = @held_back_actions(blocks, zones)
+  if not agreed.is_empty() and edit @sieves is some(sieves) {
+    id = try sieves.add(edit graph, agreed, blocks, zones)
+    graph.hold(id)
+    return id
+  }
+
+  cut = if agreed.is_empty() {
+    @choose_cut(blocks, attempt.biases, depth)
+  } else {
+    @choose_zone_cut(blocks, zones, agreed, attempt.biases)
+  }
+
   (below, at_least) = cut.split(blocks)
   (zones_below, zones_at_least) = split(zones, cut)
   below_id = try @grow(edit graph, below, zones_below, attempt, depth + 1)
@@ -121,15 +147,23 @@ fn Grower.grow(
   id
 }
 
-// Returns none if the blocks have no action in common, since they're cut apart first.
-fn Grower.choose_zone_cut(edit self, blocks: [Block], zones: [Zone], biases: [F64]) -> Cut? {
-  if zones.is_empty() { return none }
+// Returns the actions that would do for all of the blocks but for the zones. If there are none, the
+// blocks are cut apart first.
+fn Grower.held_back_actions(edit self, blocks: [Block], zones: [Zone]) -> List<Action> {
+  if zones.is_empty() { return [] }
 
   @work += 3 * zones.size
-  agreed =
-    @every_action.filter(action => blocks.all(block => @source.sets[block.acceptable].has(action)))
-  if agreed.is_empty() { return none }
+  @every_action.filter(action => blocks.all(block => @source.sets[block.acceptable].has(action)))
+}
 
+fn Grower.choose_zone_cut(
+  edit self,
+  blocks: [Block],
+  zones: [Zone],
+  agreed: [Action],
+  biases: [F64],
+) -> Cut {
+  @zone_cut_count += 1
   @work += (blocks.size + 5 * zones.size + 2 * @source.schema.actions.size) * biases.size
   choices = zone_cuts.best_for_each_input(@source, blocks, zones, agreed)
   best = choices.min_by(choice => (choice.cost, -biases[choice.input]))

@@ -1,5 +1,6 @@
 import ./blocks { Cut }
-import ./samples { read_table, small_head }
+import ./samples { Run, Sketch, SketchBan, read_table, small_head }
+import ./schema { Level }
 
 test "a choice of actions is used to share a branch" {
   // Alone, the heating rows would be cut at 17.5. Their choice lets them use the cut at 18.
@@ -39,4 +40,19 @@ test "a branch is replaced only by one that's no worse" {
   size = graph.size()
   expect other.regrow(edit graph, better, blocks.of_table(wider), [], [0.0, 99.0]) is none
   expect graph.live_count == 1 and graph.is_live(better) and graph.size() == size
+}
+
+// A search keeps such a graph only if it's smaller, so its own tests seldom see one.
+test "a graph with sieves keeps every row and ban" (sketch: Sketch, drawn: [SketchBan; 10]) {
+  shape =
+    each(sketch, sketch.thinned(), Sketch { ..sketch, runs: [Run { length: 9, actions: 15 }] })
+  bans = shape.compatible(drawn)
+  source = read_table(shape.text_with(bans))
+  (all, banned) = (blocks.of_table(source), zones.of_table(source))
+  draft = Grower(source, all.size).draft_with_sieves(all, banned, [0.0, 0.0, 0.0], Int.max_value())
+    else panic("it's small")
+  policy = draft.to_policy(source)
+  for state in shape.states() {
+    expect shape.allowed(bans, state).has(policy.action(state.levels.map(level => Level(level))))
+  }
 }

@@ -81,9 +81,18 @@ fn Search.run(take self) -> Draft {
   draft
 }
 
+// Sieves are only worth a second graph if most of the tests are there for the bans.
+fn Search.first_graph(edit self) -> Draft {
+  grown = @grower.draft(@blocks, @zones, @biases, Int.max_value()) else panic("it has no limit")
+  size = grown.graph.live_count
+  if 2 * @grower.zone_cut_count <= size { return grown }
+
+  sieved = @grower.draft_with_sieves(@blocks, @zones, @biases, size) else return grown
+  if sieved.graph.live_count < size { sieved } else { grown }
+}
+
 fn Search.best_whole_graph(edit self) -> Draft {
-  var best = @grower.draft(@blocks, @zones, @biases, Int.max_value()) else panic("it has no limit")
-  var idle_rounds = 0
+  var best = @first_graph(), idle_rounds = 0
   while idle_rounds < @patience and @grower.work < @work_limit / 3 {
     idle_rounds += 1
     biases = @random_biases()

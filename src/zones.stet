@@ -61,6 +61,25 @@ pub fn Zone.sides(self, part: Bounds, cut: Cut) -> (Bounds?, Bounds?) {
   )
 }
 
+// Returns the cuts at which it starts or ends inside some bounds that hold it. There are none if it
+// fills them.
+pub fn Zone.edges(self, within: Bounds, fields: [Field]) -> List<Cut> {
+  var cuts = List<Cut>()
+  for Field { mask, .. } in fields {
+    (low, high) = (@bounds.low & mask, @bounds.high & mask)
+    if low > (within.low & mask) { cuts.push(Cut { mask, bound: low }) }
+    if high < (within.high & mask) { cuts.push(Cut { mask, bound: high + lowest_bit(mask) }) }
+  }
+
+  for Gap { mask, before, after } in @gaps {
+    if (@bounds.low & mask) < after <= (@bounds.high & mask) {
+      cuts.extend([Cut { mask, bound: before + lowest_bit(mask) }, Cut { mask, bound: after }])
+    }
+  }
+
+  cuts
+}
+
 // Returns the parts that are below the cut, and the others.
 pub fn split(zones: [Zone], cut: Cut) -> (List<Zone>, List<Zone>) {
   var below = List<Zone>(), at_least = List<Zone>()
@@ -79,7 +98,7 @@ pub fn joined(parts: [Zone], fields: [Field]) -> List<Zone> {
   var zones = List<Zone>()
   for part in parts.sorted_by(zone => zone.number) {
     if edit zones.last() is some(last) and last.number == part.number {
-      last.bounds = around(last.bounds, part.bounds, fields)
+      last.bounds = last.bounds.around(part.bounds, fields)
     } else {
       zones.push(part)
     }
@@ -88,12 +107,22 @@ pub fn joined(parts: [Zone], fields: [Field]) -> List<Zone> {
   zones
 }
 
-fn around(a: Bounds, b: Bounds, fields: [Field]) -> Bounds {
+// Returns the least bounds that hold both.
+pub fn Bounds.around(self, other: Bounds, fields: [Field]) -> Bounds {
   var low: State = 0, high: State = 0
   for field in fields {
-    low |= min(a.low & field.mask, b.low & field.mask)
-    high |= max(a.high & field.mask, b.high & field.mask)
+    low |= min(@low & field.mask, other.low & field.mask)
+    high |= max(@high & field.mask, other.high & field.mask)
   }
 
   Bounds { low, high }
+}
+
+// These two return its part on one side of a cut that goes through it.
+pub fn Bounds.below(self, cut: Cut) -> Bounds {
+  Bounds { ..self, high: (@high & ~cut.mask) | (cut.bound - lowest_bit(cut.mask)) }
+}
+
+pub fn Bounds.at_least(self, cut: Cut) -> Bounds {
+  Bounds { ..self, low: (@low & ~cut.mask) | cut.bound }
 }
