@@ -38,7 +38,7 @@ fn Hunt.find_in(edit self, region: Region, searched: [Region], latest: Action?) 
   }
 
   var known = searched.filter(other => other.meets(rest))
-  for part in take parts {
+  for part in reverse parts {
     if @find_in(part, known, action) is some(levels) { return levels }
     known.push(part)
   }
