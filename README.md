@@ -206,7 +206,9 @@ own reader.
 - That a table at the image's path is recognized. It's proved that a build looks before it saves.
 - That a good ban is accepted and a bad one refused, and that `check` gives a verdict on a good table
   and an image that matches it.
-- That bans stop a build just if they leave a state no action, against trying every state.
+- That bans stop a build just if they leave a state no action, against trying every state. It's proved
+  that the search for a state in which every action is banned finds one just if there is one. What the
+  build does with its answer, and what the bans leave of each row, aren't proved.
 - The states and line numbers that `check` prints, against trying every state. It's proved that the
   search for a ban's first offending state finds it, but not that it's the one printed.
 - That `check`, `lookup` and `explain` are handed the right parts of the command line.

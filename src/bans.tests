@@ -64,7 +64,7 @@ test "a table with few states is soon settled, however many actions its bans are
   }
 }
 
-fn is_dead_end(bans: [Ban], action_count: Size, levels: [Level]) -> Bool {
+fn bans_every_action(bans: [Ban], action_count: Size, levels: [Level]) -> Bool {
   every action in 0..action_count {
     bans.any(ban => ban.action == action and ban.region.holds(levels))
   }
@@ -121,5 +121,5 @@ test "bans that play no part don't slow the search, wherever they are" (crowd: C
 
   found = find_dead_end(schema, bans)
   expect (found is none) == left.is_empty()
-  if found is some(levels) { expect is_dead_end(bans, action_count, levels) }
+  if found is some(levels) { expect bans_every_action(bans, action_count, levels) }
 }

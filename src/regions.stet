@@ -22,6 +22,10 @@ pub fn Span.overlap(self, other: Span) -> Span? {
 
 // Returns its levels that come before the other's, and those that come after.
 fn Span.without(self, other: Span) -> List<Span> {
+  claim every level: Level {
+    is_among(level, result) == (@has(level) and not other.has(level))
+  }
+
   var left = List<Span>()
   if @first < other.first {
     left.push(Span { first: @first, end: min(@end, other.first) })
@@ -91,6 +95,9 @@ pub fn Region.meets(self, other: Region) -> Bool {
 // Whether each of its spans is within one of the other's, as it is in their overlap.
 pub fn Region.is_plainly_within(self, other: Region) -> Bool {
   require other.spans.size == @spans.size
+  claim every levels: List<Level> {
+    if result and @holds(levels) { other.holds(levels) }
+  }
 
   every i, ours in @spans {
     ours.all(span => other.spans[i].any(theirs => span.overlap(theirs) == span))
@@ -101,9 +108,26 @@ pub fn Region.is_plainly_within(self, other: Region) -> Bool {
 // other along several inputs, those states aren't a region, and it's returned whole.
 pub fn Region.trimmed(self, other: Region) -> Region? {
   require other.spans.size == @spans.size
+  claim every levels: List<Level> {
+    if result is some(rest) and rest.holds(levels) {
+      @holds(levels)
+    } else {
+      if @holds(levels) { other.holds(levels) }
+    }
+  }
 
   var rest: Region? = none
   for input, ours in @spans {
+    invariant every levels: List<Level> {
+      if rest is some(found) and found.holds(levels) {
+        @holds(levels)
+      } else {
+        if @holds(levels) {
+          every i in 0..input { is_among(levels[i], other.spans[i]) }
+        }
+      }
+    }
+
     outside = difference(ours, other.spans[input]) else continue
     if rest is not none { return self }
     rest = @narrowed(input, outside)
@@ -150,7 +174,19 @@ fn common(ours: [Span], theirs: [Span]) -> Spans? {
 }
 
 fn difference(ours: [Span], theirs: [Span]) -> Spans? {
+  claim every level: Level {
+    (result is some(spans) and is_among(level, spans))
+      == (is_among(level, ours) and not is_among(level, theirs))
+  }
+
   var left = copy ours
-  for other in theirs { left = left.flat_map(span => span.without(other)) }
+  for done, other in theirs {
+    invariant every level: Level {
+      is_among(level, left) == (is_among(level, ours) and not is_among(level, theirs[..done]))
+    }
+
+    left = left.flat_map(span => span.without(other))
+  }
+
   Spans.of(left)
 }
