@@ -132,12 +132,29 @@ heuristic, so a smaller graph may exist. `check` takes 0.2 seconds, or 1 for the
 
 The longest lookup is exact, and `--effort` doesn't limit the time that it takes to find. With 60
 on-or-off inputs and 200,000 scattered rows, a build takes 3.5 minutes even at `--effort 0`, most of it
-for that number. `rules` can print gigabytes for such a table.
+for that number. `rules` can print gigabytes for such a table, but answers at once for an action that's
+rare or unused.
 
-With 40 on-or-off inputs, a few rows and a dozen bans, a build or a check takes under a second. Each
-ban is tried on each row, so 4,000 bans on the heat pump's table add 4 to 7 seconds. Whether bans
-leave a state no action, and whether an image keeps one, are also answered exactly, however long that
-takes. Scores of overlapping bans on many actions, or an image that's made to be hard, could take hours.
+### How long bans take
+Ramp limits on two devices with 21 speeds each, which come to 1,596 bans on 441 actions, take a tenth
+of a second to check, or to build at `--effort 0`. Dozens of simple bans on 43 on-or-off inputs take
+less. Interlocks on separate inputs, such as `never heat if window0 >= 1 and valve0 >= 1`, need one node
+for each condition at most, if the rows all accept that action and another is never banned.
+
+Whether bans leave a state no action, and whether an image keeps one, are answered exactly, however long
+that takes. These kinds are still slow:
+- **Bans that only leave an action by a count,** as when 11 actions are each banned if any of 10 inputs
+  has that action's number. `check` takes 50 seconds on those, and each further input multiplies that by
+  more than ten. Others that hang on many inputs at once, such as on whether an odd number are on, can
+  be as slow.
+- **Bans that need a large graph.** With 8 of those inputs, a build takes 20 seconds for 5,751 nodes.
+  Scores of bans that share inputs in no pattern can also take thousands of nodes.
+- **Thousands of bans on a million rows,** since each ban is tried on each row. On the heat pump's table,
+  4,000 bans add 4 to 9 seconds.
+- **Interlocks with very many scattered rows.** Twenty with 200,000 rows take 40 seconds to build.
+- **Tens of thousands of banned actions.** A ramp limit on 30,000 speeds takes 20 seconds to check.
+
+An image that's made to be hard can also keep `check` or `rules` busy for hours.
 
 ## How sure it is
 **Checked on every build.** The image is read back from its bytes. It has to have the table's ranges
@@ -213,6 +230,8 @@ own reader.
   search for a ban's first offending state finds it, but not that it's the one printed.
 - That `check`, `lookup` and `explain` are handed the right parts of the command line.
 - The list of rules, against trying every state.
+- How long bans and `rules` take, and how many nodes interlocks need. slow/scattered.py, which the gate
+  doesn't run, times `rules` at full size.
 - The rest of the output: how an explanation words its steps, the report's other numbers, how its
   example is written, and the warnings, error messages and exit codes.
 - That a damaged image is refused, and that a crash leaves the old image or the new one.
