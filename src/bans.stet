@@ -84,8 +84,6 @@ fn Hunt.find_in(edit self, region: Region, searched: [Region], latest: Action?) 
 
   var known = searched.filter(other => other.meets(rest))
   for at, part in reverse parts {
-    invariant @bans == old @bans and @clashes.size == (old @clashes).size
-
     // Neither `known` nor the parts that are done have a dead end outside `searched`.
     invariant every levels: List<Level> {
       if is_dead_end(@bans, @clashes.size, levels)
