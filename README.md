@@ -139,14 +139,13 @@ rare or unused.
 Ramp limits on two devices with 21 speeds each, which come to 1,596 bans on 441 actions, take a tenth
 of a second to check, or to build at `--effort 0`. Dozens of simple bans on 43 on-or-off inputs take
 less. Interlocks on separate inputs, such as `never heat if window0 >= 1 and valve0 >= 1`, need one node
-for each condition at most, if the rows all accept that action and another is never banned.
+for each threshold at most, if the rows all accept that action and another is never banned.
 
 Whether bans leave a state no action, and whether an image keeps one, are answered exactly, however long
 that takes. These kinds are still slow:
 - **Bans that only leave an action by a count,** as when 11 actions are each banned if any of 10 inputs
   has that action's number. `check` takes 50 seconds on those, and each further input multiplies that by
-  more than ten. Others that hang on many inputs at once, such as on whether an odd number are on, can
-  be as slow.
+  more than ten. Other bans that only work out when many inputs are taken together can be as slow.
 - **Bans that need a large graph.** With 8 of those inputs, a build takes 20 seconds for 5,751 nodes.
   Scores of bans that share inputs in no pattern can also take thousands of nodes.
 - **Thousands of bans on a million rows,** since each ban is tried on each row. On the heat pump's table,
