@@ -144,7 +144,7 @@ for each threshold at most, if the rows all accept that action and another is ne
 Whether bans leave a state no action, and whether an image keeps one, are answered exactly, however long
 that takes. These kinds are still slow:
 - **Bans that only leave an action by a count,** as when 11 actions are each banned if any of 10 inputs
-  has that action's number. `check` takes 50 seconds on those, and each further input multiplies that by
+  has that action's number. `check` takes a minute on those, and each further input multiplies that by
   more than ten. Other bans that only work out when many inputs are taken together can be as slow.
 - **Bans that need a large graph.** With 8 of those inputs, a build takes 20 seconds for 5,751 nodes.
   Scores of bans that share inputs in no pattern can also take thousands of nodes.

@@ -61,8 +61,9 @@ fn Hunt.find_in(edit self, region: Region, searched: [Region], latest: Action?) 
     }
   }
 
+  var known = searched.filter(other => other.meets(region))
   var rest = copy region
-  for other in searched {
+  for other in known {
     invariant every levels: List<Level> {
       if rest.holds(levels) {
         region.holds(levels)
@@ -82,7 +83,6 @@ fn Hunt.find_in(edit self, region: Region, searched: [Region], latest: Action?) 
     @clashes[other] += 1
   }
 
-  var known = searched.filter(other => other.meets(rest))
   for at, part in reverse parts {
     // Neither `known` nor the parts that are done have a dead end outside `searched`.
     invariant every levels: List<Level> {
