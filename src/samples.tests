@@ -200,3 +200,16 @@ pub fn Sketch.compatible(self, bans: [SketchBan]) -> List<SketchBan> {
 pub fn SketchState.text(self) -> Text {
   "trend={(F64(@levels[0]) / 2.0 - 1.0).to_fixed(1)} hour={@readings()[1]} mode={@readings()[2]}"
 }
+
+pub type Sensor = working | absent | empty | garbled | out_of_range
+
+// Returns none if it's left out.
+pub fn Sensor.reading(self, good: Str) -> Text? {
+  match self {
+    :working => good
+    :absent => none
+    :empty => ""
+    :garbled => "{good}#"
+    :out_of_range => "99"
+  }
+}

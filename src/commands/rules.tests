@@ -1,0 +1,21 @@
+import server/scenarios { CommandResult, run_command }
+import /src/main { refusal, with_tool }
+import /src/samples { small_head }
+
+test "rules lists the conditions that lead to an action" with scenarios {
+  low = """
+    temperature < 19.0 and equipment is idle
+    18.0 <= temperature < 19.0 and equipment is heating
+
+    """
+  with_tool(() => {
+    expect run_command("rules image low") == CommandResult { stdout: low }
+    expect run_command("rules image off").stdout
+      == "temperature >= 19.0\nany reading outside its range\n"
+    expect run_command("rules image max") == refusal(1, "the image has no action named 'max'")
+
+    expect run_command("build - -o image", input: small_head + "17,idle,low").exit_code == 0
+    expect run_command("rules image low").stdout == "any readings within the ranges\n"
+    expect run_command("rules image high") == CommandResult {}
+  })
+}
