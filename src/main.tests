@@ -1,6 +1,6 @@
 // Runs the real main on a simulated machine, for the tests in commands/.
 
-import server/scenarios { CommandResult, run_command, write_file }
+import server/scenarios { CommandResult, read_file, read_file_bytes, run_command, write_file }
 import ./samples { small_head, small_policy }
 
 pub const rows = "17,idle,high\n17.5,idle,low high\n18,idle,off low\n18.5,idle,off\n"
@@ -13,6 +13,16 @@ pub fn with_tool(scene: fn()) {
   })
 }
 
+// Makes `image` the table's, whatever the build reports.
+pub fn build_image(table_text: Str) {
+  expect run_command("build - -o image", input: table_text).exit_code == 0
+}
+
+// Whether the files are as `with_tool` left them, after a build to `image` or to `new`.
+pub fn is_no_image_touched() -> Bool {
+  read_file_bytes("image") == image.encode(small_policy()) and read_file("new") is none
+}
+
 pub fn refusal(exit_code: u8, message: Str) -> CommandResult {
   CommandResult { exit_code, stderr: "safetable: {message}\n" }
 }
@@ -22,19 +32,14 @@ pub fn range_warning(line_number: Int, input: Str, reading: Str) -> Text {
     + "so the fallback was given\n"
 }
 
-pub fn fallback_warning(line_number: Int) -> Text {
-  "safetable: warning: line {line_number}: off is the fallback, "
-    + "so a reading outside the ranges still gets it\n"
-}
-
-// This is examples/small.table, with the bans from line 5 on.
-pub fn small_table(bans: Str) -> Text {
+// This is examples/small.table, with more declarations from line 5 on.
+pub fn small_table(declarations: Str) -> Text {
   """
     input temperature 17..19 step 0.5
     input equipment idle heating
     actions off low high
     fallback off
-    {bans}
+    {declarations}
     temperature,equipment,actions
     17,idle,low
     17,heating,high
@@ -48,6 +53,26 @@ pub fn small_table(bans: Str) -> Text {
 
     """
 }
+
+pub const small_report = """
+  States:          9 listed, 1 left out
+  Graph:           3 nodes
+  Image:           75 bytes
+  Longest lookup:  2 tests, as for temperature=17.0 equipment=idle
+
+  """
+
+// It has a ban on the fallback in its first line, and its rows are counted.
+pub fn guarded_table() -> Text {
+  "never off if equipment is heating # no sudden stop\n"
+    + small_table("rows counted\nnever high if temperature >= 18")
+    + "rows 9\n"
+}
+
+// Its lines end in carriage returns and line feeds, and its last has no end at all.
+pub const exported_table =
+  "rows counted\r\ninput t 17..19\r\nactions off heat\r\nfallback off\r\nt,actions\r\n"
+    + "17,heat\r\r\n18,heat # cold\r\n19,off\r\nrows 3"
 
 // Neither the humidity nor the fan makes a difference.
 pub fn humid_table() -> Text {
@@ -87,7 +112,7 @@ pub const constant_table = """
 // The image tests the temperature and the equipment, but not the humidity or the fan.
 pub fn with_humid_image(scene: fn()) {
   with_tool(() => {
-    expect run_command("build - -o image", input: humid_table()).exit_code == 0
+    build_image(humid_table())
     scene()
   })
 }

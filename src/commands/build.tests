@@ -1,12 +1,17 @@
 // What a build reports, and which tables it refuses.
 
-import server/scenarios { CommandResult, read_file, read_file_bytes, run_command, write_file }
+import server/scenarios { CommandResult, read_file_bytes, run_command, write_file }
 import /src/image
 import /src/main {
-  constant_table, fallback_warning, humid_table, range_warning, refusal, rows, small_table,
-  with_tool,
+  build_image, constant_table, guarded_table, humid_table, is_no_image_touched, range_warning,
+  refusal, rows, small_report, small_table, with_tool,
 }
 import /src/samples { Sketch, sketch_actions, sketch_inputs, small_head, small_policy }
+
+fn fallback_warning(line_number: Int) -> Text {
+  "safetable: warning: line {line_number}: off is the fallback, "
+    + "so a reading outside the ranges still gets it\n"
+}
 
 test "build writes the image, and reports on it" with scenarios {
   report = """
@@ -35,7 +40,7 @@ test "any table builds, with its actions inside its ranges and its fallback outs
   outside = ["-1.01,7,mode0", "-1,{sketch.sizes[1] + 6}.01,mode0", "-1,7,mode{sketch.sizes[2]}"]
   lines = ["trend,hour,mode"] + listed.map(state => state.readings().join(",")) + outside
   with_tool(() => {
-    expect run_command("build - -o image", input: sketch.table_text()).exit_code == 0
+    build_image(sketch.table_text())
     result = run_command("lookup image", input: lines.join("\n"))
     answers = result.stdout.lines()
     expect answers[listed.size..] == ["low", "low", "low"]
@@ -84,8 +89,6 @@ test "build says why it can't read or write" with scenarios {
     expect run_command("build lost -o new") == refusal(2, "\"lost\": no such file or folder")
     expect run_command("build table -o lost/new")
       == refusal(2, "\"lost/new\": no such file or folder")
-    expect run_command("build table -o ./table") == refusal(2, "the image would overwrite a table")
-    expect read_file("table") == small_head + rows
     expect run_command("build table").exit_code == 2
   })
 }
@@ -94,7 +97,7 @@ test "a state with no acceptable action stops the build, and no image is touched
   with_tool(() => {
     expect run_command("build - -o {each("image", "new")}", input: small_head + rows + "19,idle,")
       == refusal(1, "line 10: no action is acceptable for temperature=19.0 equipment=idle")
-    expect read_file_bytes("image") == image.encode(small_policy()) and read_file("new") is none
+    expect is_no_image_touched()
   })
 }
 
@@ -129,54 +132,22 @@ test "a bad ban, or bans that leave a state no action, stop a build and a check"
   command = each("build - -o image", "build - -o new", "check - image")
   with_tool(() => {
     expect run_command(command, input: small_table(bans)) == refusal(1, message)
-    expect read_file_bytes("image") == image.encode(small_policy()) and read_file("new") is none
+    expect is_no_image_touched()
   })
 }
 
 test "an image that's built with bans keeps them, and passes its check" with scenarios {
-  text = "never off if equipment is heating # no sudden stop\n"
-    + small_table("rows counted\nnever high if temperature >= 18")
-    + "rows 9\n"
-  report = """
-    States:          9 listed, 1 left out
-    Graph:           3 nodes
-    Image:           75 bytes
-    Longest lookup:  2 tests, as for temperature=17.0 equipment=idle
-
-    """
   log = "temperature,equipment\n18.5,heating\n18.7,heating\n19,heating\n19,idle\n19.1,heating\n"
-  other = """
-    input temperature 17..19 step 0.5
-    input equipment idle heating
-    actions boost high low off
-    fallback off
-    never low if equipment is heating and temperature >= 19
-    never boost
-    never high if 17 <= temperature < 18 and equipment is heating or idle
-    temperature,equipment,actions
-    19,idle,low
-    18.5,idle,low
-    18,heating,low
-    17,idle,boost low
-    """
-  verdict = """
-    rows: temperature=18.5 equipment=idle gets off
-    line 5: temperature=19.0 equipment=heating gets low
-    line 7: temperature=17.0 equipment=heating gets high
-
-    """
   with_tool(() => {
-    write_file("table", text)
+    write_file("table", guarded_table())
     expect run_command("build table -o image")
-      == CommandResult { stdout: report, stderr: fallback_warning(1) }
+      == CommandResult { stdout: small_report, stderr: fallback_warning(1) }
     expect run_command("lookup image", input: log) == CommandResult {
       stdout: "low\nlow\nlow\noff\noff\n",
       stderr: range_warning(6, "temperature", "19.1"),
     }
 
     expect run_command("check table image") == CommandResult { stdout: "safe\n" }
-    expect run_command("check - image", input: other)
-      == CommandResult { exit_code: 1, stdout: verdict }
   })
 }
 

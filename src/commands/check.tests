@@ -1,6 +1,6 @@
 import server/scenarios { CommandResult, read_file_bytes, run_command }
 import /src/image
-import /src/main { refusal, rows, with_tool }
+import /src/main { build_image, guarded_table, refusal, rows, with_tool }
 import /src/samples { small_head, small_policy }
 
 test "check says whether an image keeps the rows, and writes nothing" with scenarios {
@@ -19,29 +19,56 @@ test "check says whether an image keeps the rows, and writes nothing" with scena
   })
 }
 
-test "check gives the first state that breaks the rows, and then each ban" with scenarios {
-  text = """
-    input temperature 17..20 step 0.5
+// Its actions are in another order than any image's here, and its bans are on lines 5 to 7.
+fn stricter_table(top_temperature: Int, first_ban: Str, listed: Str) -> Text {
+  """
+    input temperature 17..{top_temperature} step 0.5
     input equipment idle heating
     actions boost high low off
     fallback off
-    never off if equipment is heating and temperature >= 19.5
+    {first_ban}
     never boost
     never high if 17 <= temperature < 18 and equipment is heating or idle
     temperature,equipment,actions
-    20,idle,low
-    19,heating,low
+    {listed}
     17,idle,boost low
     """
+}
+
+fn expect_offenses(table_text: Str, of_rows: Str, of_first_ban: Str) {
   verdict = """
-    rows: temperature=19.0 equipment=heating gets off
-    line 5: temperature=19.5 equipment=heating gets off
+    rows: {of_rows}
+    line 5: {of_first_ban}
     line 7: temperature=17.0 equipment=heating gets high
 
     """
+  expect run_command("check - image", input: table_text)
+    == CommandResult { exit_code: 1, stdout: verdict }
+}
+
+test "check gives the first state that breaks the rows, and then each ban" with scenarios {
   with_tool(() => {
-    expect run_command("check - image", input: text)
-      == CommandResult { exit_code: 1, stdout: verdict }
+    expect_offenses(
+      stricter_table(
+        20,
+        "never off if equipment is heating and temperature >= 19.5",
+        "20,idle,low\n19,heating,low",
+      ),
+      "temperature=19.0 equipment=heating gets off",
+      "temperature=19.5 equipment=heating gets off",
+    )
+
+    // This ban is broken in the one state that the image's own table left out.
+    build_image(guarded_table())
+    expect_offenses(
+      stricter_table(
+        19,
+        "never low if equipment is heating and temperature >= 19",
+        "19,idle,low\n18.5,idle,low\n18,heating,low",
+      ),
+      "temperature=18.5 equipment=idle gets off",
+      "temperature=19.0 equipment=heating gets low",
+    )
   })
 }
 

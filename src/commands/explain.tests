@@ -1,5 +1,5 @@
 import server/scenarios { CommandResult, run_command }
-import /src/main { constant_table, refusal, with_humid_image, with_tool }
+import /src/main { build_image, constant_table, refusal, with_humid_image, with_tool }
 import /src/samples { small_head }
 
 const humid_explanation = """
@@ -36,7 +36,7 @@ test "explain says which reading called for the fallback" with scenarios {
 
 test "explain works on an image that needs no tests" with scenarios {
   with_tool(() => {
-    expect run_command("build - -o image", input: small_head + "17,idle,low").exit_code == 0
+    build_image(small_head + "17,idle,low")
     expect run_command("explain image temperature=20 equipment=heating")
       == CommandResult { stdout: "low, after 0 tests\n" }
   })
@@ -64,7 +64,7 @@ test "explain needs readings only for the tested inputs" with scenarios {
       == refusal(1, "there's no reading for equipment")
     expect run_command("explain image") == refusal(1, "there's no reading for temperature")
 
-    expect run_command("build - -o image", input: constant_table).exit_code == 0
+    build_image(constant_table)
     expect run_command("explain image") == CommandResult { stdout: "low, after 0 tests\n" }
   })
 }

@@ -1,6 +1,8 @@
 import server/scenarios { CommandResult, run_command, write_file }
 import /src/image
-import /src/main { constant_table, range_warning, refusal, with_humid_image, with_tool }
+import /src/main {
+  build_image, constant_table, range_warning, refusal, with_humid_image, with_tool,
+}
 import /src/samples { Sensor, Sketch, sketch_inputs }
 
 test "lookup prints an action for each line of readings" with scenarios {
@@ -46,7 +48,7 @@ test "each line of a log needs as many cells as the first" with scenarios {
 
 test "a log names at least one input, and none twice, even if no node tests any" with scenarios {
   with_tool(() => {
-    expect run_command("build - -o image", input: constant_table).exit_code == 0
+    build_image(constant_table)
     expect run_command("lookup image", input: "mode\nheat\n\n")
       == CommandResult { stdout: "low\nlow\n" }
     expect run_command("lookup image", input: "\n\n")

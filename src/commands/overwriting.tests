@@ -4,8 +4,23 @@ import server/scenarios {
   check_all_or_nothing, check_concurrent, read_file, read_file_bytes, run_command, write_file,
 }
 import /src/image
-import /src/main { refusal, rows, with_tool }
+import /src/main { exported_table, refusal, rows, with_tool }
 import /src/samples { Sketch, small_head, small_policy }
+
+fn expect_table_is_kept(text: Str, command: Str) {
+  with_tool(() => {
+    write_file("kept", text)
+    expect run_command(command) == refusal(2, "the image would overwrite a table")
+    expect read_file("kept") == text
+  })
+}
+
+test "a build never replaces its own table" with scenarios {
+  expect_table_is_kept(
+    each(small_head + rows, exported_table),
+    "build kept -o {each("kept", "./kept")}",
+  )
+}
 
 test "a build never replaces a table, wherever its own comes from" (
   sketch: Sketch,
@@ -33,20 +48,12 @@ test "a build never replaces a table, wherever its own comes from" (
 test "a comment doesn't hide that a file with carriage returns for line ends is a table"
     with scenarios {
   text = ("# Winter\n" + small_head + rows).replace("\n", "\r")
-  with_tool(() => {
-    write_file("kept", text)
-    expect run_command("build table -o kept") == refusal(2, "the image would overwrite a table")
-    expect read_file("kept") == text
-  })
+  expect_table_is_kept(text, "build table -o kept")
 }
 
 test "a file that starts with a ban is never overwritten" with scenarios {
   text = each("", "# Interlocks\n", "# Interlocks\r") + "never off if equipment is heating\n"
-  with_tool(() => {
-    write_file("kept", text)
-    expect run_command("build table -o kept") == refusal(2, "the image would overwrite a table")
-    expect read_file("kept") == text
-  })
+  expect_table_is_kept(text, "build table -o kept")
 }
 
 test "a build replaces an empty file, or an image even if it's damaged" with scenarios {

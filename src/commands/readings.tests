@@ -3,7 +3,7 @@
 import shlex
 import server/scenarios { CommandResult, run_command, write_file }
 import /src/image
-import /src/main { range_warning, refusal, with_humid_image, with_tool }
+import /src/main { build_image, range_warning, refusal, with_humid_image, with_tool }
 import /src/samples { Sensor, Sketch, sketch_inputs, small_head }
 
 test "a reading a hair to either side of a negative step or end is told apart" with scenarios {
@@ -29,7 +29,7 @@ test "a reading a hair to either side of a negative step or end is told apart" w
   )
 
   with_tool(() => {
-    expect run_command("build - -o image", input: table_text).exit_code == 0
+    build_image(table_text)
     expect run_command("lookup image", input: "trend\n{reading}").stdout == "{action}\n"
     expect run_command("explain image trend={reading}").stdout.starts_with("{action}, ")
   })

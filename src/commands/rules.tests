@@ -1,5 +1,5 @@
 import server/scenarios { CommandResult, run_command }
-import /src/main { refusal, with_tool }
+import /src/main { build_image, refusal, with_tool }
 import /src/samples { small_head }
 
 test "rules lists the conditions that lead to an action" with scenarios {
@@ -14,7 +14,7 @@ test "rules lists the conditions that lead to an action" with scenarios {
       == "temperature >= 19.0\nany reading outside its range\n"
     expect run_command("rules image max") == refusal(1, "the image has no action named 'max'")
 
-    expect run_command("build - -o image", input: small_head + "17,idle,low").exit_code == 0
+    build_image(small_head + "17,idle,low")
     expect run_command("rules image low").stdout == "any readings within the ranges\n"
     expect run_command("rules image high") == CommandResult {}
   })

@@ -1,8 +1,10 @@
 // How a build takes a table's line ends, and its count of rows.
 
-import server/scenarios { CommandResult, read_file, read_file_bytes, run_command, write_file }
+import server/scenarios { CommandResult, read_file_bytes, run_command, write_file }
 import /src/image
-import /src/main { refusal, rows, with_tool }
+import /src/main {
+  exported_table, is_no_image_touched, refusal, rows, small_report, small_table, with_tool,
+}
 import /src/samples { Sketch, small_head, small_policy }
 
 test "a comment doesn't swallow the row after a carriage return" with scenarios {
@@ -11,7 +13,7 @@ test "a comment doesn't swallow the row after a carriage return" with scenarios 
   message = "line 6: a carriage return has text after it, but only a line feed ends a line"
   with_tool(() => {
     expect run_command("build - -o {each("image", "new")}", input: text) == refusal(1, message)
-    expect read_file_bytes("image") == image.encode(small_policy()) and read_file("new") is none
+    expect is_no_image_touched()
   })
 }
 
@@ -77,50 +79,19 @@ test "a counted table that has lost rows stops the build, and no image is touche
       "build - -o {each("image", "new")}",
       input: "rows counted\n" + small_head + text,
     ) == refusal(1, message)
-    expect read_file_bytes("image") == image.encode(small_policy()) and read_file("new") is none
+    expect is_no_image_touched()
   })
 }
 
 test "a counted table may have repeated states, comments and blank lines" with scenarios {
-  text = """
-    input temperature 17..19 step 0.5
-    input equipment idle heating
-    actions off low high
-    fallback off
-    rows counted
-    temperature,equipment,actions
-    17,idle,low
-    17,heating,high
-    17.5,idle,low
-    17.5,heating,low high
-
-    # warmer
-    18,idle,off low
-    18,heating,low
-    18.5,idle,off
-    18.5,heating,off low
-    19,idle,off
-    18,idle,low off
-    rows 10
-
-    # done
-
-    """
-  report = """
-    States:          9 listed, 1 left out
-    Graph:           3 nodes
-    Image:           75 bytes
-    Longest lookup:  2 tests, as for temperature=17.0 equipment=idle
-
-    """
+  text = small_table("rows counted").replace("\n18,idle", "\n\n# warmer\n18,idle")
+    + "18,idle,low off\nrows 10\n\n# done\n"
   with_tool(() => {
-    expect run_command("build - -o image", input: text) == CommandResult { stdout: report }
+    expect run_command("build - -o image", input: text) == CommandResult { stdout: small_report }
   })
 }
 
-test "a counted table needs no last line end, and isn't overwritten" with scenarios {
-  text = "rows counted\r\ninput t 17..19\r\nactions off heat\r\nfallback off\r\nt,actions\r\n"
-    + "17,heat\r\r\n18,heat # cold\r\n19,off\r\nrows 3"
+test "a counted table needs no last line end" with scenarios {
   report = """
     States:          3 listed, 0 left out
     Graph:           1 node
@@ -129,9 +100,7 @@ test "a counted table needs no last line end, and isn't overwritten" with scenar
 
     """
   with_tool(() => {
-    write_file("kept", text)
+    write_file("kept", exported_table)
     expect run_command("build kept -o image") == CommandResult { stdout: report }
-    expect run_command("build kept -o kept") == refusal(2, "the image would overwrite a table")
-    expect read_file("kept") == text
   })
 }
