@@ -49,8 +49,7 @@ test "each offense is the first that trying every state finds" (
   var expected = List<Offense>()
   for line_number in [none] + List.filled_by(bans.size, i => some(i + 1)) {
     for state in sketch.states() {
-      levels = state.levels.map(level => Level(level))
-      action = policy.action(levels)
+      action = policy.action(state.levels)
       is_broken = if line_number is some(number) {
         bans[number - 1].action == action and bans[number - 1].covers(sketch, state)
       } else {
@@ -58,7 +57,12 @@ test "each offense is the first that trying every state finds" (
       }
 
       if is_broken {
-        expected.push(Offense { line_number, levels, action: samples.sketch_actions[action] })
+        expected.push(Offense {
+          line_number,
+          levels: state.levels,
+          action: samples.sketch_actions[action],
+        })
+
         break
       }
     }

@@ -10,7 +10,7 @@ test "a ban covers just the states that meet all its conditions" (sketch: Sketch
   found = ban_for(read_table(sketch.table_text()).schema, ban.line(sketch))
   expect found.action == ban.action
   for state in sketch.states() {
-    expect found.region.holds(state.levels.map(level => Level(level))) == ban.covers(sketch, state)
+    expect found.region.holds(state.levels) == ban.covers(sketch, state)
   }
 }
 

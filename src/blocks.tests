@@ -1,13 +1,14 @@
 import ./samples { Sketch, read_table, small_head }
+import ./schema { Level }
 
-fn holds(source: ActionTable, block: Block, levels: [Int]) -> Bool {
+fn holds(source: ActionTable, block: Block, levels: [Level]) -> Bool {
   every i, field in source.layout.fields {
     field.level(block.low) <= levels[i] <= field.level(block.high)
   }
 }
 
 // Returns the acceptable actions of each block that holds the state, as bits.
-fn actions_at(source: ActionTable, blocks: [Block], levels: [Int]) -> List<Int> {
+fn actions_at(source: ActionTable, blocks: [Block], levels: [Level]) -> List<Int> {
   blocks
     .filter(block => holds(source, block, levels))
     .map(block => source.sets[block.acceptable].sum(action => 1 << action))

@@ -1,6 +1,5 @@
 import ./blocks { Cut }
 import ./samples { Run, Sketch, SketchBan, read_table, small_head }
-import ./schema { Level }
 
 test "a choice of actions is used to share a branch" {
   // Alone, the heating rows would be cut at 17.5. Their choice lets them use the cut at 18.
@@ -53,6 +52,6 @@ test "a graph with sieves keeps every row and ban" (sketch: Sketch, drawn: [Sket
     else panic("it's small")
   policy = draft.to_policy(source)
   for state in shape.states() {
-    expect shape.allowed(bans, state).has(policy.action(state.levels.map(level => Level(level))))
+    expect shape.allowed(bans, state).has(policy.action(state.levels))
   }
 }

@@ -1,5 +1,5 @@
-import ./policy { Node }
 import ./ban_text { BanLine }
+import ./policy { Node }
 import ./samples { Sketch, SketchBan, read_table, small_policy }
 
 fn steps_taken(policy: Policy, readings: [Text]) -> Int {
@@ -40,7 +40,7 @@ test "a state is in one route to its action, and none to another" (
     for state in sketch.states() {
       holding =
         found.count(spans => every i, span in spans { span.first <= state.levels[i] < span.end })
-      expect holding == Int(policy.action(state.levels.map(level => Level(level))) == action)
+      expect holding == Int(policy.action(state.levels) == action)
     }
   }
 }
@@ -53,9 +53,7 @@ test "the first state that gets an action in a region is the first that trying t
   policy = sketch.random_policy(picks)
   line = BanLine { line_number: 1, content: ban.line(sketch).into_bytes() }
   region = ban_text.read(policy.schema, line).region
-  covered = sketch.states()
-    .filter(state => ban.covers(sketch, state))
-    .map(state => state.levels.map(level => Level(level)))
+  covered = sketch.states().filter(state => ban.covers(sketch, state)).map(state => state.levels)
   for action in 0..4 {
     expected = covered.filter(levels => policy.action(levels) == action)
     expect first_state(policy, action, region) == expected.first()
@@ -65,9 +63,8 @@ test "the first state that gets an action in a region is the first that trying t
 // It says whether an even or an odd number of its 40 inputs are on, so it has 2^40 paths.
 fn parity_policy() -> Policy {
   names = List.filled_by(40, i => "s{i}")
-  head =
-    names.map(name => "input {name} 0..1\n").join("") + "actions even odd unused\nfallback even"
-  schema = read_table("{head}\n{names.join(",")},actions\n{"0,".repeat(40)}even").schema
+  head = samples.on_or_off_head(names, "actions even odd unused\nfallback even")
+  schema = read_table("{head}{"0,".repeat(40)}even").schema
 
   var nodes = List<Node>(), even: Target = :action(0), odd: Target = :action(1)
   for input in 0..40 {

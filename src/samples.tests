@@ -2,6 +2,7 @@
 
 import ./action_table { ActionTable, Reader }
 import ./policy { Node, Policy, Target }
+import ./schema { Level }
 
 pub const small_head = """
   input temperature 17..20 step 0.5
@@ -11,6 +12,12 @@ pub const small_head = """
   temperature,equipment,actions
 
   """
+
+// Returns a table's lines up to its rows. Each of its inputs is either 0 for off or 1 for on.
+pub fn on_or_off_head(names: [Text], declarations: Str) -> Text {
+  inputs = names.map(name => "input {name} 0..1\n").join("")
+  "{inputs}{declarations}\n{names.join(",")},actions\n"
+}
 
 pub fn read_table(text: Str) -> ActionTable {
   var reader = Reader()
@@ -42,7 +49,7 @@ pub data Sketch { sizes: [SketchSize; 3], runs: List<Run> }
 pub data Run { length: Int where 1 <= it <= 9, actions: Int where 0 <= it <= 15 }
 pub type SketchSize = Int where 1 <= it <= 6
 
-pub data SketchState { levels: List<Int>, actions: Int }
+pub data SketchState { levels: List<Level>, actions: Int }
 
 pub const sketch_inputs: List<Text> = ["trend", "hour", "mode"]
 pub const sketch_actions: List<Text> = ["off", "low", "high", "boost"]

@@ -7,7 +7,7 @@ import ./schema { Level }
 test "every listed state gets an acceptable action" (sketch: Sketch) {
   policy = find_policy(read_table(sketch.table_text()), 1)
   for state in sketch.states().filter(state => state.actions != 0) {
-    expect state.accepts(policy.action(state.levels.map(level => Level(level))))
+    expect state.accepts(policy.action(state.levels))
   }
 }
 
@@ -71,7 +71,7 @@ test "no state gets a banned action, and the order of the bans doesn't matter" (
   effort: Effort = each(0, 1)
   policy = find_policy(read_table(shape.text_with(bans)), effort)
   for state in shape.states() {
-    expect shape.allowed(bans, state).has(policy.action(state.levels.map(level => Level(level))))
+    expect shape.allowed(bans, state).has(policy.action(state.levels))
   }
 
   reordered = find_policy(read_table(shape.text_with(bans.reversed())), effort)
@@ -101,9 +101,9 @@ test "bans that alternate don't make a long chain" {
   expect routes.longest_lookup(find_policy(read_table(text), 0)).test_count <= 12
 }
 
-// Each zone has inputs of its own, and heating is banned when they're all at their tripping levels.
+// Each room has inputs of its own, and heating is banned when they're all at their tripping levels.
 data Interlocks {
-  zone_count: Int where 1 <= it <= 19,
+  room_count: Int where 1 <= it <= 19,
   condition_count: Int where 2 <= it <= 3,
   row_count: Int where 1 <= it <= 200,
   has_demand: Bool,     // One more input says whether the rows want heat at all.
@@ -112,8 +112,8 @@ data Interlocks {
 }
 
 fn Interlocks.table_text(self) -> Text {
-  var rng = random.new(@seed), bans = "", zones = List<List<(Int, Int)>>()
-  count = @zone_count * @condition_count
+  var rng = random.new(@seed), bans = "", rooms = List<List<(Int, Int)>>()
+  count = @room_count * @condition_count
   var order = List.filled_by(count, i => i)
   rng.shuffle(edit order)
   for inputs in order.chunks(@condition_count) {
@@ -121,15 +121,14 @@ fn Interlocks.table_text(self) -> Text {
     conditions = trips.map(((input, level)) => "s{input} {if level == 0 { "<" } else { ">=" }} 1")
     bans.add("never heat if {conditions.join(" and ")}\n")
     if @has_bystander { bans.add("never boost if {conditions[0]}\n") }
-    zones.push(trips)
+    rooms.push(trips)
   }
 
   names = List.filled_by(count, i => "s{i}") + ["demand"]
-  var text = names.map(name => "input {name} 0..1\n").join("")
-    + "actions boost heat off\nfallback off\n{bans}{names.join(",")},actions\n"
+  var text = samples.on_or_off_head(names, "actions boost heat off\nfallback off\n{bans}")
   for _ in 0..@row_count {
     var levels = List.filled_by(count + 1, _ => rng.below(2))
-    for trips in zones {
+    for trips in rooms {
       (input, level) = trips[rng.below(trips.size)]
       levels[input] = 1 - level
     }
@@ -144,5 +143,5 @@ fn Interlocks.table_text(self) -> Text {
 test "bans on separate inputs take one test for each condition" (drawn: Interlocks) {
   source = read_table(drawn.table_text())
   policy = image.decode(compile.compile(source, 0))
-  expect policy.nodes.size <= drawn.zone_count * drawn.condition_count + Int(drawn.has_demand)
+  expect policy.nodes.size <= drawn.room_count * drawn.condition_count + Int(drawn.has_demand)
 }

@@ -1,9 +1,9 @@
 import ./samples { Sketch, SketchBan, read_table, small_head }
 import ./schema { Level }
 
-fn holds(layout: Layout, zone: Zone, levels: [Int]) -> Bool {
+fn holds(layout: Layout, zone: Zone, levels: [Level]) -> Bool {
   every i, field in layout.fields {
-    level = field.place(Level(levels[i]))
+    level = field.place(levels[i])
     (zone.bounds.low & field.mask) <= level <= (zone.bounds.high & field.mask)
       and not zone.gaps.any(gap => gap.mask == field.mask and gap.before < level < gap.after)
   }

@@ -164,9 +164,8 @@ test "a build warns of each ban on the fallback, but only if it succeeds" with s
 
 test "a ban on one of 40 inputs takes one test" with scenarios {
   names = List.filled_by(40, i => "s{i + 1}")
-  text = names.map(name => "input {name} 0..1\n").join("")
-    + "actions off heat\nfallback off\nnever heat if s40 >= 1\n"
-    + "{names.join(",")},actions\n{"0,".repeat(40)}heat\n"
+  text = samples.on_or_off_head(names, "actions off heat\nfallback off\nnever heat if s40 >= 1")
+    + "{"0,".repeat(40)}heat\n"
   report = """
     States:          1 listed, 1,099,511,627,775 left out
     Graph:           1 node
