@@ -74,6 +74,33 @@ pub const exported_table =
   "rows counted\r\ninput t 17..19\r\nactions off heat\r\nfallback off\r\nt,actions\r\n"
     + "17,heat\r\r\n18,heat # cold\r\n19,off\r\nrows 3"
 
+// Its ban skips two labels, and it lists the state trend=-0.5 mode=eco twice.
+pub const trend_table = """
+  input trend -1..0.5 step 0.5
+  input mode eco away boost frost
+  actions off low high
+  fallback off
+  never high if mode is eco or frost
+  trend,mode,actions
+  -1,eco,low high
+  -1,away,high
+  -1,boost,high
+  -1,frost,low high
+  -0.5,eco,off low
+  -0.5,away,low
+  -0.5,boost,low
+  -0.5,frost,low
+  -.50,eco,low high
+  0,eco,off
+  0,away,off
+  0,boost,off
+  0,frost,low
+  0.5,eco,off
+  0.5,away,off
+  0.5,boost,off
+
+  """
+
 // Neither the humidity nor the fan makes a difference.
 pub fn humid_table() -> Text {
   var text = """

@@ -4,7 +4,7 @@ import server/scenarios { CommandResult, read_file_bytes, run_command, write_fil
 import /src/image
 import /src/main {
   build_image, constant_table, guarded_table, humid_table, is_no_image_touched, range_warning,
-  refusal, rows, small_report, small_table, with_tool,
+  refusal, rows, small_report, small_table, trend_table, with_tool,
 }
 import /src/samples { Sketch, sketch_actions, sketch_inputs, small_head, small_policy }
 
@@ -30,6 +30,19 @@ test "build writes the image, and reports on it" with scenarios {
     exported = "\u{feff}" + (small_head + rows).replace("\n", "\r\n")
     expect run_command("build - -o piped", input: exported) == CommandResult { stdout: report }
     expect read_file_bytes("piped") == read_file_bytes("new")
+  })
+}
+
+test "a report counts a repeated state once" with scenarios {
+  report = """
+    States:          15 listed, 1 left out
+    Graph:           4 nodes
+    Image:           71 bytes
+    Longest lookup:  4 tests, as for trend=-1.0 mode=away
+
+    """
+  with_tool(() => {
+    expect run_command("build - -o image", input: trend_table) == CommandResult { stdout: report }
   })
 }
 
@@ -111,6 +124,24 @@ test "rows for one state that share no action stop the build, however they're sp
   })
 }
 
+test "three rows for one state stop the build, even if each two share an action" with scenarios {
+  text = """
+    input trend -1..0.5 step 0.5
+    actions off low high
+    fallback off
+    trend,actions
+    -0.5,off low
+    0,off
+    -.50,low high
+    -00.5,high off
+
+    """
+  with_tool(() => {
+    expect run_command("build - -o image", input: text)
+      == refusal(1, "the rows for trend=-0.5 have no acceptable action in common")
+  })
+}
+
 test "a bad ban, or bans that leave a state no action, stop a build and a check" with scenarios {
   (bans, message) = each(
     (
@@ -177,5 +208,32 @@ test "a ban on one of 40 inputs takes one test" with scenarios {
   with_tool(() => {
     expect run_command("build - -o image", input: text) == CommandResult { stdout: report }
     expect run_command("check - image", input: text) == CommandResult { stdout: "safe\n" }
+  })
+}
+
+test "interlocks in four rooms take eight nodes, even with no effort" with scenarios {
+  rooms = [0, 1, 2, 3]
+  names = rooms.flat_map(room => ["window{room}", "valve{room}"])
+  bans = rooms.map(room => "never heat if window{room} >= 1 and valve{room} >= 1")
+  listed = """
+    0,0,1,0,0,0,0,1,heat
+    0,0,0,1,0,1,0,1,heat
+    1,0,0,1,0,0,0,0,heat
+    0,1,0,0,0,1,0,1,heat
+    1,0,0,0,1,0,0,1,heat
+    0,1,1,0,0,0,1,0,heat
+
+    """
+  text = samples.on_or_off_head(names, "actions off heat\nfallback off\n{bans.join("\n")}") + listed
+  report = """
+    States:          6 listed, 250 left out
+    Graph:           8 nodes
+    Image:           134 bytes
+    Longest lookup:  8 tests, as for {rooms.map(room => "window{room}=1 valve{room}=0").join(" ")}
+
+    """
+  with_tool(() => {
+    expect run_command("build - -o image --effort 0", input: text)
+      == CommandResult { stdout: report }
   })
 }

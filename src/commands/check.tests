@@ -1,6 +1,6 @@
 import server/scenarios { CommandResult, read_file_bytes, run_command }
 import /src/image
-import /src/main { build_image, guarded_table, refusal, rows, with_tool }
+import /src/main { build_image, guarded_table, refusal, rows, trend_table, with_tool }
 import /src/samples { small_head, small_policy }
 
 test "check says whether an image keeps the rows, and writes nothing" with scenarios {
@@ -81,5 +81,22 @@ test "check needs a good table, and an image with its inputs and fallback" with 
       == refusal(2, "\"lost\": no such file or folder")
     expect run_command("check - image", input: small_head.replace("back off", "back low") + rows)
       == refusal(1, "the fallback differs: the table has low, but the image has off")
+  })
+}
+
+test "check refuses the image's own inputs in another order" with scenarios {
+  text = """
+    input mode eco away boost frost
+    input trend -1..0.5 step 0.5
+    actions off low high
+    fallback off
+    mode,trend,actions
+    frost,0,low
+
+    """
+  with_tool(() => {
+    build_image(trend_table)
+    expect run_command("check - image", input: text)
+      == refusal(1, "the inputs differ: the table has mode,trend, but the image has trend,mode")
   })
 }

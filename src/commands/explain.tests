@@ -1,5 +1,5 @@
 import server/scenarios { CommandResult, run_command }
-import /src/main { build_image, constant_table, refusal, with_humid_image, with_tool }
+import /src/main { build_image, constant_table, refusal, trend_table, with_humid_image, with_tool }
 import /src/samples { small_head }
 
 const humid_explanation = """
@@ -31,6 +31,14 @@ test "explain says which reading called for the fallback" with scenarios {
       == CommandResult { stdout: "off, the fallback, since temperature isn't from 17.0 to 20.0\n" }
     expect run_command("explain image equipment=broken temperature=17")
       == CommandResult { stdout: "off, the fallback, since equipment isn't idle or heating\n" }
+  })
+}
+
+test "explain names just the first declared input that's out of range" with scenarios {
+  with_tool(() => {
+    build_image(trend_table)
+    expect run_command("explain image mode=holiday trend=0.51")
+      == CommandResult { stdout: "off, the fallback, since trend isn't from -1.0 to 0.5\n" }
   })
 }
 

@@ -28,6 +28,14 @@ test "lookup stops at a line that it can't read" with scenarios {
   })
 }
 
+test "lookup refuses a damaged image" with scenarios {
+  with_tool(() => {
+    write_file("image", "SAFE\u{1}not the rest of an image")
+    expect run_command("lookup image", input: "trend\n0\n")
+      == refusal(1, "can't use the image: it's damaged: its checksum is wrong")
+  })
+}
+
 test "a log needs columns only for the tested inputs" with scenarios {
   log = "equipment,humidity,temperature\nidle,nan,17\nheating,,17.9\nheating,50,17\nidle,1e3,18\n"
   with_humid_image(() => {
