@@ -1,21 +1,15 @@
-// Reads a table of acceptable actions. After its declarations come the column names, and then a row
-// for each state that can occur:
-//
-//   temperature,equipment,actions
-//   18.5,idle,low high
-//
-// If it declares `rows counted`, it ends with their number, in a closing line such as `rows 1`.
-//
-// A # starts a comment, and blank lines are ignored. After a declaration, the # has to stand apart.
+// Reads a table of acceptable actions, whose text is laid out as table_text.stet says.
 
 import ./action_sets { ActionSet, ActionSets, SetId }
-import ./ban_text { BanLine, InvalidBan, bans_in }
+import ./ban_text { BanLine, bans_in }
 import ./bans { Ban }
 import ./declarations { Declarations, InvalidDeclaration }
+import ./invalid_table { InvalidTable, Problem }
 import ./layout { Layout, State }
-import ./row_text { ends_when_closed, has_column_names, is_closed, is_counted, rows_in }
+import ./row_text { InvalidRow }
 import ./rows { Row }
 import ./schema { Action, Input, InvalidSchema, Level, Schema }
+import ./table_text { ends_when_closed, has_column_names, is_closed, is_counted, rows_in }
 
 pub type ActionTable {
   pub readonly schema: Schema,
@@ -33,7 +27,7 @@ pub type ActionTable {
   claim rows_in(@lines).size > 0
 
   // No row or declaration is hidden in another line.
-  claim every line in @lines { row_text.is_one_line(line) }
+  claim every line in @lines { table_text.is_one_line(line) }
 
   // If it says `rows counted`, it ends with a closing line that gives its number of rows.
   claim is_counted(@lines) == is_closed(@lines) and ends_when_closed(@lines)
@@ -99,72 +93,13 @@ pub spec fn has_named(schema: Schema, actions: [Action], name: [u8]) -> Bool {
   }
 }
 
-pub data InvalidTable { line_number: Int?, problem: Problem }
-
-pub type Problem =
-  | not_utf8
-  | inner_carriage_return
-  | unclear_comment
-  | declaration(InvalidDeclaration)
-  | schema(InvalidSchema)
-  | ban(InvalidBan)
-  | too_many_states
-  | wrong_columns(expected: Text)
-  | wrong_cell_count(expected: Int)
-  | unknown_value(input: Text, value: Text)
-  | unknown_action(Text)
-  | no_action(state: Text)
-  | no_shared_action(state: Text)
-  | no_allowed_action(state: Text, ban_lines: List<Int>)
-  | no_rows
-  | cut_short
-  | wrong_row_count(stated: Text, found: Int)
-  | after_closing_line
-
-pub Problem is Shown {
-  fn text(self) -> Text {
-    match self {
-      :not_utf8 => "the line isn't UTF-8"
-      :inner_carriage_return =>
-        "a carriage return has text after it, but only a line feed ends a line"
-      :unclear_comment =>
-        "a name can't have a #, and a comment here needs a space on each side of its #"
-      :declaration(invalid) => invalid.message
-      :schema(invalid) => "{invalid}"
-      :ban(invalid) => "{invalid}"
-      :too_many_states => "the inputs' values need more than {layout.max_state_bits} bits in all"
-      :wrong_columns(expected) => "expected the column names {expected}"
-      :wrong_cell_count(expected) => "expected {expected} cells"
-      :unknown_value(input, value) => "'{value}' isn't one of the declared values of {input}"
-      :unknown_action(name) => "'{name}' isn't a declared action"
-      :no_action(state) => "no action is acceptable for {state}"
-      :no_shared_action(state) => "the rows for {state} have no acceptable action in common"
-      :no_allowed_action(state, ban_lines) => {
-        lines = ban_lines.map(number => "line {number}").join(", ")
-        "no action is left for {state} by the bans that cover it: {lines}"
-      }
-      :no_rows => "the table lists no states"
-      :cut_short => "the table is cut short: it says 'rows counted', but doesn't end with 'rows N'"
-      :wrong_row_count(stated, found) =>
-        "the closing line says {stated}, but the number of rows is {found}"
-      :after_closing_line => "only blank lines and comments may follow the closing line"
-    }
-  }
-}
-
-pub InvalidTable is Shown {
-  fn text(self) -> Text {
-    if @line_number is some(number) { "line {number}: {@problem}" } else { "{@problem}" }
-  }
-}
-
 // Takes a table a line at a time, so that its text is never all in memory.
 pub type Reader {
   line_number: Int = 0,
   stage: Stage = :head(Declarations()),
   pub readonly lines: ProofOnly<List<List<u8>>> = proof_only([]),  // Those that it has accepted.
 }
-  claim every line in @lines { row_text.is_one_line(line) }
+  claim every line in @lines { table_text.is_one_line(line) }
   claim has_column_names(@lines) == (@stage is :body(_))
   claim rows_in(@lines) == @stage.written() and bans_in(@lines) == @stage.written_bans()
   claim is_counted(@lines) == (@stage.closing() is not :not_counted)
@@ -251,6 +186,7 @@ pub fn Reader.add_line(edit self, line: [u8]) {
       Problem(problem) => problem
       InvalidDeclaration(invalid) => :declaration(invalid)
       InvalidSchema(invalid) => :schema(invalid)
+      InvalidRow(invalid) => :row(invalid)
       InvalidTable(earlier) => fail earlier
     }
 
@@ -268,7 +204,7 @@ pub fn Reader.finish(take self) -> ActionTable {
 
 fn Stage.add(edit self, content: [u8], line_number: Int) {
   spec closes =
-    old self is :body(body) and body.closing is :awaited and row_text.is_closing_line(content)
+    old self is :body(body) and body.closing is :awaited and table_text.is_closing_line(content)
 
   claim every input in @inputs() {
     (old self).inputs().has(input) or (succeeds and declarations.declares_input(content, input))
@@ -277,7 +213,7 @@ fn Stage.add(edit self, content: [u8], line_number: Int) {
   claim @fallback() == (old self).fallback()
     or (succeeds and @fallback() is some(name) and declarations.declares_fallback(content, name))
   claim (self is :body(_))
-    == (old self is :body(_) or (succeeds and row_text.is_column_names(content)))
+    == (old self is :body(_) or (succeeds and table_text.is_column_names(content)))
   claim @written()
     == if succeeds and old self is :body(_) and not content.is_empty() and not closes {
       (old self).written() + [content]
@@ -295,13 +231,13 @@ fn Stage.add(edit self, content: [u8], line_number: Int) {
   claim @closing()
     == if succeeds and closes {
       :read
-    } else if succeeds and self is :head(_) and declarations.declares_counting(content) {
+    } else if succeeds and self is :head(_) and table_text.declares_counting(content) {
       :awaited
     } else {
       (old self).closing()
     }
 
-  claim if succeeds and closes { row_text.gives_count(content, @written().size) }
+  claim if succeeds and closes { table_text.gives_count(content, @written().size) }
   claim if succeeds and (old self).closing() is :read { content.is_empty() }
 
   if content.is_empty() { return }
@@ -328,15 +264,26 @@ fn Stage.closing(self) -> Closing {
 
 // A declaration with a stray comma, such as `actions off, low`, isn't taken for the column names.
 fn is_declaration(line: Str) -> Bool {
-  claim result == not row_text.is_column_names(line)
+  claim result == not table_text.is_column_names(line)
 
   (start, rest) = line.cut(',')
   rest is none or start.words().count() > 1
 }
 
+// Returns the digits of a closing line, such as `rows 12`, or none if it's any other line.
+fn closing_digits(content: [u8]) -> [u8]? {
+  claim (result is not none) == table_text.is_closing_line(content)
+  claim if result is some(digits) { digits == content.word_list()[1] }
+
+  if not content.starts_with("rows") { return none }
+
+  [keyword, digits] = content.words().list() else return none
+  if keyword == "rows".bytes and digits.all(byte => byte.is_digit()) { digits } else { none }
+}
+
 // An editor may show what follows it as a line of its own, which a comment would then swallow.
 fn has_inner_carriage_return(line: [u8]) -> Bool {
-  claim result == not row_text.is_one_line(line)
+  claim result == not table_text.is_one_line(line)
 
   line.trim_end().has('\r')
 }
@@ -400,7 +347,7 @@ fn read_bans(schema: Schema, lines: [BanLine]) -> List<Ban> {
 fn Body.add(edit self, content: [u8]) {
   if @closing is :read { fail Problem.after_closing_line }
 
-  if @closing is :awaited and row_text.closing_digits(content) is some(digits) {
+  if @closing is :awaited and closing_digits(content) is some(digits) {
     if digits.parse_digits(10) != @rows.size {
       fail Problem.wrong_row_count(digits.utf8_lossy(), @rows.size)
     }
@@ -439,7 +386,7 @@ fn no_allowed_action(schema: Schema, bans: [Ban], levels: [Level]) -> Problem {
 }
 
 fn take_table(take stage: Stage, lines: ProofOnly<List<List<u8>>>) -> ActionTable {
-  proved require every line in lines { row_text.is_one_line(line) }
+  proved require every line in lines { table_text.is_one_line(line) }
   proved require is_counted(lines) == (stage.closing() is not :not_counted)
   proved require is_closed(lines) == (stage.closing() is :read) and ends_when_closed(lines)
   proved require bans_in(lines) == stage.written_bans()

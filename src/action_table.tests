@@ -1,3 +1,4 @@
+import ./invalid_table { InvalidTable }
 import ./samples { Sketch, SketchBan, read_table, small_head }
 
 // Returns each row as text, such as "temperature=17.0 equipment=idle: low high".

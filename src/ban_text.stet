@@ -9,8 +9,9 @@
 import ./bans { Ban }
 import ./decimal
 import ./regions { Region, Span, is_among }
-import ./row_text { content_of, has_column_names }
+import ./row_text
 import ./schema { Input, Level, Schema }
+import ./table_text { content_of, has_column_names }
 
 // A ban as it's written. It may come before the inputs that it names, so it's read after them all.
 pub data BanLine { line_number: Int, content: List<u8> }

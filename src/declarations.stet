@@ -10,8 +10,8 @@
 
 import ./ban_text { BanLine }
 import ./decimal { Places, Units }
-import ./row_text { content_of }
 import ./schema { Input, Range, Scale, Schema }
+import ./table_text { content_of }
 
 pub type Declarations {
   pub readonly inputs: List<Input> = [],
@@ -43,11 +43,6 @@ pub spec fn are_declared(lines: [[u8]], inputs: [Input], fallback: Text?) -> Boo
 pub spec fn declares_fallback(line: [u8], name: [u8]) -> Bool {
   words = line.word_list()
   words.size == 2 and words[0] == "fallback".bytes and words[1] == name
-}
-
-pub spec fn declares_counting(line: [u8]) -> Bool {
-  words = line.word_list()
-  words.size == 2 and words[0] == "rows".bytes and words[1] == "counted".bytes
 }
 
 pub spec fn declares_input(line: [u8], input: Input) -> Bool {
@@ -98,7 +93,7 @@ pub fn Declarations.add(edit self, line: Str, line_number: Int) {
       and declares_input(line, input))
   claim @fallback == old @fallback
     or (succeeds and @fallback is some(name) and declares_fallback(line, name))
-  claim @is_counted == (old @is_counted or (succeeds and declares_counting(line)))
+  claim @is_counted == (old @is_counted or (succeeds and table_text.declares_counting(line)))
   claim @written_bans()
     == if succeeds and ban_text.is_ban(line) {
       (old self).written_bans() + [line.bytes]

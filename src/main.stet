@@ -3,11 +3,12 @@
 import cli
 import io
 import system
-import ./action_table { ActionTable, InvalidTable }
+import ./action_table { ActionTable }
 import ./audit { Mismatch }
 import ./compile
 import ./declarations
 import ./image { InvalidImage }
+import ./invalid_table { InvalidTable }
 import ./policy { Policy }
 import ./readings { Columns, InvalidReadings }
 import ./routes

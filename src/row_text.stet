@@ -1,77 +1,22 @@
 // Says what a row of a table means as it's written, and reads one. A row such as
 // `18.5,idle,low high` has a cell for each input, and then one for its acceptable actions.
 
-import ./action_table { Problem }
 import ./decimal
-import ./declarations
 import ./layout { Layout, State }
 import ./schema { Action, Input, Level, Schema, value_is_read_as_its_level }
+import ./table_text { rows_in }
 
-// A table's rows are the lines after its column names that have anything but a comment, apart from
-// a closing line.
-pub spec fn rows_in(lines: [[u8]]) -> List<List<u8>> {
-  last = lines.last() else return []
-  earlier = lines[..lines.size - 1]
-  content = content_of(last)
-  is_row = has_column_names(earlier)
-    and not content.is_empty()
-    and not (is_counted(earlier) and is_closing_line(content))
-  if is_row { rows_in(earlier) + [content] } else { rows_in(earlier) }
-}
+pub type InvalidRow =
+  | wrong_cell_count(expected: Int)
+  | unknown_value(input: Text, value: Text)
+  | unknown_action(Text)
 
-// Whether a line before the column names says `rows counted`.
-pub spec fn is_counted(lines: [[u8]]) -> Bool {
-  last = lines.last() else return false
-  is_counted(lines[..lines.size - 1])
-    or (not has_column_names(lines) and declarations.declares_counting(content_of(last)))
-}
-
-pub spec fn is_closing_line(content: [u8]) -> Bool {
-  words = content.word_list()
-  content.starts_with("rows")
-    and words.size == 2
-    and words[0] == "rows".bytes
-    and every byte in words[1] { byte.is_digit() }
-}
-
-// Whether it's a closing line that gives this number.
-pub spec fn gives_count(content: [u8], count: Int) -> Bool {
-  is_closing_line(content) and value_of_digits(content.word_list()[1], 10) == count
-}
-
-// Whether there's a closing line that gives the number of rows before it.
-pub spec fn is_closed(lines: [[u8]]) -> Bool {
-  last = lines.last() else return false
-  earlier = lines[..lines.size - 1]
-  is_closed(earlier)
-    or (is_counted(earlier)
-      and has_column_names(earlier)
-      and gives_count(content_of(last), rows_in(earlier).size))
-}
-
-// Whether only blank lines and comments follow such a line.
-pub spec fn ends_when_closed(lines: [[u8]]) -> Bool {
-  last = lines.last() else return true
-  earlier = lines[..lines.size - 1]
-  ends_when_closed(earlier) and if is_closed(earlier) { content_of(last).is_empty() }
-}
-
-// The column names are the first line that has a comma, with at most one word before it.
-pub spec fn has_column_names(lines: [[u8]]) -> Bool {
-  any line in lines { is_column_names(content_of(line)) }
-}
-
-pub spec fn is_column_names(content: [u8]) -> Bool {
-  content.has(',') and content.cut(',').0.word_list().size <= 1
-}
-
-pub spec fn content_of(line: [u8]) -> [u8] { line.cut('#').0.trim() }
-
-// Whether only white space follows any carriage return, which some editors take for a line end.
-pub spec fn is_one_line(line: [u8]) -> Bool {
-  every i, byte in line {
-    if byte == '\r' {
-      every j in i..line.size { line[j].is_space() }
+pub InvalidRow is Shown {
+  fn text(self) -> Text {
+    match self {
+      :wrong_cell_count(expected) => "expected {expected} cells"
+      :unknown_value(input, value) => "'{value}' isn't one of the declared values of {input}"
+      :unknown_action(name) => "'{name}' isn't a declared action"
     }
   }
 }
@@ -112,17 +57,6 @@ pub spec fn names_just(schema: Schema, cell: [u8], actions: [Action]) -> Bool {
   }
 }
 
-// Returns the digits of a closing line, such as `rows 12`, or none if it's any other line.
-pub fn closing_digits(content: [u8]) -> [u8]? {
-  claim (result is not none) == is_closing_line(content)
-  claim if result is some(digits) { digits == content.word_list()[1] }
-
-  if not content.starts_with("rows") { return none }
-
-  [keyword, digits] = content.words().list() else return none
-  if keyword == "rows".bytes and digits.all(byte => byte.is_digit()) { digits } else { none }
-}
-
 // Returns the row's state, and what follows the cells that give it.
 pub fn read_state(schema: Schema, layout: Layout, row: [u8]) -> (State, [u8]) {
   from row
@@ -142,10 +76,11 @@ pub fn read_state(schema: Schema, layout: Layout, row: [u8]) -> (State, [u8]) {
 
     invariant every j in i..schema.inputs.size { layout.fields[j].level(state) == 0 }
 
-    (cell, some(after)) = rest.cut(',') else fail Problem.wrong_cell_count(schema.inputs.size + 1)
+    (cell, some(after)) =
+      rest.cut(',') else fail InvalidRow.wrong_cell_count(schema.inputs.size + 1)
     prove rest.parts(',') == [cell] + after.parts(',')
     level = listed_level(input, cell.trim())
-      else fail Problem.unknown_value(input.name, cell.trim().utf8_lossy())
+      else fail InvalidRow.unknown_value(input.name, cell.trim().utf8_lossy())
     state = layout.with_level(state, i, level)
     rest = after
   }
@@ -174,12 +109,12 @@ pub fn listed_level(input: Input, cell: [u8]) -> Level? {
 pub fn read_actions(schema: Schema, cell: [u8]) -> List<Action> {
   claim if succeeds { not cell.has(',') and names_just(schema, cell, result) }
 
-  if cell.has(',') { fail Problem.wrong_cell_count(schema.inputs.size + 1) }
+  if cell.has(',') { fail InvalidRow.wrong_cell_count(schema.inputs.size + 1) }
 
   var actions = List<Action>()
   for word in cell.words() {
     action = schema.actions.find_where(name => name.bytes == word)
-      else fail Problem.unknown_action(word.utf8_lossy())
+      else fail InvalidRow.unknown_action(word.utf8_lossy())
     actions.push_unique(action)
   }
 

@@ -5,11 +5,11 @@ import ./action_table { ActionTable, stands_for }
 import ./ban_text { bans_in, covers, is_on }
 import ./layout
 import ./policy { Policy, answer }
-import ./row_text {
-  content_of, ends_when_closed, has_column_names, is_acceptable, is_closed, is_closing_line,
-  is_counted, is_for_state, last_cell, names, rows_in,
-}
+import ./row_text { is_acceptable, is_for_state, last_cell, names }
 import ./schema { Level, Schema }
+import ./table_text {
+  content_of, ends_when_closed, has_column_names, is_closed, is_closing_line, is_counted, rows_in,
+}
 
 // Whether each of a table's rows is for a state in which the graph gives an action that it names.
 pub spec fn obeys(policy: Policy, lines: [[u8]]) -> Bool {
