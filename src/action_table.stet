@@ -1,14 +1,15 @@
 // Reads a table of acceptable actions, whose text is laid out as table_text.stet says.
 
-import ./action_sets { ActionSet, ActionSets, SetId }
+import ./action_sets { ActionSet, SetId }
 import ./ban_text { BanLine, bans_in }
-import ./bans { Ban }
+import ./bans { Ban, find_dead_end }
 import ./declarations { Declarations, InvalidDeclaration }
 import ./invalid_table { InvalidTable, Problem }
-import ./layout { Layout, State }
+import ./layout { Layout }
+import ./row_reader { RowReader }
 import ./row_text { InvalidRow }
-import ./rows { Row }
-import ./schema { Action, Input, InvalidSchema, Level, Schema }
+import ./rows { Row, has_all_shared, stands_for }
+import ./schema { Input, InvalidSchema, Level, Schema }
 import ./table_text { ends_when_closed, has_column_names, is_closed, is_counted, rows_in }
 
 pub type ActionTable {
@@ -55,42 +56,34 @@ spec fn are_read_from(schema: Schema, bans: [Ban], written: [[u8]]) -> Bool {
   bans.size == written.size and every i, ban in bans { ban_text.means(schema, written[i], ban) }
 }
 
-// Whether the row is for the written one's state, and has no action that the written one lacks.
-pub spec fn stands_for(
-  schema: Schema,
-  layout: Layout,
-  sets: [ActionSet],
-  row: Row,
-  written: [u8],
-) -> Bool {
-  row_text.is_for_state(schema, written, layout.levels(row.state))
-    and row.acceptable < sets.size
-    and every action in sets[row.acceptable] {
-      row_text.names(schema, row_text.last_cell(written), action)
-    }
+// Refuses the table if its rows for one state share no action, or the bans leave a state none.
+pub fn ActionTable.new(
+  take listed: RowReader,
+  take bans: List<Ban>,
+  lines: ProofOnly<List<List<u8>>>,
+) -> ActionTable {
+  proved require every line in lines { table_text.is_one_line(line) }
+  proved require is_counted(lines) == is_closed(lines) and ends_when_closed(lines)
+  proved require declarations.declare(lines, listed.schema)
+  proved require rows_in(lines) == listed.written
+  proved require are_read_from(listed.schema, bans, bans_in(lines))
+  claim if succeeds { result.lines == lines }
+
+  schema = copy listed.schema
+  layout = copy listed.layout
+  var merged = (take listed).finish()
+  allowed = rows.allowed_actions(merged.rows, edit merged.known, layout, bans) catch e {
+    fail no_allowed_action(schema, bans, layout.levels(e.state))
+  }
+
+  if find_dead_end(schema, bans) is some(levels) { fail no_allowed_action(schema, bans, levels) }
+
+  ActionTable { schema, layout, bans, sets: merged.known.sets, rows: merged.rows, allowed, lines }
 }
 
-// Whether each name is that of one of the row's actions, or is missing from a written row for its
-// state.
-spec fn has_all_shared(
-  schema: Schema,
-  layout: Layout,
-  sets: [ActionSet],
-  row: Row,
-  all_written: [[u8]],
-) -> Bool {
-  row.acceptable < sets.size and every name: List<u8> {
-    has_named(schema, sets[row.acceptable], name) or any written in all_written {
-      row_text.is_for_state(schema, written, layout.levels(row.state))
-        and not row_text.last_cell(written).word_list().has(name)
-    }
-  }
-}
-
-pub spec fn has_named(schema: Schema, actions: [Action], name: [u8]) -> Bool {
-  any action in actions {
-    action < schema.actions.size and schema.actions[action].bytes == name
-  }
+fn no_allowed_action(schema: Schema, bans: [Ban], levels: [Level]) -> Problem {
+  covering = bans.filter(ban => ban.region.holds(levels))
+  :no_allowed_action(schema.state_text(levels), covering.map(ban => ban.line_number))
 }
 
 // Takes a table a line at a time, so that its text is never all in memory.
@@ -109,7 +102,7 @@ pub type Reader {
 type Stage = head(Declarations) | body(Body)
 
 spec fn Stage.written(self) -> List<List<u8>> {
-  if self is :body(body) { body.written } else { [] }
+  if self is :body(body) { body.rows.written } else { [] }
 }
 
 spec fn Stage.written_bans(self) -> List<List<u8>> {
@@ -122,14 +115,14 @@ spec fn Stage.written_bans(self) -> List<List<u8>> {
 spec fn Stage.inputs(self) -> [Input] {
   match self {
     :head(head) => head.inputs
-    :body(body) => body.schema.inputs
+    :body(body) => body.rows.schema.inputs
   }
 }
 
 spec fn Stage.fallback(self) -> Text? {
   match self {
     :head(head) => head.fallback
-    :body(body) => body.schema.actions[body.schema.fallback]
+    :body(body) => body.rows.schema.actions[body.rows.schema.fallback]
   }
 }
 
@@ -137,30 +130,12 @@ spec fn Stage.fallback(self) -> Text? {
 type Closing = not_counted | awaited | read
 
 type Body {
-  schema: Schema,
-  layout: Layout,
   bans: List<Ban>,
-  closing: Closing,
-  rows: List<Row> = [],
-  known: ActionSets = ActionSets(),
-  cell_ids: Map<List<u8>, SetId> = Map(),  // Each spelling of a set is only parsed once.
-  written: ProofOnly<List<List<u8>>> = proof_only([]),  // The text of each row.
   written_bans: ProofOnly<List<List<u8>>>,
+  rows: RowReader,
+  closing: Closing,
 }
-  claim @layout.suits(@schema.inputs) and are_read_from(@schema, @bans, @written_bans)
-  claim every row in @rows {
-    row.acceptable < @known.sets.size and @layout.is_packed(row.state)
-  }
-  claim @written.size == @rows.size
-    and every i, row in @rows { stands_for(@schema, @layout, @known.sets, row, @written[i]) }
-  claim every i, row in @rows {
-    row_text.names_just(@schema, row_text.last_cell(@written[i]), @known.sets[row.acceptable])
-  }
-  claim every cell, id in @cell_ids {
-    id < @known.sets.size
-      and not cell.has(',')
-      and row_text.names_just(@schema, cell, @known.sets[id])
-  }
+  claim are_read_from(@rows.schema, @bans, @written_bans)
 
 pub fn Reader.new() -> Reader {
   claim result.lines.is_empty()
@@ -304,8 +279,8 @@ fn start_body(
   column_names: Str,
 ) -> Body {
   claim if succeeds {
-    result.written.is_empty()
-      and result.schema == old schema
+    result.rows.written.is_empty()
+      and result.rows.schema == old schema
       and result.closing == closing
       and result.written_bans == ban_lines.map(line => line.content)
   }
@@ -315,15 +290,9 @@ fn start_body(
     fail Problem.wrong_columns(expected)
   }
 
-  layout = Layout.of(schema.inputs) else fail Problem.too_many_states
-  bans = read_bans(schema, ban_lines)
-  Body {
-    schema,
-    layout,
-    bans,
-    closing,
-    written_bans: proof_only(ban_lines.map(line => line.content)),
-  }
+  rows = RowReader(schema)
+  bans = read_bans(rows.schema, ban_lines)
+  Body { bans, written_bans: proof_only(ban_lines.map(line => line.content)), rows, closing }
 }
 
 // A mistake is reported with the ban's own line, and not the one that's being read.
@@ -348,41 +317,14 @@ fn Body.add(edit self, content: [u8]) {
   if @closing is :read { fail Problem.after_closing_line }
 
   if @closing is :awaited and closing_digits(content) is some(digits) {
-    if digits.parse_digits(10) != @rows.size {
-      fail Problem.wrong_row_count(digits.utf8_lossy(), @rows.size)
+    if digits.parse_digits(10) != @rows.count() {
+      fail Problem.wrong_row_count(digits.utf8_lossy(), @rows.count())
     }
 
     @closing = :read
   } else {
-    @add_row(content)
+    @rows.add(content)
   }
-}
-
-fn Body.add_row(edit self, line: [u8]) {
-  claim @written == if succeeds { old @written + [line] } else { old @written }
-
-  (state, cell) = row_text.read_state(@schema, @layout, line)
-  acceptable = @cell_ids.get(cell) else @add_actions_cell(cell, state)
-  @rows.push(Row { state, acceptable })
-  @written = proof_only(@written + [line])
-}
-
-fn Body.add_actions_cell(edit self, cell: [u8], state: State) -> SetId {
-  claim if succeeds { @cell_ids.get(cell) == result }
-
-  id = @known.intern(row_text.read_actions(@schema, cell))
-    else fail Problem.no_action(state_text(@schema, @layout, state))
-  @cell_ids[cell] = id
-  id
-}
-
-fn state_text(schema: Schema, layout: Layout, state: State) -> Text {
-  schema.state_text(layout.levels(state))
-}
-
-fn no_allowed_action(schema: Schema, bans: [Ban], levels: [Level]) -> Problem {
-  covering = bans.filter(ban => ban.region.holds(levels))
-  :no_allowed_action(schema.state_text(levels), covering.map(ban => ban.line_number))
 }
 
 fn take_table(take stage: Stage, lines: ProofOnly<List<List<u8>>>) -> ActionTable {
@@ -396,76 +338,5 @@ fn take_table(take stage: Stage, lines: ProofOnly<List<List<u8>>>) -> ActionTabl
 
   if stage.closing() is :awaited { fail Problem.cut_short }
   :body(body) = take stage else fail Problem.no_rows
-  if body.rows.is_empty() { fail Problem.no_rows }
-
-  spec before = body
-  spec unmerged = before.rows
-  var merged = take body.rows, known = take body.known
-  rows.merge_repeated_states(edit merged, edit known) catch e {
-    fail Problem.no_shared_action(state_text(body.schema, body.layout, e.state))
-  }
-
-  prove every row in merged {
-    rows.lists(merged, row.state) and rows.lists(unmerged, row.state)
-  }
-
-  prove every row in unmerged {
-    rows.lists(unmerged, row.state) and rows.lists(merged, row.state)
-  }
-
-  prove every i, read in unmerged {
-    every row in merged {
-      if row.state == read.state {
-        stands_for(before.schema, before.layout, known.sets, row, before.written[i])
-      }
-    }
-  }
-
-  prove every row in merged {
-    has_all_shared(before.schema, before.layout, known.sets, row, before.written)
-  } by {
-    merged_row_has_all_shared(before, known.sets, row)
-  }
-
-  allowed = rows.allowed_actions(merged, edit known, body.layout, body.bans) catch e {
-    fail no_allowed_action(body.schema, body.bans, body.layout.levels(e.state))
-  }
-
-  if bans.find_dead_end(body.schema, body.bans) is some(levels) {
-    fail no_allowed_action(body.schema, body.bans, levels)
-  }
-
-  ActionTable {
-    schema: body.schema,
-    layout: body.layout,
-    bans: body.bans,
-    sets: known.sets,
-    rows: merged,
-    allowed,
-    lines,
-  }
-}
-
-// Merging loses no action that all of a state's written rows name.
-proof fn merged_row_has_all_shared(body: Body, sets: [ActionSet], row: Row) {
-  require rows.lists(body.rows, row.state), row.acceptable < sets.size
-  require every action: Action {
-    row.accepts(sets, action) == rows.all_accept(body.rows, body.known.sets, row.state, action)
-  }
-
-  claim has_all_shared(body.schema, body.layout, sets, row, body.written)
-
-  // No two actions have one name, so a name that's in every written row is one action of them all.
-  prove every name: List<u8> {
-    has_named(body.schema, sets[row.acceptable], name) or any read in body.rows {
-      read.state == row.state and not has_named(body.schema, body.known.sets[read.acceptable], name)
-    }
-  } by {
-    if body.schema.actions.find_where(other => other.bytes == name) is some(action) {
-      prove every read in body.rows {
-        has_named(body.schema, body.known.sets[read.acceptable], name)
-          == read.accepts(body.known.sets, action)
-      }
-    }
-  }
+  ActionTable(take body.rows, take body.bans, lines)
 }

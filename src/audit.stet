@@ -1,10 +1,10 @@
 // Tries an existing image against a table, which needn't be the one that it was built from.
 
-import ./action_table { ActionTable, has_named }
+import ./action_table { ActionTable }
 import ./bans { Ban }
 import ./policy { Policy }
 import ./routes { is_no_later }
-import ./rows { Row }
+import ./rows { Row, has_named }
 import ./safety { given }
 import ./schema { Level, Schema, are_same_values }
 

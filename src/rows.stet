@@ -4,7 +4,8 @@
 import ./action_sets { ActionSet, ActionSets, SetId }
 import ./bans { Ban }
 import ./layout { Layout, State, max_state_bits }
-import ./schema { Action }
+import ./row_text
+import ./schema { Action, Schema }
 
 pub data Row { state: State, acceptable: SetId }
 
@@ -24,6 +25,44 @@ pub spec fn all_accept(rows: [Row], sets: [ActionSet], state: State, action: Act
 
 pub spec fn lists(rows: [Row], state: State) -> Bool {
   any row in rows { row.state == state }
+}
+
+// Whether the row is for the written one's state, and has no action that the written one lacks.
+pub spec fn stands_for(
+  schema: Schema,
+  layout: Layout,
+  sets: [ActionSet],
+  row: Row,
+  written: [u8],
+) -> Bool {
+  row_text.is_for_state(schema, written, layout.levels(row.state))
+    and row.acceptable < sets.size
+    and every action in sets[row.acceptable] {
+      row_text.names(schema, row_text.last_cell(written), action)
+    }
+}
+
+// Whether each name is that of one of the row's actions, or is missing from a written row for its
+// state.
+pub spec fn has_all_shared(
+  schema: Schema,
+  layout: Layout,
+  sets: [ActionSet],
+  row: Row,
+  all_written: [[u8]],
+) -> Bool {
+  row.acceptable < sets.size and every name: List<u8> {
+    has_named(schema, sets[row.acceptable], name) or any written in all_written {
+      row_text.is_for_state(schema, written, layout.levels(row.state))
+        and not row_text.last_cell(written).word_list().has(name)
+    }
+  }
+}
+
+pub spec fn has_named(schema: Schema, actions: [Action], name: [u8]) -> Bool {
+  any action in actions {
+    action < schema.actions.size and schema.actions[action].bytes == name
+  }
 }
 
 // Sorts the rows, and leaves one for each state, with the actions that all of its rows accept.

@@ -1,11 +1,12 @@
 // The spec's rules about listed states and bans, stated on a table's text and not on what's stored
 // of it.
 
-import ./action_table { ActionTable, stands_for }
+import ./action_table { ActionTable }
 import ./ban_text { bans_in, covers, is_on }
 import ./layout
 import ./policy { Policy, answer }
 import ./row_text { is_acceptable, is_for_state, last_cell, names }
+import ./rows { stands_for }
 import ./schema { Level, Schema }
 import ./table_text {
   content_of, ends_when_closed, has_column_names, is_closed, is_closing_line, is_counted, rows_in,
