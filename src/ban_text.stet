@@ -74,6 +74,11 @@ pub spec fn means(schema: Schema, written: [u8], ban: Ban) -> Bool {
     and every levels: List<Level> { ban.region.holds(levels) == covers(schema, written, levels) }
 }
 
+// Whether the bans mean just what the written ones do, in the same order.
+pub spec fn are_read_from(schema: Schema, bans: [Ban], written: [[u8]]) -> Bool {
+  bans.size == written.size and every i, ban in bans { means(schema, written[i], ban) }
+}
+
 // Each condition has an `if` or an `and` before it.
 spec fn meets_all(schema: Schema, words: [[u8]], levels: [Level]) -> Bool {
   if words.is_empty() { return true }

@@ -15,6 +15,7 @@ import ./routes
 import ./safety
 import ./schema { NotALabel, NotANumber }
 import ./search { Effort }
+import ./table_reader
 import ./wording
 
 // The only thing that's ever saved is an image that has passed its check.
@@ -68,7 +69,7 @@ fn read_table(path: Path?) -> ActionTable {
     io.Reader.each_line returned _ and io.Reader.each_line never failed
   }
 
-  var reader = action_table.Reader()
+  var reader = table_reader.Reader()
   spec var lines = List<List<u8>>()
   io.reader_or_stdin(path).each_line(line => {
     // No line is skipped or changed.

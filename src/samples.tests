@@ -1,8 +1,9 @@
 // Tables and policies for the tests of other modules.
 
-import ./action_table { ActionTable, Reader }
+import ./action_table { ActionTable }
 import ./policy { Node, Policy, Target }
 import ./schema { Level }
+import ./table_reader { Reader }
 
 pub const small_head = """
   input temperature 17..20 step 0.5
