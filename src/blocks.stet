@@ -3,42 +3,36 @@
 
 import ./action_sets { SetId }
 import ./action_table { ActionTable }
+import ./cuts { Cut, lowest_bit }
 import ./layout { Field, State }
 
 // Every state whose levels are all between `low`'s and `high`'s, inclusive. The table lists each of
 // them, with the same acceptable actions once the banned ones are taken out.
 pub data Block { low: State, high: State, acceptable: SetId }
 
-// A threshold test on a packed state. `bound` is the threshold, in its field's place.
-pub data Cut { mask: u64, bound: u64 }
-
-pub inline fn Cut.is_below(self, state: State) -> Bool { (state & @mask) < @bound }
-
-// These two return the part of a block that's on one side of a cut, if it has any states there.
-pub inline fn Cut.part_below(self, block: Block) -> Block? {
-  if not @is_below(block.low) { return none }
-  if @is_below(block.high) { return block }
-  Block { ..block, high: (block.high & ~@mask) | (@bound - lowest_bit(@mask)) }
+// These two return its part on one side of a cut, if it has any states there.
+pub inline fn Block.part_below(self, cut: Cut) -> Block? {
+  if not cut.is_below(@low) { return none }
+  if cut.is_below(@high) { return self }
+  Block { ..self, high: (@high & ~cut.mask) | (cut.bound - lowest_bit(cut.mask)) }
 }
 
-pub inline fn Cut.part_at_least(self, block: Block) -> Block? {
-  if @is_below(block.high) { return none }
-  if not @is_below(block.low) { return block }
-  Block { ..block, low: (block.low & ~@mask) | @bound }
+pub inline fn Block.part_at_least(self, cut: Cut) -> Block? {
+  if cut.is_below(@high) { return none }
+  if not cut.is_below(@low) { return self }
+  Block { ..self, low: (@low & ~cut.mask) | cut.bound }
 }
 
 // Returns the parts that are below the cut, and the others.
-pub fn Cut.split(self, blocks: [Block]) -> (List<Block>, List<Block>) {
+pub fn split_blocks(blocks: [Block], cut: Cut) -> (List<Block>, List<Block>) {
   var below = List<Block>(), at_least = List<Block>()
   for block in blocks {
-    if @part_below(block) is some(part) { below.push(part) }
-    if @part_at_least(block) is some(part) { at_least.push(part) }
+    if block.part_below(cut) is some(part) { below.push(part) }
+    if block.part_at_least(cut) is some(part) { at_least.push(part) }
   }
 
   (below, at_least)
 }
-
-pub inline fn lowest_bit(mask: u64) -> u64 { mask & (u64(0) -% mask) }
 
 // Returns blocks that hold each listed state once, and no other state.
 pub fn of_table(source: ActionTable) -> List<Block> {

@@ -28,7 +28,7 @@ test "a cut puts each state on its own side" (sketch: Sketch, pick: u8) {
   input = Int(pick) % 3
   threshold = Int(pick) / 3 % sketch.sizes[input]
   field = source.layout.fields[input]
-  (below, at_least) = Cut { mask: field.mask, bound: field.place(threshold) }.split(blocks)
+  (below, at_least) = split_blocks(blocks, Cut(field, threshold))
   for state in sketch.states() {
     found = (actions_at(source, below, state.levels), actions_at(source, at_least, state.levels))
     whole = actions_at(source, blocks, state.levels)

@@ -1,129 +1,16 @@
-// Chooses the threshold test that best separates blocks that need different actions.
+// The search's tests, which work on packed states. block_cuts.stet and zone_cuts.stet choose them.
 
-import ./action_sets { ActionSet, SetId }
-import ./action_table { ActionTable }
-import ./blocks { Block, Cut }
-import ./layout { Field }
+import ./layout { Field, State }
+import ./schema { Level }
 
-// `gain` is how much of the blocks' disorder the cut removes.
-pub data Choice { input: Int, cut: Cut, gain: F64 }
+// A threshold test on one input. `bound` is the threshold, in its field's place.
+pub data Cut { mask: u64, bound: u64 }
 
-// Where a block starts or ends along a field. `change` is the number of states that it adds to each
-// level from here on, which is negative at its end.
-data Edge { level: Int, change: Int, acceptable: SetId }
-
-// Counts states. `accepting` has, for each action, how many of them accept it.
-data Tally { states: Int, accepting: List<Int> }
-
-fn Tally.new(action_count: Size) -> Tally {
-  Tally { states: 0, accepting: List.filled(action_count, 0) }
+// Returns the cut that has the levels under this one below it.
+pub fn Cut.new(field: Field, threshold: Level) -> Cut {
+  Cut { mask: field.mask, bound: field.place(threshold) }
 }
 
-fn Tally.add(edit self, actions: ActionSet, states: Int) {
-  @states += states
-  for action in actions { @accepting[action] += states }
-}
+pub inline fn Cut.is_below(self, state: State) -> Bool { (state & @mask) < @bound }
 
-fn Tally.add_times(edit self, other: Tally, times: Int) {
-  @states += other.states * times
-  for action, count in other.accepting { @accepting[action] += count * times }
-}
-
-// Estimates the work that's left on one side of a cut. It's 0 if one action suits every state, so
-// a state with several acceptable actions counts for whichever suits its neighbors best.
-fn Tally.disorder(self) -> F64 {
-  if @accepting.has(@states) { return 0.0 }
-  total = F64(@states)
-  var sum = 0.0
-  for count in @accepting {
-    if count > 0 { sum += F64(count) * (total / F64(count)).ln() }
-  }
-
-  sum
-}
-
-// Returns the best cut on each input that has one. Each leaves some states on both of its sides.
-pub fn best_for_each_input(source: ActionTable, blocks: [Block]) -> List<Choice> {
-  sizes = blocks.map(block => state_count(source.layout.fields, block))
-  var whole = Tally(source.schema.actions.size)
-  for i, block in blocks { whole.add(source.sets[block.acceptable], sizes[i]) }
-
-  var choices = List<Choice>()
-  for input, field in source.layout.fields {
-    (cut, cost) = best_along(source, field, edges_along(field, blocks, sizes), whole) else continue
-    choices.push(Choice { input, cut, gain: whole.disorder() - cost })
-  }
-
-  choices
-}
-
-// Returns a cut through the middle of the input on which the blocks' starts are most spread out.
-// Whatever their actions, a run of such cuts soon gets down to single blocks.
-pub fn halving(fields: [Field], blocks: [Block]) -> Cut {
-  require blocks.size > 1
-
-  var widest = 0, cut: Cut? = none
-  for field in fields {
-    var first = field.level(blocks[0].low), last = first
-    for block in blocks {
-      first = min(first, field.level(block.low))
-      last = max(last, field.level(block.low))
-    }
-
-    if last - first > widest {
-      widest = last - first
-      cut = Cut { mask: field.mask, bound: field.place(last - widest / 2) }
-    }
-  }
-
-  cut else panic("no two blocks start at the same state")
-}
-
-fn state_count(fields: [Field], block: Block) -> Int {
-  var count = 1
-  for field in fields {
-    count *= field.level(block.high) - field.level(block.low) + 1
-  }
-
-  count
-}
-
-fn edges_along(field: Field, blocks: [Block], sizes: [Int]) -> List<Edge> {
-  var edges = List<Edge>()
-  for i, block in blocks {
-    start = field.level(block.low)
-    end = field.level(block.high) + 1
-    change = sizes[i] / (end - start)
-    edges.push(Edge { level: start, change, acceptable: block.acceptable })
-    edges.push(Edge { level: end, change: -change, acceptable: block.acceptable })
-  }
-
-  edges.sort_by_int(edge => edge.level)
-  edges
-}
-
-// Sweeps along the field, and tries a cut wherever a block starts or ends. Returns the best,
-// and the disorder that it leaves.
-fn best_along(source: ActionTable, field: Field, edges: [Edge], whole: Tally) -> (Cut, F64)? {
-  var below = Tally(whole.accepting.size)
-  var above = copy whole
-  var per_level = Tally(whole.accepting.size)
-  var best: (Cut, F64)? = none, level = edges[0].level
-  for edge in edges {
-    if edge.level > level {
-      below.add_times(per_level, edge.level - level)
-      above.add_times(per_level, level - edge.level)
-      level = edge.level
-      if above.states == 0 { break }
-
-      cost = below.disorder() + above.disorder()
-      if cost < (best?.1 else F64.infinity()) {
-        best = (Cut { mask: field.mask, bound: field.place(level) }, cost)
-      }
-    }
-
-    per_level.add(source.sets[edge.acceptable], edge.change)
-  }
-
-  best
-}
+pub inline fn lowest_bit(mask: u64) -> u64 { mask & (u64(0) -% mask) }

@@ -3,7 +3,8 @@
 
 import ./action_sets { ActionSet }
 import ./action_table { ActionTable }
-import ./blocks { Block, Cut }
+import ./blocks { Block }
+import ./cuts { Cut }
 import ./policy { Node, Policy, Target }
 import ./zones { Bounds, Zone }
 
@@ -80,9 +81,9 @@ pub fn Graph.serves(self, from: Id, block: Block, acceptable: ActionSet) -> Bool
       continue
     }
 
-    if vertex.cut.part_below(rest) is some(part) {
+    if rest.part_below(vertex.cut) is some(part) {
       if not @serves(vertex.below, part, acceptable) { return false }
-      rest = vertex.cut.part_at_least(rest) else panic("its high corner isn't below the cut")
+      rest = rest.part_at_least(vertex.cut) else panic("its high corner isn't below the cut")
     }
 
     at = vertex.at_least

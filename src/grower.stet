@@ -3,13 +3,14 @@
 
 import ./action_sets { ActionSet }
 import ./action_table { ActionTable }
-import ./blocks { Block, Cut }
-import ./cuts
+import ./block_cuts
+import ./blocks { Block, split_blocks }
+import ./cuts { Cut }
 import ./graph { Draft, Graph, Id }
 import ./schema { Action }
 import ./sieve { Sieves }
 import ./zone_cuts
-import ./zones { Zone, split }
+import ./zones { Zone, split_zones }
 
 // Trying every branch for every new one would be quadratic, so a table with little structure only
 // tries the latest ones. This is about how many tries a whole tree may take.
@@ -132,8 +133,8 @@ fn Grower.grow(
     @choose_zone_cut(blocks, zones, agreed, attempt.biases)
   }
 
-  (below, at_least) = cut.split(blocks)
-  (zones_below, zones_at_least) = split(zones, cut)
+  (below, at_least) = split_blocks(blocks, cut)
+  (zones_below, zones_at_least) = split_zones(zones, cut)
   below_id = try @grow(edit graph, below, zones_below, attempt, depth + 1)
   at_least_id = @grow(edit graph, at_least, zones_at_least, attempt, depth + 1) else {
     graph.release(below_id)
@@ -172,9 +173,9 @@ fn Grower.choose_zone_cut(
 
 fn Grower.choose_cut(edit self, blocks: [Block], biases: [F64], depth: Int) -> Cut {
   @work += (3 * blocks.size + 2 * @source.schema.actions.size) * biases.size
-  if depth >= max_greedy_depth { return cuts.halving(@source.layout.fields, blocks) }
+  if depth >= max_greedy_depth { return block_cuts.halving(@source.layout.fields, blocks) }
 
-  choices = cuts.best_for_each_input(@source, blocks)
+  choices = block_cuts.best_for_each_input(@source, blocks)
   best = choices.max_by(choice => max(choice.gain, least_gain).ln() + biases[choice.input])
   best?.cut else panic("two states can be cut apart")
 }

@@ -1,4 +1,3 @@
-import ./blocks { Cut }
 import ./samples { Run, Sketch, SketchBan, read_table, small_head }
 
 test "a choice of actions is used to share a branch" {
@@ -8,7 +7,7 @@ test "a choice of actions is used to share a branch" {
   source = read_table(small_head + idle_rows + heating_rows)
   field = source.layout.fields[1]
   all = blocks.of_table(source)
-  (idle, heating) = Cut { mask: field.mask, bound: field.place(1) }.split(all)
+  (idle, heating) = blocks.split_blocks(all, Cut(field, 1))
 
   var grower = Grower(source, all.size), alone = Graph(3), together = Graph(3)
   attempt = Attempt { biases: [0.0, 0.0], old_end: 3, first_new: 3, max_live: 9 }

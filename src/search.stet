@@ -8,12 +8,12 @@
 import parallel
 import random { Rng }
 import ./action_table { ActionTable }
-import ./blocks { Block }
+import ./blocks { Block, split_blocks }
 import ./graph { Draft, Graph, Id }
 import ./grower { Biases, Grower }
 import ./layout { Field }
 import ./policy { Policy }
-import ./zones { Zone }
+import ./zones { Zone, split_zones }
 
 // With 0, each search keeps the first graph that it grows.
 pub type Effort = u16
@@ -145,7 +145,8 @@ fn Search.regrow_each_branch(edit self, take draft: Draft) -> Draft {
 // A zone may take every path through the graph, so its parts are joined at each branch.
 fn Search.pass_zones_on(self, graph: Graph, at: Id, edit arrivals: [List<Zone>]) {
   vertex = graph.vertices[at]
-  (below, at_least) = zones.split(zones.joined(replace(edit arrivals[at], []), @fields), vertex.cut)
+  arrived = zones.joined(replace(edit arrivals[at], []), @fields)
+  (below, at_least) = split_zones(arrived, vertex.cut)
   arrivals[vertex.below].append(below)
   arrivals[vertex.at_least].append(at_least)
 }
@@ -163,7 +164,7 @@ fn pass_down(
   if at < turn { return arrivals[at].append(blocks) }
 
   vertex = graph.vertices[at]
-  (below, at_least) = vertex.cut.split(blocks)
+  (below, at_least) = split_blocks(blocks, vertex.cut)
   pass_down(graph, vertex.below, turn, below, edit arrivals)
   pass_down(graph, vertex.at_least, turn, at_least, edit arrivals)
 }

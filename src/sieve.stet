@@ -4,18 +4,19 @@
 // tests there but leaves no two branches alike. A sieve has one branch for each way that the bans
 // can still matter, however it's reached, so separate interlocks take one test for each condition.
 
-import ./blocks { Block, Cut }
+import ./blocks { Block }
+import ./cuts { Cut }
 import ./graph { Graph, Id }
 import ./layout { Field }
 import ./schema { Action }
-import ./zones { Bounds, Zone, split }
+import ./zones { Bounds, Zone, split_zones }
 
 // Tangled bans can make a sieve huge, so a graph's sieves are given up after this many steps.
 const max_steps = 1 << 21
 
-// The actions that are left, and the number and the edges of each of their zones. It decides a
+// The actions that are left, and the number and the outline of each of their zones. It decides a
 // sieve.
-data Task { actions: List<Action>, edges: List<(Size, List<Cut>)> }
+data Task { actions: List<Action>, outlines: List<(Size, List<Cut>)> }
 
 // Adds sieves to one graph.
 pub type Sieves { fields: [Field], known: Map<Task, Id> = Map(), steps: Int = 0 }
@@ -58,13 +59,13 @@ fn Sieves.grow(
   zones: [Zone],
   within: Bounds,
 ) -> Id? {
-  edges = zones.map(zone => (zone.number, zone.edges(within, @fields)))
-  @steps += edges.sum(((_, cuts)) => @fields.size + cuts.size)
+  outlines = zones.map(zone => (zone.number, zone.outline(within, @fields)))
+  @steps += outlines.sum(((_, cuts)) => @fields.size + cuts.size)
   if @steps > max_steps { return none }
 
   var in_the_way = List<[Cut]>()
   for i, zone in zones {
-    if zone.action == actions[0] { in_the_way.push(edges[i].1) }
+    if zone.action == actions[0] { in_the_way.push(outlines[i].1) }
   }
 
   nearest = in_the_way.min_by(cuts => cuts.size) else return Id(actions[0])
@@ -73,10 +74,10 @@ fn Sieves.grow(
   }
 
   cut = choose_cut(nearest, in_the_way.flat_map(cuts => cuts))
-  task = Task { actions: copy actions, edges }
+  task = Task { actions: copy actions, outlines }
   if @known.get(task) is some(id) { return id }
 
-  (below, at_least) = split(zones, cut)
+  (below, at_least) = split_zones(zones, cut)
   below_id = try @grow(edit graph, actions, below, within.below(cut))
   at_least_id = try @grow(edit graph, actions, at_least, within.at_least(cut))
   id = graph.add_branch(cut, below_id, at_least_id)
@@ -85,10 +86,10 @@ fn Sieves.grow(
 }
 
 // It goes on with the zone that's nearest to being settled, and tests the input of that zone's that
-// has the most edges in all. Halving those keeps a long row of zones from making a long chain.
+// has the most cuts in all. Halving those keeps a long row of zones from making a long chain.
 fn choose_cut(nearest: [Cut], all: [Cut]) -> Cut {
   masks = Set.of(nearest.map(cut => cut.mask)).keys()
-  mask = masks.max_by(mask => all.count(cut => cut.mask == mask)) else panic("it has an edge")
+  mask = masks.max_by(mask => all.count(cut => cut.mask == mask)) else panic("it has a cut")
   along = all.filter(cut => cut.mask == mask).sorted_by(cut => cut.bound)
   along[along.size / 2]
 }

@@ -2,7 +2,8 @@
 // that would do is banned somewhere.
 
 import ./action_table { ActionTable }
-import ./blocks { Block, Cut }
+import ./blocks { Block }
+import ./cuts { Cut }
 import ./layout { Field }
 import ./schema { Action, Level }
 import ./zones { Zone }
@@ -90,7 +91,7 @@ fn best_along(
       cost_below = if blocks.is_empty() or rows_start < level { work(below, agreed) } else { 0.0 }
       cost_above = if blocks.is_empty() or level < rows_end { work(above, agreed) } else { 0.0 }
       if cost_below + cost_above < (best?.1 else F64.infinity()) {
-        best = (Cut { mask: field.mask, bound: field.place(level) }, cost_below + cost_above)
+        best = (Cut(field, level), cost_below + cost_above)
       }
     }
 

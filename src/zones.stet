@@ -3,7 +3,7 @@
 
 import ./action_table { ActionTable }
 import ./bans { Ban }
-import ./blocks { Cut, lowest_bit }
+import ./cuts { Cut, lowest_bit }
 import ./layout { Field, Layout, State }
 import ./schema { Action }
 
@@ -63,7 +63,7 @@ pub fn Zone.sides(self, part: Bounds, cut: Cut) -> (Bounds?, Bounds?) {
 
 // Returns the cuts at which it starts or ends inside some bounds that hold it. There are none if it
 // fills them.
-pub fn Zone.edges(self, within: Bounds, fields: [Field]) -> List<Cut> {
+pub fn Zone.outline(self, within: Bounds, fields: [Field]) -> List<Cut> {
   var cuts = List<Cut>()
   for Field { mask, .. } in fields {
     (low, high) = (@bounds.low & mask, @bounds.high & mask)
@@ -81,7 +81,7 @@ pub fn Zone.edges(self, within: Bounds, fields: [Field]) -> List<Cut> {
 }
 
 // Returns the parts that are below the cut, and the others.
-pub fn split(zones: [Zone], cut: Cut) -> (List<Zone>, List<Zone>) {
+pub fn split_zones(zones: [Zone], cut: Cut) -> (List<Zone>, List<Zone>) {
   var below = List<Zone>(), at_least = List<Zone>()
   for zone in zones {
     (lower, upper) = zone.sides(zone.bounds, cut)

@@ -19,8 +19,7 @@ test "a cut puts each of a ban's states on its own side, and joining the parts u
   input = Int(pick) % 3
   threshold = Int(pick) / 3 % sketch.sizes[input]
   field = source.layout.fields[input]
-  (below, at_least) =
-    split(of_table(source), Cut { mask: field.mask, bound: field.place(threshold) })
+  (below, at_least) = split_zones(of_table(source), Cut(field, threshold))
   for (side, is_below) in [(below, true), (at_least, false)] {
     expected = sketch.states().filter(state => {
       ban.covers(sketch, state) and (state.levels[input] < threshold) == is_below

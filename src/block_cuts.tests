@@ -32,7 +32,7 @@ test "any two states can be cut apart, and no cut has an empty side" (sketch: Sk
   }
 
   for cut in candidates {
-    (below, at_least) = cut.split(all)
+    (below, at_least) = blocks.split_blocks(all, cut)
     expect below.size > 0 and at_least.size > 0
   }
 }
