@@ -66,10 +66,10 @@ pub fn halving(fields: [Field], blocks: [Block]) -> Cut {
 
   var widest = 0, cut: Cut? = none
   for field in fields {
-    var first = field.level(blocks[0].low), last = first
+    var first = blocks[0].bounds.start(field), last = first
     for block in blocks {
-      first = min(first, field.level(block.low))
-      last = max(last, field.level(block.low))
+      first = min(first, block.bounds.start(field))
+      last = max(last, block.bounds.start(field))
     }
 
     if last - first > widest {
@@ -83,9 +83,7 @@ pub fn halving(fields: [Field], blocks: [Block]) -> Cut {
 
 fn state_count(fields: [Field], block: Block) -> Int {
   var count = 1
-  for field in fields {
-    count *= field.level(block.high) - field.level(block.low) + 1
-  }
+  for field in fields { count *= block.bounds.end(field) - block.bounds.start(field) }
 
   count
 }
@@ -93,8 +91,8 @@ fn state_count(fields: [Field], block: Block) -> Int {
 fn changes_along(field: Field, blocks: [Block], sizes: [Int]) -> List<Change> {
   var changes = List<Change>()
   for i, block in blocks {
-    start = field.level(block.low)
-    end = field.level(block.high) + 1
+    start = block.bounds.start(field)
+    end = block.bounds.end(field)
     states = sizes[i] / (end - start)
     changes.push(Change { level: start, states, acceptable: block.acceptable })
     changes.push(Change { level: end, states: -states, acceptable: block.acceptable })

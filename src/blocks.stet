@@ -3,32 +3,21 @@
 
 import ./action_sets { SetId }
 import ./action_table { ActionTable }
-import ./cuts { Cut, lowest_bit }
-import ./layout { Field, State }
+import ./bounds { Bounds }
+import ./cuts { Cut }
+import ./layout { Field }
 
-// Every state whose levels are all between `low`'s and `high`'s, inclusive. The table lists each of
-// them, with the same acceptable actions once the banned ones are taken out.
-pub data Block { low: State, high: State, acceptable: SetId }
-
-// These two return its part on one side of a cut, if it has any states there.
-pub inline fn Block.part_below(self, cut: Cut) -> Block? {
-  if not cut.is_below(@low) { return none }
-  if cut.is_below(@high) { return self }
-  Block { ..self, high: (@high & ~cut.mask) | (cut.bound - lowest_bit(cut.mask)) }
-}
-
-pub inline fn Block.part_at_least(self, cut: Cut) -> Block? {
-  if cut.is_below(@high) { return none }
-  if not cut.is_below(@low) { return self }
-  Block { ..self, low: (@low & ~cut.mask) | cut.bound }
-}
+// The table lists every state within the bounds, and they all have the same acceptable actions once
+// the banned ones are taken out.
+pub data Block { bounds: Bounds, acceptable: SetId }
 
 // Returns the parts that are below the cut, and the others.
 pub fn split_blocks(blocks: [Block], cut: Cut) -> (List<Block>, List<Block>) {
   var below = List<Block>(), at_least = List<Block>()
   for block in blocks {
-    if block.part_below(cut) is some(part) { below.push(part) }
-    if block.part_at_least(cut) is some(part) { at_least.push(part) }
+    (lower, upper) = block.bounds.sides(cut)
+    if lower is some(bounds) { below.push(Block { ..block, bounds }) }
+    if upper is some(bounds) { at_least.push(Block { ..block, bounds }) }
   }
 
   (below, at_least)
@@ -42,11 +31,8 @@ pub fn of_table(source: ActionTable) -> List<Block> {
   lowest = fields.first() else source.layout.fields[0]
   var blocks = List<Block>()
   for i, row in source.rows {
-    add_along(
-      edit blocks,
-      Block { low: row.state, high: row.state, acceptable: source.allowed[i] },
-      lowest,
-    )
+    bounds = Bounds { low: row.state, high: row.state }
+    add_along(edit blocks, Block { bounds, acceptable: source.allowed[i] }, lowest)
   }
 
   for i in 1..fields.size { blocks = join_along(blocks, fields[i]) }
@@ -56,7 +42,7 @@ pub fn of_table(source: ActionTable) -> List<Block> {
 fn join_along(take blocks: List<Block>, field: Field) -> List<Block> {
   // The rotation makes this field the last thing that the sort looks at.
   var sorted = blocks, joined = List<Block>()
-  sorted.sort_by_int(block => Int.wrap(block.low.rotate_right(field.shift)))
+  sorted.sort_by_int(block => Int.wrap(block.bounds.low.rotate_right(field.shift)))
   for block in sorted { add_along(edit joined, block, field) }
   joined
 }
@@ -66,9 +52,8 @@ fn join_along(take blocks: List<Block>, field: Field) -> List<Block> {
 inline fn add_along(edit blocks: List<Block>, block: Block, field: Field) {
   if edit blocks.last() is some(last)
       and last.acceptable == block.acceptable
-      and (((last.low ^ block.low) | (last.high ^ block.high)) & ~field.mask) == 0
-      and field.level(last.high) + 1 == field.level(block.low) {
-    last.high = block.high
+      and last.bounds.is_continued_by(block.bounds, field) {
+    last.bounds.high = block.bounds.high
     return
   }
 

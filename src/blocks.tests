@@ -3,7 +3,7 @@ import ./schema { Level }
 
 fn holds(source: ActionTable, block: Block, levels: [Level]) -> Bool {
   every i, field in source.layout.fields {
-    field.level(block.low) <= levels[i] <= field.level(block.high)
+    field.level(block.bounds.low) <= levels[i] <= field.level(block.bounds.high)
   }
 }
 

@@ -3,10 +3,10 @@
 
 import ./action_sets { ActionSet }
 import ./action_table { ActionTable }
-import ./blocks { Block }
+import ./bounds { Bounds }
 import ./cuts { Cut }
 import ./policy { Node, Policy, Target }
-import ./zones { Bounds, Zone }
+import ./zones { Zone }
 
 // A position in a graph's `vertices`.
 pub type Id = u32
@@ -71,9 +71,9 @@ pub fn Graph.release(edit self, id: Id) {
   @release(@vertices[id].at_least)
 }
 
-// Whether lookups from this vertex give an acceptable action for every state in the block.
-pub fn Graph.serves(self, from: Id, block: Block, acceptable: ActionSet) -> Bool {
-  var at = from, rest = block
+// Whether lookups from this vertex give an acceptable action for every state within the bounds.
+pub fn Graph.serves(self, from: Id, bounds: Bounds, acceptable: ActionSet) -> Bool {
+  var at = from, rest = bounds
   while at >= @action_count {
     vertex = @vertices[at]
     if vertex.cut.is_below(rest.high) {
@@ -81,9 +81,9 @@ pub fn Graph.serves(self, from: Id, block: Block, acceptable: ActionSet) -> Bool
       continue
     }
 
-    if rest.part_below(vertex.cut) is some(part) {
-      if not @serves(vertex.below, part, acceptable) { return false }
-      rest = rest.part_at_least(vertex.cut) else panic("its high corner isn't below the cut")
+    if rest.straddles(vertex.cut) {
+      if not @serves(vertex.below, rest.below(vertex.cut), acceptable) { return false }
+      rest = rest.at_least(vertex.cut)
     }
 
     at = vertex.at_least

@@ -2,7 +2,7 @@ import ./zones { Gap }
 
 fn cut_at(bound: u64) -> Cut { Cut { mask: 0xf, bound } }
 
-fn span(low: u64, high: u64) -> Block { Block { low, high, acceptable: 0 } }
+fn span(low: u64, high: u64) -> Bounds { Bounds { low, high } }
 
 test "a vertex serves a block only if every part of the block gets an acceptable action" {
   // It gives action 0 below 3, action 1 at 3 and action 2 above.
@@ -58,7 +58,7 @@ test "a vertex avoids a zone only if it's shown to give none of its states the a
   var graph = Graph(2)
   lower = graph.add_branch(cut_at(3), 0, 1)
   root = graph.add_branch(cut_at(4), lower, 0)
-  skip_3 = Gap { mask: 0xf, before: 2, after: 4 }
+  skip_3 = Gap { start: cut_at(3), end: cut_at(4) }
   (low, high, gaps, steps, expected): (u64, u64, List<Gap>, Int, Bool) = each(
     (0, 2, [], 2, true),
     (0, 3, [], 2, false),
@@ -67,7 +67,7 @@ test "a vertex avoids a zone only if it's shown to give none of its states the a
     (0, 9, [skip_3], 1, false),
   )
 
-  zone = Zone { number: 0, action: 1, bounds: Bounds { low, high }, gaps }
+  zone = Zone { number: 0, action: 1, bounds: span(low, high), gaps }
   var steps_left = steps
   expect graph.avoids(root, zone, zone.bounds, edit steps_left) == expected
 }

@@ -225,7 +225,7 @@ fn Grower.serves_all(edit self, graph: Graph, id: Id, blocks: [Block], edit hard
 
 fn Grower.serves(edit self, graph: Graph, id: Id, block: Block) -> Bool {
   @work += 1
-  graph.serves(id, block, @source.sets[block.acceptable])
+  graph.serves(id, block.bounds, @source.sets[block.acceptable])
 }
 
 fn Grower.avoids_all(edit self, graph: Graph, id: Id, zones: [Zone]) -> Bool {

@@ -5,11 +5,12 @@
 // can still matter, however it's reached, so separate interlocks take one test for each condition.
 
 import ./blocks { Block }
+import ./bounds { Bounds }
 import ./cuts { Cut }
 import ./graph { Graph, Id }
 import ./layout { Field }
 import ./schema { Action }
-import ./zones { Bounds, Zone, split_zones }
+import ./zones { Zone, split_zones }
 
 // Tangled bans can make a sieve huge, so a graph's sieves are given up after this many steps.
 const max_steps = 1 << 21
@@ -45,9 +46,7 @@ pub fn Sieves.add(
   tested = Set.of(actions[..actions.size - 1])
   var within = zones[0].bounds
   for zone in zones { within = within.around(zone.bounds, @fields) }
-  for block in blocks {
-    within = within.around(Bounds { low: block.low, high: block.high }, @fields)
-  }
+  for block in blocks { within = within.around(block.bounds, @fields) }
 
   @grow(edit graph, actions, zones.filter(zone => tested.has(zone.action)), within)
 }

@@ -40,14 +40,12 @@ pub fn best_for_each_input(
 fn edges_along(field: Field, zones: [Zone]) -> List<Edge> {
   var edges = List<Edge>()
   for zone in zones {
-    start = field.level(zone.bounds.low)
-    end = field.level(zone.bounds.high) + 1
-    edges.push(Edge { level: start, kind: :start(zone.action) })
-    edges.push(Edge { level: end, kind: :end(zone.action) })
+    edges.push(Edge { level: zone.bounds.start(field), kind: :start(zone.action) })
+    edges.push(Edge { level: zone.bounds.end(field), kind: :end(zone.action) })
     for gap in zone.gaps {
-      if gap.mask != field.mask or not (start < field.level(gap.after) < end) { continue }
-      edges.push(Edge { level: field.level(gap.before) + 1, kind: :gap_start })
-      edges.push(Edge { level: field.level(gap.after), kind: :gap_end })
+      if gap.end.mask != field.mask or not zone.bounds.straddles(gap.end) { continue }
+      edges.push(Edge { level: field.level(gap.start.bound), kind: :gap_start })
+      edges.push(Edge { level: field.level(gap.end.bound), kind: :gap_end })
     }
   }
 
@@ -66,8 +64,8 @@ fn best_along(
 ) -> (Cut, F64)? {
   var first_end = Int.max_value(), last_start = 0, rows_start = Int.max_value(), rows_end = 0
   for block in blocks {
-    start = field.level(block.low)
-    end = field.level(block.high) + 1
+    start = block.bounds.start(field)
+    end = block.bounds.end(field)
     (first_end, last_start) = (min(first_end, end), max(last_start, start))
     (rows_start, rows_end) = (min(rows_start, start), max(rows_end, end))
   }

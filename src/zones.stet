@@ -3,22 +3,18 @@
 
 import ./action_table { ActionTable }
 import ./bans { Ban }
-import ./cuts { Cut, lowest_bit }
+import ./bounds { Bounds }
+import ./cuts { Cut }
 import ./layout { Field, Layout, State }
 import ./schema { Action }
 
-// Every state whose levels are all between `low`'s and `high`'s, inclusive.
-pub data Bounds { low: State, high: State }
-
-// The labels that a ban skips, as in `x is a or c`. It has those at both ends, in the field's
-// place.
-pub data Gap { mask: u64, before: u64, after: u64 }
+// The labels that a ban skips, as in `x is a or c`. They lie between two cuts on one input.
+pub data Gap { start: Cut, end: Cut }
 
 // The states within the bounds, and in none of the gaps, mustn't get the action. No bound is in a
 // gap. Every part of one ban has the same number.
 pub data Zone { number: Size, action: Action, bounds: Bounds, gaps: List<Gap> }
 
-Bounds is Ordered
 Gap is Ordered
 Zone is Ordered
 
@@ -38,8 +34,7 @@ fn of_ban(layout: Layout, ban: Ban) -> Zone {
     high |= field.place(spans[spans.size - 1].end - 1)
     for i in 1..spans.size {
       if spans[i - 1].end == spans[i].first { continue }
-      before = field.place(spans[i - 1].end - 1)
-      gaps.push(Gap { mask: field.mask, before, after: field.place(spans[i].first) })
+      gaps.push(Gap { start: Cut(field, spans[i - 1].end), end: Cut(field, spans[i].first) })
     }
   }
 
@@ -49,32 +44,27 @@ fn of_ban(layout: Layout, ban: Ban) -> Zone {
 // Takes the bounds of a part of the zone. Returns those of its states that are below the cut and
 // those of the others, or none for a side that has no states.
 pub fn Zone.sides(self, part: Bounds, cut: Cut) -> (Bounds?, Bounds?) {
-  if cut.is_below(part.high) { return (part, none) }
-  if not cut.is_below(part.low) { return (none, part) }
+  if not part.straddles(cut) { return part.sides(cut) }
 
-  gap = @gaps.first_where(gap => gap.mask == cut.mask and gap.before < cut.bound <= gap.after)
-  before = gap?.before else (cut.bound - lowest_bit(cut.mask))
-  after = gap?.after else cut.bound
-  (
-    Bounds { ..part, high: (part.high & ~cut.mask) | before },
-    Bounds { ..part, low: (part.low & ~cut.mask) | after },
+  // A cut in a gap leaves the gap to neither side.
+  gap = @gaps.first_where(
+    gap => gap.start.mask == cut.mask and gap.start.bound <= cut.bound <= gap.end.bound
   )
+  (part.below(gap?.start else cut), part.at_least(gap?.end else cut))
 }
 
 // Returns the cuts at which it starts or ends inside some bounds that hold it. There are none if it
 // fills them.
 pub fn Zone.outline(self, within: Bounds, fields: [Field]) -> List<Cut> {
   var cuts = List<Cut>()
-  for Field { mask, .. } in fields {
-    (low, high) = (@bounds.low & mask, @bounds.high & mask)
-    if low > (within.low & mask) { cuts.push(Cut { mask, bound: low }) }
-    if high < (within.high & mask) { cuts.push(Cut { mask, bound: high + lowest_bit(mask) }) }
+  for field in fields {
+    (start, end) = (@bounds.start(field), @bounds.end(field))
+    if start > within.start(field) { cuts.push(Cut(field, start)) }
+    if end < within.end(field) { cuts.push(Cut(field, end)) }
   }
 
-  for Gap { mask, before, after } in @gaps {
-    if (@bounds.low & mask) < after <= (@bounds.high & mask) {
-      cuts.extend([Cut { mask, bound: before + lowest_bit(mask) }, Cut { mask, bound: after }])
-    }
+  for gap in @gaps {
+    if @bounds.straddles(gap.end) { cuts.extend([gap.start, gap.end]) }
   }
 
   cuts
@@ -105,24 +95,4 @@ pub fn joined(parts: [Zone], fields: [Field]) -> List<Zone> {
   }
 
   zones
-}
-
-// Returns the least bounds that hold both.
-pub fn Bounds.around(self, other: Bounds, fields: [Field]) -> Bounds {
-  var low: State = 0, high: State = 0
-  for field in fields {
-    low |= min(@low & field.mask, other.low & field.mask)
-    high |= max(@high & field.mask, other.high & field.mask)
-  }
-
-  Bounds { low, high }
-}
-
-// These two return its part on one side of a cut that goes through it.
-pub fn Bounds.below(self, cut: Cut) -> Bounds {
-  Bounds { ..self, high: (@high & ~cut.mask) | (cut.bound - lowest_bit(cut.mask)) }
-}
-
-pub fn Bounds.at_least(self, cut: Cut) -> Bounds {
-  Bounds { ..self, low: (@low & ~cut.mask) | cut.bound }
 }

@@ -5,7 +5,9 @@ fn holds(layout: Layout, zone: Zone, levels: [Level]) -> Bool {
   every i, field in layout.fields {
     level = field.place(levels[i])
     (zone.bounds.low & field.mask) <= level <= (zone.bounds.high & field.mask)
-      and not zone.gaps.any(gap => gap.mask == field.mask and gap.before < level < gap.after)
+      and not zone.gaps.any(
+        gap => gap.start.mask == field.mask and gap.start.bound <= level < gap.end.bound
+      )
   }
 }
 
