@@ -42,8 +42,9 @@ fn of_ban(layout: Layout, ban: Ban) -> Zone {
 }
 
 // Takes the bounds of a part of the zone. Returns those of its states that are below the cut and
-// those of the others, or none for a side that has no states.
-pub fn Zone.sides(self, part: Bounds, cut: Cut) -> (Bounds?, Bounds?) {
+// those of the others, or none for a side that has no states. With many bans, most of a
+// search's time is spent here, which is why it's inline.
+pub inline fn Zone.sides(self, part: Bounds, cut: Cut) -> (Bounds?, Bounds?) {
   if not part.straddles(cut) { return part.sides(cut) }
 
   // A cut in a gap leaves the gap to neither side.
