@@ -15,7 +15,7 @@ pub inline fn Bounds.end(self, field: Field) -> Int { field.level(@high) + 1 }
 
 // Whether it has states on both sides of the cut.
 pub inline fn Bounds.straddles(self, cut: Cut) -> Bool {
-  cut.is_below(@low) and not cut.is_below(@high)
+  not cut.is_below(@high) and cut.is_below(@low)
 }
 
 // These two return its part on one side of a cut that it straddles.
