@@ -32,17 +32,30 @@ pub type Grower {
   source: read ActionTable,
   every_action: ActionSet,
   window: Int,
-  sieves: Sieves? = none,
   pub readonly work: Int = 0,
-  pub readonly zone_cut_count: Int = 0,  // How many of its cuts were made only for the bans.
 }
 
 // An input's bias is added to the logarithm of its cuts' gains, so a high one gets it tested early.
 pub type Biases = List<F64>
 
-// It may reuse vertices before `old_end`, and its own, which start at `first_new`. It gives up once
-// the graph is sure to have more than `max_live` live branches.
-data Attempt { biases: [F64], old_end: Id, first_new: Id, max_live: Int }
+// What to do where the rows agree on an action, and only the bans still call for tests.
+pub type BanMethod =
+  | zone_cuts       // Make one cut, and go on growing as usual on each side of it.
+  | sieves(Sieves)  // Finish the branch with a sieve.
+
+// One try at a graph or a branch. It may reuse vertices before `old_end`, and its own, which start
+// at `first_new`. It gives up once the graph is sure to have more than `max_live` live branches.
+data Attempt {
+  biases: [F64],
+  old_end: Id,
+  first_new: Id,
+  max_live: Int,
+  ban_method: BanMethod = :zone_cuts,
+  zone_cut_count: Int = 0,
+}
+
+// A whole graph, and how many cuts were made only for the bans while it grew.
+pub data Grown { draft: Draft, zone_cut_count: Int }
 
 // `part_count` is the number of blocks and zones.
 pub fn Grower.new(source: ActionTable, part_count: Size) -> Grower {
@@ -50,30 +63,27 @@ pub fn Grower.new(source: ActionTable, part_count: Size) -> Grower {
   Grower { source, every_action, window: reuse_tries / part_count }
 }
 
-// Grows a graph from nothing. Returns none if it gave up because of `max_live`.
-pub fn Grower.draft(
+// Grows a graph from nothing. Returns none if it would have more than `max_live` branches, or if it
+// was to use sieves and they gave up.
+pub fn Grower.whole_graph(
   edit self,
   blocks: [Block],
   zones: [Zone],
   biases: Biases,
   max_live: Int,
-) -> Draft? {
+  take ban_method: BanMethod,
+) -> Grown? {
   var graph = Graph(@source.schema.actions.size)
-  attempt = Attempt { biases, old_end: graph.size(), first_new: graph.size(), max_live }
-  root = try @grow(edit graph, blocks, zones, attempt)
-  graph.merged(root)
-}
+  var attempt = Attempt {
+    biases,
+    old_end: graph.size(),
+    first_new: graph.size(),
+    max_live,
+    ban_method,
+  }
 
-// The same, but it puts a sieve wherever only the bans still call for tests.
-pub fn Grower.draft_with_sieves(
-  self,
-  blocks: [Block],
-  zones: [Zone],
-  biases: Biases,
-  max_live: Int,
-) -> Draft? {
-  var grower = Grower { ..self, sieves: Sieves(@source.layout.fields) }
-  grower.draft(blocks, zones, biases, max_live)
+  root = try @grow(edit graph, blocks, zones, edit attempt)
+  Grown { draft: graph.merged(root), zone_cut_count: attempt.zone_cut_count }
 }
 
 // Tries to find another way to serve what reaches a live branch. If that leaves the graph no
@@ -87,10 +97,10 @@ pub fn Grower.regrow(
   zones: [Zone],
   biases: Biases,
 ) -> Id? {
-  attempt = Attempt { biases, old_end: id, first_new: graph.size(), max_live: graph.live_count }
+  var attempt = Attempt { biases, old_end: id, first_new: graph.size(), max_live: graph.live_count }
   while graph.is_live(id) { graph.release(id) }
 
-  if @grow(edit graph, blocks, zones, attempt) is some(found) {
+  if @grow(edit graph, blocks, zones, edit attempt) is some(found) {
     // A tie is accepted too, since the new shape may let a later attempt share more.
     new_cost = (graph.live_count, graph.vertices[found].height)
     if new_cost <= (attempt.max_live, graph.vertices[id].height) { return found }
@@ -103,15 +113,17 @@ pub fn Grower.regrow(
 }
 
 // Returns a vertex that gives each state in the blocks an acceptable action and none in a zone its
-// banned one, and holds it.
+// banned one, and holds it. Returns none if the attempt gives up.
 fn Grower.grow(
   edit self,
   edit graph: Graph,
   blocks: [Block],
   zones: [Zone],
-  attempt: Attempt,
+  edit attempt: Attempt,
   depth: Int = 0,
 ) -> Id? {
+  from constants
+
   if @find_reusable(graph, blocks, zones, attempt) is some(id) {
     graph.hold(id)
     return id
@@ -121,22 +133,26 @@ fn Grower.grow(
   if graph.live_count + depth + 1 > attempt.max_live { return none }
 
   agreed = @held_back_actions(blocks, zones)
-  if not agreed.is_empty() and edit @sieves is some(sieves) {
-    id = try sieves.add(edit graph, agreed, blocks, zones)
-    graph.hold(id)
-    return id
-  }
-
   cut = if agreed.is_empty() {
     @choose_cut(blocks, attempt.biases, depth)
   } else {
-    @choose_zone_cut(blocks, zones, agreed, attempt.biases)
+    match edit attempt.ban_method {
+      :sieves(sieves) => {
+        id = try sieves.add(edit graph, agreed, blocks, zones)
+        graph.hold(id)
+        return id
+      }
+      :zone_cuts => {
+        attempt.zone_cut_count += 1
+        @choose_zone_cut(blocks, zones, agreed, attempt.biases)
+      }
+    }
   }
 
   (below, at_least) = split_blocks(blocks, cut)
   (zones_below, zones_at_least) = split_zones(zones, cut)
-  below_id = try @grow(edit graph, below, zones_below, attempt, depth + 1)
-  at_least_id = @grow(edit graph, at_least, zones_at_least, attempt, depth + 1) else {
+  below_id = try @grow(edit graph, below, zones_below, edit attempt, depth + 1)
+  at_least_id = @grow(edit graph, at_least, zones_at_least, edit attempt, depth + 1) else {
     graph.release(below_id)
     return none
   }
@@ -164,7 +180,6 @@ fn Grower.choose_zone_cut(
   agreed: [Action],
   biases: [F64],
 ) -> Cut {
-  @zone_cut_count += 1
   @work += (blocks.size + 5 * zones.size + 2 * @source.schema.actions.size) * biases.size
   choices = zone_cuts.best_for_each_input(@source, blocks, zones, agreed)
   best = choices.min_by(choice => (choice.cost, -biases[choice.input]))

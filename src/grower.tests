@@ -10,12 +10,12 @@ test "a choice of actions is used to share a branch" {
   (idle, heating) = blocks.split_blocks(all, Cut(field, 1))
 
   var grower = Grower(source, all.size), alone = Graph(3), together = Graph(3)
-  attempt = Attempt { biases: [0.0, 0.0], old_end: 3, first_new: 3, max_live: 9 }
-  heating_id = grower.grow(edit alone, heating, [], attempt) else panic("there's room")
+  var attempt = Attempt { biases: [0.0, 0.0], old_end: 3, first_new: 3, max_live: 9 }
+  heating_id = grower.grow(edit alone, heating, [], edit attempt) else panic("there's room")
   expect alone.vertices[heating_id].cut.bound == 1
-  idle_id = grower.grow(edit together, idle, [], attempt) else panic("there's room")
+  idle_id = grower.grow(edit together, idle, [], edit attempt) else panic("there's room")
   expect together.vertices[idle_id].cut.bound == 2
-  expect grower.grow(edit together, heating, [], attempt) == idle_id
+  expect grower.grow(edit together, heating, [], edit attempt) == idle_id
 }
 
 test "a branch is replaced only by one that's no worse" {
@@ -40,6 +40,15 @@ test "a branch is replaced only by one that's no worse" {
   expect graph.live_count == 1 and graph.is_live(better) and graph.size() == size
 }
 
+test "each graph counts only its own zone cuts" {
+  source = read_table("never low if temperature >= 19\n" + small_head + "17,idle,low")
+  (all, banned) = (blocks.of_table(source), zones.of_table(source))
+  var grower = Grower(source, all.size)
+  for _ in 0..2 {
+    expect grower.whole_graph(all, banned, [0.0, 0.0], 9, :zone_cuts)?.zone_cut_count == 1
+  }
+}
+
 // A search keeps such a graph only if it's smaller, so its own tests seldom see one.
 test "a graph with sieves keeps every row and ban" (sketch: Sketch, drawn: [SketchBan; 10]) {
   shape =
@@ -47,9 +56,11 @@ test "a graph with sieves keeps every row and ban" (sketch: Sketch, drawn: [Sket
   bans = shape.compatible(drawn)
   source = read_table(shape.text_with(bans))
   (all, banned) = (blocks.of_table(source), zones.of_table(source))
-  draft = Grower(source, all.size).draft_with_sieves(all, banned, [0.0, 0.0, 0.0], Int.max_value())
+  var grower = Grower(source, all.size)
+  sieves = Sieves(source.layout.fields)
+  grown = grower.whole_graph(all, banned, [0.0, 0.0, 0.0], Int.max_value(), :sieves(sieves))
     else panic("it's small")
-  policy = draft.to_policy(source)
+  policy = grown.draft.to_policy(source)
   for state in shape.states() {
     expect shape.allowed(bans, state).has(policy.action(state.levels))
   }

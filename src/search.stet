@@ -4,6 +4,10 @@
 // The order in which the inputs are tested decides how much can be shared, and no rule predicts it.
 // So a search first grows whole graphs with different biases among the inputs. Then it goes over
 // the best one again and again, regrowing each branch from what the rest of the graph has to offer.
+//
+// It sees the rows as blocks and the bans as zones, and usually keeps out of the zones by one cut
+// at a time. If most of its first graph's tests are such cuts, it also grows that graph with sieves
+// in their place (see sieve.stet), and goes on from the smaller of the two.
 
 import parallel
 import random { Rng }
@@ -11,8 +15,8 @@ import ./action_table { ActionTable }
 import ./blocks { Block, split_blocks }
 import ./graph { Draft, Graph, Id }
 import ./grower { Biases, Grower }
-import ./layout { Field }
 import ./policy { Policy }
+import ./sieve { Sieves }
 import ./zones { Zone, split_zones }
 
 // With 0, each search keeps the first graph that it grows.
@@ -39,9 +43,9 @@ pub fn find_policy(source: ActionTable, effort: Effort) -> Policy {
 }
 
 type Search {
+  source: read ActionTable,
   blocks: [Block],
   zones: [Zone],
-  fields: [Field],
   grower: Grower,
   rng: Rng,
   biases: Biases,  // These gave the best whole graph so far.
@@ -58,9 +62,9 @@ fn Search.new(
   number: Int,
 ) -> Search {
   Search {
+    source,
     blocks,
     zones,
-    fields: source.layout.fields,
     grower: Grower(source, blocks.size + zones.size),
     rng: random.new(number),
     biases: source.schema.inputs.map(input => -F64(number) * F64(input.level_count()).ln()),
@@ -83,12 +87,23 @@ fn Search.run(take self) -> Draft {
 
 // Sieves are only worth a second graph if most of the tests are there for the bans.
 fn Search.first_graph(edit self) -> Draft {
-  grown = @grower.draft(@blocks, @zones, @biases, Int.max_value()) else panic("it has no limit")
-  size = grown.graph.live_count
-  if 2 * @grower.zone_cut_count <= size { return grown }
+  grown = @grower.whole_graph(@blocks, @zones, @biases, Int.max_value(), :zone_cuts)
+    else panic("it has no limit")
+  size = grown.draft.graph.live_count
+  if 2 * grown.zone_cut_count <= size { return grown.draft }
 
-  sieved = @grower.draft_with_sieves(@blocks, @zones, @biases, size) else return grown
-  if sieved.graph.live_count < size { sieved } else { grown }
+  sieved = @sieved_graph(size) else return grown.draft
+  if sieved.graph.live_count < size { sieved } else { grown.draft }
+}
+
+// It has a grower of its own, so that its work doesn't come out of the effort. A search that throws
+// this graph away then finds just what it would have found without trying it. The time is still
+// bounded, since it's tried only once and the sieves limit their own steps.
+fn Search.sieved_graph(self, max_live: Int) -> Draft? {
+  var grower = Grower(@source, @blocks.size + @zones.size)
+  sieves = Sieves(@source.layout.fields)
+  grown = try grower.whole_graph(@blocks, @zones, @biases, max_live, :sieves(sieves))
+  grown.draft
 }
 
 fn Search.best_whole_graph(edit self) -> Draft {
@@ -96,9 +111,10 @@ fn Search.best_whole_graph(edit self) -> Draft {
   while idle_rounds < @patience and @grower.work < @work_limit / 3 {
     idle_rounds += 1
     biases = @random_biases()
-    draft = @grower.draft(@blocks, @zones, biases, best.graph.live_count - 1) else continue
-    if draft.graph.live_count < best.graph.live_count {
-      (best, @biases, idle_rounds) = (draft, biases, 0)
+    size = best.graph.live_count
+    grown = @grower.whole_graph(@blocks, @zones, biases, size - 1, :zone_cuts) else continue
+    if grown.draft.graph.live_count < size {
+      (best, @biases, idle_rounds) = (grown.draft, biases, 0)
     }
   }
 
@@ -125,7 +141,7 @@ fn Search.regrow_each_branch(edit self, take draft: Draft) -> Draft {
   for id in reverse graph.action_count..draft.root + 1 {
     if @grower.work >= @work_limit { break }
     reaching = replace(edit arrivals[id], [])
-    banned = zones.joined(replace(edit zone_arrivals[id], []), @fields)
+    banned = zones.joined(replace(edit zone_arrivals[id], []), @source.layout.fields)
     if reaching.is_empty() and banned.is_empty() { continue }
 
     first_new = graph.size()
@@ -145,7 +161,7 @@ fn Search.regrow_each_branch(edit self, take draft: Draft) -> Draft {
 // A zone may take every path through the graph, so its parts are joined at each branch.
 fn Search.pass_zones_on(self, graph: Graph, at: Id, edit arrivals: [List<Zone>]) {
   vertex = graph.vertices[at]
-  arrived = zones.joined(replace(edit arrivals[at], []), @fields)
+  arrived = zones.joined(replace(edit arrivals[at], []), @source.layout.fields)
   (below, at_least) = split_zones(arrived, vertex.cut)
   arrivals[vertex.below].append(below)
   arrivals[vertex.at_least].append(at_least)
