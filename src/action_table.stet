@@ -24,7 +24,7 @@ pub type ActionTable {
   where rows.size > 0
     and layout.fields.size == schema.inputs.size
     and every row in rows { row.acceptable < sets.size }
-  claim declarations.declare(@lines, @schema)
+  claim declarations.is_schema_declared(@lines, @schema)
   claim rows_in(@lines).size > 0
 
   // No row or declaration is hidden in another line.
@@ -60,7 +60,7 @@ pub fn ActionTable.new(
 ) -> ActionTable {
   proved require every line in lines { table_text.is_one_line(line) }
   proved require is_counted(lines) == is_closed(lines) and ends_when_closed(lines)
-  proved require declarations.declare(lines, listed.schema)
+  proved require declarations.is_schema_declared(lines, listed.schema)
   proved require rows_in(lines) == listed.written
   proved require are_read_from(listed.schema, bans, bans_in(lines))
   claim if succeeds { result.lines == lines }

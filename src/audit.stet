@@ -37,6 +37,7 @@ pub spec fn are_alike(a: Schema, b: Schema) -> Bool {
     and a.actions[a.fallback] == b.actions[b.fallback]
 }
 
+// This is what `check` means by `safe`.
 pub spec fn is_safe(source: ActionTable, policy: Policy) -> Bool {
   are_alike(source.schema, policy.schema)
     and safety.keeps_rows(policy, source.schema, source.lines)
@@ -105,7 +106,7 @@ fn first_broken_row(source: ActionTable, policy: Policy) -> List<Level>? {
     }
 
     levels = source.layout.levels(row.state)
-    if accepts(source, row, action_name(policy, levels)) { continue }
+    if has_action_named(source, row, action_name(policy, levels)) { continue }
     if first is some(earlier) and earlier <= levels { continue }
     first = levels
   }
@@ -135,7 +136,7 @@ fn first_banned_state(schema: Schema, ban: Ban, policy: Policy) -> List<Level>? 
   routes.first_state(policy, action, ban.region)
 }
 
-fn accepts(source: ActionTable, row: Row, name: Str) -> Bool {
+fn has_action_named(source: ActionTable, row: Row, name: Str) -> Bool {
   source.sets[row.acceptable].any(action => source.schema.actions[action] == name)
 }
 

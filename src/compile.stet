@@ -12,7 +12,7 @@ import ./schema { Level }
 import ./search { Effort }
 
 pub fn compile(source: ActionTable, effort: Effort) -> List<u8> {
-  claim if succeeds { is_safe(image.decode(result), source) }
+  claim if succeeds { implements(image.decode(result), source) }
   claim if succeeds { safety.obeys(image.decode(result), source.lines) }
   claim if succeeds {
     safety.keeps_bans(image.decode(result), source.schema, source.lines)
@@ -24,9 +24,10 @@ pub fn compile(source: ActionTable, effort: Effort) -> List<u8> {
   packed
 }
 
-// Whether the policy has the table's ranges and fallback, gives each row an acceptable action, and
-// gives no state a banned one.
-spec fn is_safe(policy: Policy, source: ActionTable) -> Bool {
+// Whether the policy has the table's very schema, gives each stored row an acceptable action, and
+// gives no state a banned one. That's more than `check` asks in `audit.is_safe`, where an image may
+// have other actions, or spell its numbers another way.
+spec fn implements(policy: Policy, source: ActionTable) -> Bool {
   policy.schema == source.schema
     and (every row in source.rows {
       any action in source.sets[row.acceptable] {
@@ -39,14 +40,15 @@ spec fn is_safe(policy: Policy, source: ActionTable) -> Bool {
 }
 
 fn passes_check(policy: Policy, source: ActionTable) -> Bool {
-  claim result == is_safe(policy, source)
+  claim result == implements(policy, source)
 
   policy.schema == source.schema
-    and parallel.find_where(source.rows, row => not accepts(source, row, policy)) is none
+    and parallel.find_where(source.rows, row => not gets_acceptable_action(source, row, policy))
+      is none
     and source.bans.all(ban => routes.find_state(policy, ban.action, ban.region) is none)
 }
 
-fn accepts(source: ActionTable, row: Row, policy: Policy) -> Bool {
+fn gets_acceptable_action(source: ActionTable, row: Row, policy: Policy) -> Bool {
   require row.acceptable < source.sets.size, policy.schema.inputs.size == source.layout.fields.size
   claim never panics
   claim terminates

@@ -72,8 +72,8 @@ spec fn spells_range(low: [u8], high: [u8], step: [u8], range: Range) -> Bool {
     and decimal.compare(step, range.step, range.places) == 0
 }
 
-// A schema's ranges and fallback are the ones that the lines declare.
-pub spec fn declare(lines: [[u8]], schema: Schema) -> Bool {
+// Whether a schema's ranges and fallback are the ones that the lines declare.
+pub spec fn is_schema_declared(lines: [[u8]], schema: Schema) -> Bool {
   are_declared(lines, schema.inputs, schema.actions[schema.fallback])
 }
 

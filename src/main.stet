@@ -31,7 +31,7 @@ claim before io.save(out, saved, _) {
       and any read_table(path) returned source {
         path == table_file.path()
           and image.decode(saved).schema == source.schema
-          and declarations.declare(source.lines, source.schema)
+          and declarations.is_schema_declared(source.lines, source.schema)
           and safety.obeys(image.decode(saved), source.lines)
           and safety.keeps_bans(image.decode(saved), source.schema, source.lines)
       }
