@@ -193,12 +193,9 @@ pub fn Policy.decide(self, readings: [Str]) -> Decision fails NotANumber | NotAL
     result.action == @schema.fallback and result.reason is :out_of_range(_)
   }
 
+  // The reason lists just the inputs that are out of range, in their declared order.
   claim if succeeds and result.reason is :out_of_range(inputs) {
     inputs.size > 0 and inputs == @schema.outside_among(readings, readings.size)
-  }
-
-  claim if succeeds and result.reason is :out_of_range(inputs) {
-    every i, input in @schema.inputs { inputs.has(i) == input.is_outside(readings[i]) }
   }
 
   // Otherwise the graph decides, and the steps are the path that it takes.
