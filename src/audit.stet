@@ -107,6 +107,7 @@ fn first_broken_row(source: ActionTable, policy: Policy) -> List<Level>? {
 
     levels = source.layout.levels(row.state)
     if has_action_named(source, row, action_name(policy, levels)) { continue }
+    proof safety.broken_row_is_written(source, policy, row)
     if first is some(earlier) and earlier <= levels { continue }
     first = levels
   }

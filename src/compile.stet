@@ -13,7 +13,10 @@ import ./search { Effort }
 
 pub fn compile(source: ActionTable, effort: Effort) -> List<u8> {
   claim if succeeds { implements(image.decode(result), source) }
-  claim if succeeds { safety.obeys(image.decode(result), source.lines) }
+  claim if succeeds {
+    safety.keeps_rows(image.decode(result), source.schema, source.lines)
+  }
+
   claim if succeeds {
     safety.keeps_bans(image.decode(result), source.schema, source.lines)
   }

@@ -32,7 +32,7 @@ claim before io.save(out, saved, _) {
         path == table_file.path()
           and image.decode(saved).schema == source.schema
           and declarations.is_schema_declared(source.lines, source.schema)
-          and safety.obeys(image.decode(saved), source.lines)
+          and safety.keeps_rows(image.decode(saved), source.schema, source.lines)
           and safety.keeps_bans(image.decode(saved), source.schema, source.lines)
       }
   }

@@ -6,20 +6,10 @@ import ./ban_text { bans_in, covers, is_on }
 import ./layout
 import ./policy { Policy, answer }
 import ./row_text { is_acceptable, is_for_state, last_cell, names }
-import ./rows { stands_for }
+import ./rows { Row, has_named, stands_for }
 import ./schema { Level, Schema }
 import ./table_text {
   content_of, ends_when_closed, has_column_names, is_closed, is_closing_line, is_counted, rows_in,
-}
-
-// Whether each of a table's rows is for a state in which the graph gives an action that it names.
-pub spec fn obeys(policy: Policy, lines: [[u8]]) -> Bool {
-  every written in rows_in(lines) {
-    any levels: List<Level> {
-      is_for_state(policy.schema, written, levels)
-        and names(policy.schema, last_cell(written), answer(policy.nodes, policy.root, levels))
-    }
-  }
 }
 
 // The name of the action that the graph gives a state.
@@ -31,13 +21,14 @@ pub spec fn given(policy: Policy, levels: [Level]) -> [u8] {
   }
 }
 
-// Whether the graph gives each row's state an action that the row names. `schema` is the table's.
+// Whether each of a table's rows is for a state, and the graph gives that state an action that the
+// row names. `schema` is the table's. It goes by names, since the image's actions may be other
+// ones.
 pub spec fn keeps_rows(policy: Policy, schema: Schema, lines: [[u8]]) -> Bool {
   every written in rows_in(lines) {
-    every levels: List<Level> {
-      if is_for_state(schema, written, levels) {
-        last_cell(written).word_list().has(given(policy, levels))
-      }
+    any levels: List<Level> {
+      is_for_state(schema, written, levels)
+        and last_cell(written).word_list().has(given(policy, levels))
     }
   }
 }
@@ -75,7 +66,7 @@ pub proof fn lookup_gives_a_listed_action(
   written: [u8],
   readings: [Str],
 ) {
-  require obeys(policy, lines), rows_in(lines).has(written)
+  require keeps_rows(policy, policy.schema, lines), rows_in(lines).has(written)
   require readings.size == written.parts(',').size - 1
   require every i, reading in readings { reading.bytes == written.parts(',')[i].trim() }
 
@@ -89,6 +80,28 @@ pub proof fn lookup_gives_a_listed_action(
   } by {
     // A value that's written in a row is never garbled or out of range.
     schema.values_are_read_as_their_levels(policy.schema, levels, readings, policy.is_tested)
+  }
+}
+
+// A graph that gives a stored row none of its actions also breaks one of the written rows.
+pub proof fn broken_row_is_written(source: ActionTable, policy: Policy, row: Row) {
+  spec levels = source.layout.levels(row.state)
+
+  require source.rows.has(row)
+  require not has_named(source.schema, source.sets[row.acceptable], given(policy, levels))
+
+  claim not keeps_rows(policy, source.schema, source.lines)
+
+  // A written row is for only one state, so no other can make up for this one.
+  prove every written in rows_in(source.lines) {
+    every other: List<Level> {
+      if is_for_state(source.schema, written, levels)
+          and is_for_state(source.schema, written, other) {
+        other == levels
+      }
+    }
+  } by {
+    row_text.has_one_state(source.schema, written, other, levels)
   }
 }
 
