@@ -2,108 +2,118 @@
 """Tables whose bans are easy to state, but easy to be slow or wasteful on."""
 import itertools
 import random
-import subprocess
-from pathlib import Path
+import time
 
-import full_size
+from helpers.command import build, check, run
+from helpers.image import Image
+from helpers.tables import Table, on_or_off
 
 # Each timed command takes under a second by itself. The limit leaves room for a busy machine.
 SECONDS = 20
 
-
-def run(*arguments, table=""):
-    command = [full_size.PROGRAM, *arguments]
-    result = subprocess.run(command, input=table, capture_output=True, text=True, timeout=SECONDS)
-    return result.returncode, result.stdout, result.stderr
+SAFE = (0, "safe\n", "")
 
 
-def build(table):
-    return run("build", "-", "-o", "image", "--effort", "0", table=table)
-
-
-def check(table):
-    return run("check", "-", "image", table=table)
-
-
-def ramp_table(speeds, has_bans=True):
+def ramp_table(speeds):
     """An action sets the speeds of a compressor and a fan, and neither may move by more than one."""
     states = list(itertools.product(range(speeds), repeat=2))
-    lines = [f"input {name} 0..{speeds - 1}" for name in ("compressor", "fan")]
-    lines += ["actions " + " ".join(f"c{c}_f{f}" for c, f in states), "fallback c0_f0"]
-    for c, f in states if has_bans else []:
+    bans = []
+    for c, f in states:
         for name, to in ("compressor", c), ("fan", f):
             if to > 1:
-                lines.append(f"never c{c}_f{f} if {name} < {to - 1}")
+                bans.append(f"never c{c}_f{f} if {name} < {to - 1}")
             if to + 2 < speeds:
-                lines.append(f"never c{c}_f{f} if {name} >= {to + 2}")
-    return "\n".join(lines + ["compressor,fan,actions"] + [f"{c},{f},c{c}_f{f}" for c, f in states]) + "\n"
+                bans.append(f"never c{c}_f{f} if {name} >= {to + 2}")
+    inputs = {name: f"0..{speeds - 1}" for name in ("compressor", "fan")}
+    actions = [f"c{c}_f{f}" for c, f in states]
+    return Table(inputs, actions, "c0_f0", bans, rows=[f"{c},{f},c{c}_f{f}" for c, f in states])
 
 
 def test_ramp_limits_give_the_same_image_as_their_rows_alone():
-    for speeds in 15, 21:
-        code, report, _ = build(ramp_table(speeds, has_bans=False))
-        image = Path("image").read_bytes()
-        assert code == 0 and build(ramp_table(speeds))[:2] == (0, report)
-        assert Path("image").read_bytes() == image
-        assert check(ramp_table(speeds)) == (0, "safe\n", "")
+    for ramp in ramp_table(15), ramp_table(21):
+        unbanned = build(ramp._replace(bans=[]), effort=0, timeout=SECONDS)
+        assert build(ramp, effort=0, timeout=SECONDS) == unbanned
+        assert check(ramp, timeout=SECONDS) == SAFE
 
 
 def test_check_finds_a_broken_ban_among_ramp_limits():
-    assert build(ramp_table(15))[:2] == (
-        0,
+    ramp = ramp_table(15)
+    _, report = build(ramp, effort=0, timeout=SECONDS)
+    assert report == (
         "States:          225 listed, 0 left out\n"
         "Graph:           224 nodes\n"
         "Image:           2,186 bytes\n"
-        "Longest lookup:  8 tests, as for compressor=1 fan=1\n",
+        "Longest lookup:  8 tests, as for compressor=1 fan=1\n"
     )
-    verdict = check("never c7_f9 if fan >= 9\n" + ramp_table(15).replace("7,9,c7_f9", "7,9,c7_f9 c7_f8"))
-    assert verdict == (1, "line 1: compressor=7 fan=9 gets c7_f9\n", ""), verdict
+    ban = "never c7_f9 if fan >= 9"
+    rows = [f"{row} c7_f8" if row == "7,9,c7_f9" else row for row in ramp.rows]
+    stricter = ramp._replace(bans=[ban, *ramp.bans], rows=rows)
+    verdict = check(stricter, timeout=SECONDS)
+    assert verdict == (1, f"line {stricter.line_number(ban)}: compressor=7 fan=9 gets c7_f9\n", ""), verdict
 
 
 def test_ramp_limits_that_leave_an_unlisted_state_no_action_are_refused():
     there = "7 <= compressor < 8 and 9 <= fan < 10"
-    bans = "".join(f"never c{c}_f{f} if {there}\n" for c in (6, 7, 8) for f in (8, 9, 10))
-    for speeds in 15, 21:
-        table = bans + ramp_table(speeds).replace("\n7,9,c7_f9\n", "\n")
-        for code, output, error in build(table), check(table):
+    bans = [f"never c{c}_f{f} if {there}" for c in (6, 7, 8) for f in (8, 9, 10)]
+    for ramp in ramp_table(15), ramp_table(21):
+        table = ramp._replace(bans=bans + ramp.bans, rows=[row for row in ramp.rows if row != "7,9,c7_f9"])
+        built = run("build", "-", "-o", "image", "--effort", "0", stdin=table.text(), timeout=SECONDS)
+        for code, output, error in built, check(table, timeout=SECONDS):
             assert (code, output) == (1, "") and "no action is left for compressor=7 fan=9 " in error, error
+
+
+def test_a_dozen_bans_on_40_inputs_take_seconds_at_most():
+    def conditions(inputs, test):
+        return " and ".join(f"s{i} {test}" for i in inputs)
+
+    # In the first, no two bans share an input. In the second, every ban on one action clashes with
+    # every ban on the other, each on an input of its own, and no action is safe everywhere.
+    apart = [f"never heat if {conditions(range(3 * i, 3 * i + 3), '>= 1')}" for i in range(12)]
+    clashing = [f"never heat if {conditions(range(6 * i, 6 * i + 6), '>= 1')}" for i in range(6)]
+    clashing += [f"never off if {conditions(range(i, 36, 6), '< 1')}" for i in range(6)]
+    names = [f"s{i}" for i in range(40)]
+    rows = ["0," * 40 + "heat", "1," * 40 + "off", "0,1," * 20 + "heat", "0,1,1,0," * 10 + "heat"]
+    for bans in [apart, clashing]:
+        table = on_or_off(names, bans, rows)
+        start = time.monotonic()
+        build(table, timeout=SECONDS)
+        assert check(table, timeout=SECONDS) == SAFE
+        assert time.monotonic() - start < 10
 
 
 def test_bans_that_play_no_part_dont_slow_the_others():
     names = [f"s{i}" for i in range(43)]
-    lines = [f"input {name} 0..1" for name in names]
-    lines += ["actions off backup " + " ".join(f"zone{i}" for i in range(20)), "fallback off"]
-    lines += [f"never zone{i // 2} if s{i} >= 1" for i in range(40)]
-    lines += [f"never off if s{i} >= 1" for i in (40, 41, 42)]
-    lines += [f"never backup if s40 < 1 and s41 < 1 and s42 < 1 and s{i} >= 1" for i in range(3)]
-    table = "\n".join(lines + [",".join(names + ["actions"]), "0," * 43 + "off"])
-    assert build(table)[:2] == (
-        0,
+    actions = ["off", "backup", *(f"room{i}" for i in range(20))]
+    bans = [f"never room{i // 2} if s{i} >= 1" for i in range(40)]
+    bans += [f"never off if s{i} >= 1" for i in (40, 41, 42)]
+    bans += [f"never backup if s40 < 1 and s41 < 1 and s42 < 1 and s{i} >= 1" for i in range(3)]
+    table = on_or_off(names, bans, ["0," * 43 + "off"], actions)
+    _, report = build(table, effort=0, timeout=SECONDS)
+    assert report == (
         "States:          1 listed, 8,796,093,022,207 left out\n"
         "Graph:           3 nodes\n"
         "Image:           538 bytes\n"
         f"Longest lookup:  3 tests, as for {' '.join(name + '=0' for name in names)}\n"
-        f"Untested inputs: {', '.join(names[:40])}\n",
+        f"Untested inputs: {', '.join(f's{i}' for i in range(40))}\n"
     )
-    assert check(table) == (0, "safe\n", "")
+    assert check(table, timeout=SECONDS) == SAFE
 
 
-def test_interlocks_take_two_nodes_for_each_zone():
+def test_interlocks_take_two_nodes_for_each_room():
     rng = random.Random(1)
-    for zones, row_count in (12, 100), (16, 100), (20, 1000), (31, 1000):
-        names = [f"{name}{zone}" for zone in range(zones) for name in ("window", "valve")]
-        lines = [f"input {name} 0..1" for name in names] + ["actions off heat", "fallback off"]
-        lines += [f"never heat if window{zone} >= 1 and valve{zone} >= 1" for zone in range(zones)]
-        lines += [",".join(names + ["actions"])]
-        lines += ["".join(rng.choices(["0,0,", "0,1,", "1,0,"], k=zones)) + "heat" for _ in range(row_count)]
-        Path("table").write_text("\n".join(lines))
-        data, report = full_size.build("table")
-        assert len(full_size.Image(data).nodes) <= 2 * zones, report
-        assert check("\n".join(lines)) == (0, "safe\n", "")
+    for rooms, row_count in (12, 100), (16, 100), (20, 1000), (31, 1000):
+        names = [f"{name}{room}" for room in range(rooms) for name in ("window", "valve")]
+        bans = [f"never heat if window{room} >= 1 and valve{room} >= 1" for room in range(rooms)]
+        rows = ["".join(rng.choices(["0,0,", "0,1,", "1,0,"], k=rooms)) + "heat" for _ in range(row_count)]
+        table = on_or_off(names, bans, rows)
+        data, report = build(table)
+        assert len(Image(data).nodes) <= 2 * rooms, report
+        assert check(table, timeout=SECONDS) == SAFE
 
 
 test_ramp_limits_give_the_same_image_as_their_rows_alone()
 test_check_finds_a_broken_ban_among_ramp_limits()
 test_ramp_limits_that_leave_an_unlisted_state_no_action_are_refused()
+test_a_dozen_bans_on_40_inputs_take_seconds_at_most()
 test_bans_that_play_no_part_dont_slow_the_others()
-test_interlocks_take_two_nodes_for_each_zone()
+test_interlocks_take_two_nodes_for_each_room()
