@@ -1,9 +1,68 @@
 # safetable
-Shrinks a thermostat's table of acceptable actions into a tiny decision graph. Where a state allows
-several actions, it picks the one that lets the most branches be shared. Build it with
-`stet build -o tmp/safetable`, and put that on your PATH.
+A thermostat's engineers have a huge table that lists the acceptable heating actions for every state,
+which is a mix of readings such as temperature, trend, hour and equipment. `safetable` shrinks that table
+into an *image*, a decision graph of a few kilobytes that a thermostat can hold. Where a state allows
+several actions, it picks the one that lets the most branches be shared.
 
-## A table
+In every state that the table lists, the image gives one of that state's acceptable actions. A reading
+outside the table's ranges gets the fallback that the table declares.
+
+## Build an image and look up an action
+Run these commands from the top of the project. The first two build the program and put it on your PATH.
+
+    stet build -o tmp/safetable
+    export PATH="$PWD/tmp:$PATH"
+
+`build` turns a table into an image, and reports on it.
+
+    $ safetable build examples/small.table -o tmp/small.image
+    States:          9 listed, 1 left out
+    Graph:           3 nodes
+    Image:           75 bytes
+    Longest lookup:  2 tests, as for temperature=17.0 equipment=idle
+
+`lookup` reads a log whose first line names the inputs, and prints an action for each later line. A
+number between two steps is rounded down.
+
+    $ printf 'temperature,equipment\n17,idle\n18.7,heating\n' | safetable lookup tmp/small.image
+    low
+    off
+
+`explain` looks up one state, and shows the tests behind its action.
+
+    $ safetable explain tmp/small.image temperature=17.2 equipment=heating
+    high, after 2 tests
+      temperature < 18.0?  yes, it's 17.2
+      equipment is idle?   no, it's heating
+
+    $ safetable explain tmp/small.image temperature=25 equipment=idle
+    off, the fallback, since temperature isn't from 17.0 to 19.0
+
+`rules` lists the conditions that lead to an action.
+
+    $ safetable rules tmp/small.image low
+    temperature < 18.0 and equipment is idle
+    18.0 <= temperature < 18.5
+
+`check` tries an image that you've shipped against a table, and writes no file. A table's path can be
+`-`, for standard input.
+
+    $ safetable check examples/small.table tmp/small.image
+    safe
+
+    $ (echo 'never high if equipment is heating'; sed /17,heating/d examples/small.table) > tmp/new.table
+    $ safetable check tmp/new.table tmp/small.image
+    line 1: temperature=17.0 equipment=heating gets high
+
+The table and the image need the same inputs in the same order, with the same values, and the same
+fallback. Actions are matched by name. If the image isn't safe, `check` prints the first state that breaks
+the rows, after `rows:`, and then the first for each broken ban.
+
+The exit code is 1 for a bad table, image, reading or action, or an image that `check` doesn't find
+safe, and 2 for a wrong command line or a file that can't be read or written. If standard output can't
+be written, it's 2 or 101. FORMAT.md says how a thermostat reads the image.
+
+## Writing a table
 This is examples/small.table. It declares its inputs, actions and fallback, names its columns, and
 then has a row for each state that can occur, in any order.
 
@@ -24,7 +83,9 @@ then has a row for each state that can occur, in any order.
     19,idle,off                         # 19,heating can never occur, so it's left out
 
 A state that's left out gets whichever action compresses best, so list every one that can occur, and
-ban what must never happen anywhere.
+ban what must never happen anywhere. A state that's listed twice keeps the actions that all of its rows
+accept. If a listed state has no acceptable action, the build stops. So does a carriage return with text
+after it on its line, even in a comment, since an editor may show that text as a line of its own.
 
 ### Bans
 A ban keeps an action out of every state that it covers, whether that's listed or left out, so one bad
@@ -44,52 +105,22 @@ A reading outside the ranges still gets the fallback, so a build warns of each b
 ### A generated table
 Have any program that writes a table put `rows counted` among the declarations, and end with a closing
 line that gives the number of rows that it wrote. For the table above, that's `rows 9`. A state that's
-listed twice counts twice, and blank lines and comments don't count. The build then stops if the table
-is cut short or the count is wrong, and leaves the old image alone.
+listed twice counts twice. Blank lines and comments don't count, and only they may follow the closing
+line. The build then stops if the table is cut short or the count is wrong, and leaves the old image
+alone.
 
 Without those two lines, a table that has lost rows still builds, since the lost states look like ones
 that can never occur, and they may get any action that isn't banned. Cut off after 300,000 lines, as
 if its generator had died, the heat pump's table below would give `high` at 29 degrees, where the
 whole one says `off`.
 
-## Commands
-    $ safetable build examples/small.table -o small.image
-    States:          9 listed, 1 left out
-    Graph:           3 nodes
-    Image:           75 bytes
-    Longest lookup:  2 tests, as for temperature=17.0 equipment=idle
+## Missing and bad readings
+A reading is *garbled* if it's a number that isn't a plain decimal, such as `nan` or `1e3`, or a label
+that no table could declare, such as an empty one or one in quotes. If the graph tests an input anywhere,
+a missing or garbled reading for it is an error.
 
-    $ safetable explain small.image temperature=17.2 equipment=heating
-    high, after 2 tests
-      temperature < 18.0?  yes, it's 17.2
-      equipment is idle?   no, it's heating
-
-    $ safetable explain small.image temperature=25 equipment=idle
-    off, the fallback, since temperature isn't from 17.0 to 19.0
-
-    $ safetable rules small.image low
-    temperature < 18.0 and equipment is idle
-    18.0 <= temperature < 18.5
-
-    $ printf 'temperature,equipment\n17,idle\n18.7,heating\n' | safetable lookup small.image
-    low
-    off
-
-    $ safetable check examples/small.table small.image
-    safe
-
-    $ (echo 'never high if equipment is heating'; sed /17,heating/d examples/small.table) > new.table
-    $ safetable check new.table small.image
-    line 1: temperature=17.0 equipment=heating gets high
-
-`check` tries an image that you've shipped against a table, and writes no file. The two need the same
-inputs in the same order, with the same values, and the same fallback. Actions are matched by name. If
-the image isn't safe, `check` prints the first state that breaks the rows, after `rows:`, and then the
-first for each broken ban.
-
-The exit code is 1 for a bad table, image, reading or action, or an image that `check` doesn't find
-safe, and 2 for a wrong command line or a file that can't be read or written. If standard output can't
-be written, it's 2 or 101. FORMAT.md says how a thermostat reads the image.
+Any other reading that isn't within its input's range or among its labels is *out of range*, and gets the
+fallback. That includes any word that could be a label, even `nan`, so leave a missing label empty.
 
 ### Sensors that the graph doesn't need
 An input is *untested* if no node of the image tests it. If there are any, a build's report ends with
@@ -97,17 +128,13 @@ a line that lists them.
 
     Untested inputs: humidity, fan
 
-`explain` and `lookup` need no reading for such an input, whenever the image was built. You can leave
-out its argument or its column, or give it empty or garbled, as in `humidity=nan`, and the output is
-just what a good reading would give. A log's first line still has to name at least one input.
+`explain` and `lookup` need no reading for such an input. You can leave out its argument or its column,
+or give it empty or garbled, as in `humidity=nan`, and the output is just what a good reading would give.
+A reading that's out of range still gets the fallback, and a log still has to name at least one input.
 
-A well-formed reading that's out of range gets the fallback, even for an untested input. Any word that
-could be a label counts as well formed, even `nan`, so leave a missing label empty. For an input that's
-tested anywhere in the graph, a missing or garbled reading is an error.
-
-### Readings that are out of range
+### Warnings of readings that are out of range
 The first time that an input is out of range on a line that gets an action, `lookup` warns of it on
-standard error. Later lines get the fallback with no more warnings about that input.
+standard error, before that action. Later lines get the fallback with no more warnings about that input.
 
     safetable: warning: line 4: fan=nan is out of range, so the fallback was given
 
@@ -115,11 +142,11 @@ If several inputs are out of range on one line, each gets its warning, in their 
 none for a line that's refused, or when the graph itself chooses the action that's also the fallback.
 A warning doesn't change the exit code.
 
-## At full size
+## Size, speed and limits
 examples/thermostat.py makes a heat pump's table from a model of a room. It counts its rows, and bans
 what each state of the equipment can't do. Two of those bans are on the fallback, so the build warns.
 
-    $ python3 examples/thermostat.py | safetable build - -o thermostat.image
+    $ python3 examples/thermostat.py | safetable build - -o tmp/thermostat.image
     States:          1,337,760 listed, 144,144 left out
     Graph:           326 nodes
     Image:           1,233 bytes
@@ -156,83 +183,60 @@ that takes. These kinds are still slow:
 An image that's made to be hard can also keep `check` or `rules` busy for hours.
 
 ## How sure it is
-**Checked on every build.** The image is read back from its bytes. It has to have the table's ranges
-and fallback, give every row an acceptable action, and give no state a banned one. The search and the
-packer aren't proved, so it's only tested that they always give an image that passes. If one didn't,
-the build would crash and save nothing.
+### Checked on every build
+The search and the packer aren't proved. Instead, a build reads its image back from the bytes, and checks
+it against the table. If that check failed, the build would crash and save nothing. The check itself is
+proved, and so is that no image is saved without passing it. So these hold of every saved image:
+- A row's own values, given as readings, get one of the actions that the row names.
+- No readings within the ranges get an action that's banned for their state, whether or not it's listed.
+- Its fallback is the declared one, and each of its inputs has the declared range or labels.
 
-**Proved of a build:**
-- An image is saved only if it has passed that check against the table that you name, and only at the
-  path that you name.
-- If a row's own values are given to the saved image as readings, they get one of the actions that the
-  row names.
-- No readings within the ranges get an action from the saved image that's banned for the state that they
-  fall in, listed or not.
-- A state that's listed twice keeps just the actions that all of its rows name. If a listed state has
-  no acceptable action, the table is refused before the search starts.
-- A table that says `rows counted` is refused unless it has a closing line with its number of rows, and
-  only blank lines and comments after that. So if a good one is cut off, it has every row or is refused,
-  provided that what's left of a cut row doesn't look like a closing line.
-- A table is refused if a carriage return has anything but white space after it on its line.
-- The image's fallback is the one that the table declares, and each of its inputs has the declared range
-  or labels.
-- No readings take more tests than the report's longest lookup, and some take just that many.
-- The report's last line names exactly the inputs that no node of the saved image tests, in their
-  declared order. If there are none, it ends with the longest lookup.
+### Proved
+- **Reading a table.** A repeated state keeps just the actions that all of its rows name. A table is
+  refused if a listed state has no acceptable action, if a carriage return has text after it, or if it
+  says `rows counted` and doesn't end with the right count. So a counted table that's cut off is refused
+  or has every row, provided that what's left of a cut row doesn't look like a closing line.
+- **`build`** saves only at the path that you name. The report's longest lookup is exact, and it names
+  exactly the inputs that no node tests.
+- **`check`** writes no file. When it gives a verdict, that's `safe` exactly if the image has the table's
+  inputs, values and fallback, and keeps every row and ban as they're written.
+- **Readings** go to the inputs that they're named for, and numbers are compared exactly as written. No
+  action is chosen if a tested input's reading is missing or garbled. Otherwise one that's out of range
+  gets the fallback, and if there's none, the graph decides. A garbled or empty reading for an untested
+  input gives the same decision as a good one.
+- **`lookup` and `explain`** print the action that was chosen, which is a declared one, and the steps
+  behind an explanation are the lookup's own. Before `lookup` prints an action, it warns of each input
+  that's out of range on that line, unless the input is on its record of earlier warnings.
+- **No file** can crash or hang the code that loads an image, or the code that chooses an action from it.
 
-**Proved of `check`:**
-- Whenever it gives a verdict, that's `safe` exactly when the image has the table's inputs, values and
-  fallback, and keeps every row and ban as they're written.
-- It writes no file.
+The proofs start from the arguments and the lines that Stet's library hands over, and take those to be all
+of the input. They rely on the definitions of what a table's text means, which are named under "Reading
+the code". They're about this command's lookups, and say nothing of a thermostat's own reader.
 
-**Proved of `lookup` and `explain`,** for every image that loads:
-- Each reading goes to the input that it's named for. A number is compared exactly as it's written,
-  whatever its sign and length.
-- A number is garbled just when it isn't a plain decimal. A label is garbled just when it's neither
-  declared nor a valid name. So `nan` is garbled as a number, but as a label it's only out of range.
-- No action is chosen if a tested input's reading is missing or garbled. It's only tested that `lookup`
-  prints nothing for such a line.
-- If an untested input's reading is missing or garbled, the action and its steps are those that any
-  reading within its range would give. It's only tested that such arguments and logs are accepted.
-- Unless there's an error, a well-formed reading that's out of range gets the fallback, even for an
-  untested input. If there's no such reading, the graph decides, with each number rounded down to a step.
-- `lookup` prints no action for a line until each input that's out of range on it has had a warning that
-  names it, or is on the list of those that have. Only a warning puts an input on that list. It's only
-  tested that the list starts empty, that there are no other warnings, and what else a warning says.
-- Choosing an action never hangs or crashes. The action is a declared one, and is the one that's printed.
-- The steps behind an explanation are the lookup's own path, with their true outcomes, and end at the
-  action that's given.
+### Only tested
+- **Good input is accepted.** A good table gets an image or a verdict, and good readings get an action,
+  even with untested inputs left out. No declared input is lost, or cut short by a comment.
+- **Other bad input is refused.** That covers wrong column names, bad names, bad bans, unknown or repeated
+  inputs and damaged images. A label is garbled just if no table could declare it, and `lookup` prints no
+  action for a line that it refuses.
+- **Bans stop a build just if they leave a state no action.** The tests compare that with trying every
+  state, as they do the list of rules and the states that `check` prints.
+- **A cut row never looks like a closing line.** The tests cut tables off at every byte.
+- **Files are kept safe.** A table at the image's path is recognized, and a crash leaves the old image or
+  the new one.
+- **The bytes follow FORMAT.md.** A separate reader tries all of the heat pump's rows. The bytes don't
+  depend on the number of cores, the order of the rows and bans, or whether the rows are counted.
+- **The rest of the output is right.** That covers the report's other numbers, the wording of steps and
+  messages, and the exit codes. `lookup` starts with no warnings on record, and gives no needless ones.
+  `check`, `lookup` and `explain` are handed the right parts of the command line.
+- **Bans and `rules` are quick, and interlocks are small,** on sample tables. slow/scattered.py, which is
+  run by hand, times `rules` at full size.
 
-It's also proved that no file can crash or hang the code that loads an image.
-
-**Where the proofs stop.** They start from the arguments and the lines that Stet's library hands over,
-and take it that those are all of the input. What a table's text means is stated in src/row_text.stet,
-src/ban_text.stet, src/declarations.stet and src/decimal.stet, and src/safety.stet has the rules about
-listed states and bans. The proofs are about this command's lookups, and say nothing of a thermostat's
-own reader.
-
-**Only tested:**
-- That a good table gets an image and a report, that a good log is accepted, and that a table with
-  wrong column names is refused.
-- That arguments and logs which name an unknown input, or one twice, are refused.
-- That a cut row never looks like a closing line, by cutting tables off at every byte.
-- That counting a table's rows changes neither its image nor its report.
-- That the valid names are just those that a table can declare, so an empty or quoted label is garbled.
-- That no declared input is lost, and that no part of a declared name is taken for a comment.
-- That a table at the image's path is recognized. It's proved that a build looks before it saves.
-- That a good ban is accepted and a bad one refused, and that `check` gives a verdict on a good table
-  and an image that matches it.
-- That bans stop a build just if they leave a state no action, against trying every state. It's proved
-  that the search for a state in which every action is banned finds one just if there is one. What the
-  build does with its answer, and what the bans leave of each row, aren't proved.
-- The states and line numbers that `check` prints, against trying every state. It's proved that the
-  search for a ban's first offending state finds it, but not that it's the one printed.
-- That `check`, `lookup` and `explain` are handed the right parts of the command line.
-- The list of rules, against trying every state.
-- How long bans and `rules` take, and how many nodes interlocks need. slow/scattered.py, which the gate
-  doesn't run, times `rules` at full size.
-- The rest of the output: how an explanation words its steps, the report's other numbers, how its
-  example is written, and the warnings, error messages and exit codes.
-- That a damaged image is refused, and that a crash leaves the old image or the new one.
-- That the bytes follow FORMAT.md, by a separate reader that tries all 1.3 million rows.
-- That the image doesn't depend on the number of cores or the order of the rows and bans.
+## Reading the code
+The commands are in src/main.stet, and their tests are in src/commands/. The scripts in test/ try the
+built program at full size. To follow a build, read these files of src/ in order:
+1. table_text.stet says how a table is laid out, and declarations.stet, ban_text.stet, row_text.stet and
+   decimal.stet say what its lines mean.
+2. table_reader.stet reads that text into the type that action_table.stet defines.
+3. search.stet looks for a small graph, and image.stet packs it.
+4. compile.stet checks the image against the rules about rows and bans, which are in safety.stet.
